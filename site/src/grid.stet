@@ -1,0 +1,64 @@
+// Places on a floor: its cells, the points between them, and the paving slabs that cover them.
+
+// A slab covers this many cells each way.
+pub const slab_side = 5
+
+// The place of one tile, counted from 0 at the top left. It may be off the floor.
+pub data Cell { x: Int, y: Int }
+
+// A place measured in half tiles, so that it can be a cell's middle, its corner or the middle of
+// one of its edges.
+pub data Point { x: Int, y: Int }
+
+pub data Slab { column: Int, row: Int }
+
+// A floor's size, in slabs.
+pub data Grid { columns: Int, rows: Int } where 1 <= columns <= 8 and 1 <= rows <= 8
+
+pub fn Cell.middle(self) -> Point { Point { x: 2 * @x + 1, y: 2 * @y + 1 } }
+
+// The cell that a point is in. A point on an edge belongs to the cell to its right or below it.
+pub fn Point.cell(self) -> Cell { Cell { x: @x.floor_div(2), y: @y.floor_div(2) } }
+
+pub fn Cell.slab(self) -> Slab {
+  Slab { column: @x.floor_div(slab_side), row: @y.floor_div(slab_side) }
+}
+
+pub fn Slab.corner(self) -> Cell { Cell { x: @column * slab_side, y: @row * slab_side } }
+
+pub fn Slab.cells(self) -> List<Cell> { block(@corner(), slab_side, slab_side) }
+
+pub fn Grid.width(self) -> Int { @columns * slab_side }
+
+pub fn Grid.height(self) -> Int { @rows * slab_side }
+
+pub fn Grid.has(self, cell: Cell) -> Bool { 0 <= cell.x < @width() and 0 <= cell.y < @height() }
+
+pub fn Grid.has_slab(self, slab: Slab) -> Bool {
+  0 <= slab.column < @columns and 0 <= slab.row < @rows
+}
+
+// Every cell, in reading order.
+pub fn Grid.cells(self) -> List<Cell> {
+  claim every cell: Cell { result.has(cell) == @has(cell) }
+
+  block(Cell { x: 0, y: 0 }, @width(), @height())
+}
+
+pub fn Grid.slabs(self) -> List<Slab> {
+  block(Cell { x: 0, y: 0 }, @columns, @rows).map(place => Slab { column: place.x, row: place.y })
+}
+
+fn block(corner: Cell, width: Int, height: Int) -> List<Cell> {
+  claim every cell: Cell {
+    result.has(cell)
+      == (corner.x <= cell.x < corner.x + width and corner.y <= cell.y < corner.y + height)
+  }
+
+  var cells = List<Cell>()
+  for y in corner.y..corner.y + height {
+    for x in corner.x..corner.x + width { cells.push(Cell { x, y }) }
+  }
+
+  cells
+}
