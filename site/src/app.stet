@@ -1,4 +1,4 @@
-import ./symmetry
+import ./reading
 
 var name = ""
 
