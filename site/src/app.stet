@@ -1,4 +1,4 @@
-import ./reading
+import ./dig
 
 var name = ""
 

@@ -1,0 +1,71 @@
+// A game in progress: the slabs that have been lifted at a site, and the symmetries marked on it.
+import ./color { Color }
+import ./grid { Cell, Slab }
+import ./site { Site }
+import ./spread { Spread }
+import ./symmetry { Symmetry }
+
+pub type Refusal = off_site | already_open | under_car | permit_spent
+
+pub type Dig {
+  pub readonly site: Site,
+  pub readonly lifted: List<Slab>,
+  // Any theory may be tried, so there's no rule on these.
+  pub symmetries: List<Symmetry>,
+}
+  claim @lifted.size <= @site.permit
+  claim every slab in @lifted {
+    @site.floor.grid.has_slab(slab) and not @site.has_car_on(slab)
+  }
+  // The permit is never spent on a slab that was already up.
+  claim every i, slab in @lifted { not @site.opened.has(slab) and not @lifted[..i].has(slab) }
+
+pub fn Dig.new(take site: Site) -> Dig { Dig { site, lifted: [], symmetries: [] } }
+
+// Every opening, in the order that they were made.
+pub fn Dig.trenches(self) -> List<Slab> { @site.opened + @lifted }
+
+pub fn Dig.is_open(self, slab: Slab) -> Bool { @site.opened.has(slab) or @lifted.has(slab) }
+
+pub fn Dig.slabs_left(self) -> Int { @site.permit - @lifted.size }
+
+// Why this slab can't be lifted, or none if it can.
+pub fn Dig.refusal(self, slab: Slab) -> Refusal? {
+  if not @site.floor.grid.has_slab(slab) { return :off_site }
+  if @is_open(slab) { return :already_open }
+  if @site.has_car_on(slab) { return :under_car }
+  if @slabs_left() == 0 { return :permit_spent }
+  none
+}
+
+pub fn Dig.lift(edit self, slab: Slab) {
+  claim succeeds
+    == (old @site.floor.grid.has_slab(slab)
+      and not old @is_open(slab)
+      and not old @site.has_car_on(slab)
+      and old @lifted.size < old @site.permit)
+  claim if fails { identical(self, old self) } else { @lifted == old @lifted + [slab] }
+
+  if @refusal(slab) is some(refusal) { fail refusal }
+  @lifted.push(slab)
+}
+
+// The floor's own tiles under the open slabs, and no others.
+pub fn Dig.excavated(self) -> Map<Cell, Color> {
+  claim every cell, color in result {
+    @is_open(cell.slab()) and @site.floor.tiles.get(cell) == color
+  }
+
+  claim every cell, _ in @site.floor.tiles { result.has(cell) or not @is_open(cell.slab()) }
+
+  @site.floor.tiles.filter((cell, _) => @is_open(cell.slab()))
+}
+
+// What these symmetries make of the excavated tiles. They needn't be marked yet.
+pub fn Dig.spread_by(self, symmetries: [Symmetry]) -> Spread {
+  Spread(@site.floor.grid, @excavated(), symmetries)
+}
+
+pub fn Dig.spread(self) -> Spread { @spread_by(@symmetries) }
+
+pub fn Dig.is_won(self) -> Bool { @site.floor.is_restored_by(@spread()) }
