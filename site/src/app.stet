@@ -1,4 +1,5 @@
 import ./dig
+import ./villa
 
 var name = ""
 
