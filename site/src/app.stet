@@ -1,14 +1,23 @@
-import ./dig
-import ./villa
-
-var name = ""
-
-live greeting = if @name.is_blank() { "Hello!" } else { "Hello, {@name.trim()}!" }
+import ./board { Board }
+import ./game
 
 view Page() {
-  <main class="flow narrow">
-    <h1>{@greeting}</h1>
-    <label>"Your name" <input value={edit @name}/></label>
-    <button disabled={@name.is_empty()} on.click={@name = ""}>"Clear"</button>
-  </main>
+  <div class="game dark">
+    <header>
+      <h1>"Mosaic " <span>"under the parking lot"</span></h1>
+    </header>
+    <main>
+      <div class="stage"><Board/></div>
+      <p class="caption" role="status">{game.news}</p>
+    </main>
+    <aside>
+      <hgroup>
+        <h2>{game.dig.site.name}</h2>
+        <p>{game.dig.site.story}</p>
+      </hgroup>
+      <dl class="figures">
+        <div><dt>"Slabs left"</dt><dd id="slabs-left">"{game.dig.slabs_left()}"</dd></div>
+      </dl>
+    </aside>
+  </div>
 }

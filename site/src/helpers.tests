@@ -1,0 +1,43 @@
+// Steps and questions for the page's tests. Places are in tiles, from the floor's top left corner.
+import test_tabs { BrowserTab, css, wait }
+import ./color { Color }
+
+pub data Player { tab: BrowserTab, columns: Int = 25 }
+
+fn Player.pixel(self, tiles: F64) -> F64 {
+  (tiles + 1.5) * @tab.bounding_box(css("#board")).width / F64(@columns + 3)
+}
+
+pub fn Player.point(self, x: F64, y: F64) { @tab.point_at(css("#board"), @pixel(x), @pixel(y)) }
+
+pub fn Player.click(self, x: F64, y: F64) {
+  @point(x, y)
+  @tab.pointer_down()
+  @tab.pointer_up()
+}
+
+pub fn Player.dig(self, column: Int, row: Int) {
+  @click(F64(column) * 5.0 + 2.5, F64(row) * 5.0 + 2.5)
+}
+
+pub fn Player.text(self, selector: Str) -> Text { @tab.texts(css(selector)).join("|") }
+
+// The letter of the stone color that's painted at a place, or "_" if it's anything else.
+pub fn Player.paint_at(self, x: F64, y: F64) -> Text {
+  seen = @tab.color_at(css("#board"), @pixel(x), @pixel(y))
+  color = Color.all.first_where(
+    it => (it.r - seen.r).abs() <= 12
+      and (it.g - seen.g).abs() <= 12
+      and (it.b - seen.b).abs() <= 12
+  )
+  color.map(it => "{it.letter}") else "_"
+}
+
+// What's painted in the middle of each of a row's cells, once the pointer has left the board.
+pub fn Player.row(self, y: Int, from: Int, to: Int) -> Text {
+  @tab.hover(css("h1"))
+  wait(100ms)
+  var letters = ""
+  for x in from..to { letters += @paint_at(F64(x) + 0.5, F64(y) + 0.5) }
+  letters
+}

@@ -1,0 +1,59 @@
+// Small helpers for drawing. Everything on the board is measured in tiles.
+import browser
+import math { tau }
+import ../color { Color }
+
+pub type Pen = CanvasRenderingContext2D
+
+// The curb round the lot, which carries the row and column numbers.
+pub const margin = 1.5
+
+pub const ink = "#1d1a19"
+pub const chalk = "#fff8e7"
+
+// `shade` lightens the color, or darkens it if it's negative.
+pub fn css_color(color: Color, shade: Int = 0) -> Text {
+  "rgb({color.r + shade} {color.g + shade} {color.b + shade})"
+}
+
+// A number from -1 to 1 that looks random, but is the same at every repaint.
+pub fn wobble(x: Int, y: Int, salt: Int) -> F64 {
+  wave = (F64(x) * 127.1 + F64(y) * 311.7 + F64(salt) * 74.7).sin() * 43758.5453
+  (wave - wave.floor()) * 2.0 - 1.0
+}
+
+pub fn circle(pen: Pen, x: F64, y: F64, radius: F64) {
+  pen.begin_path()
+  pen.arc(x, y, radius, 0, tau)
+}
+
+pub fn fill_rounded(pen: Pen, x: F64, y: F64, width: F64, height: F64, radius: F64) {
+  pen.begin_path()
+  pen.round_rect(x, y, width, height, radius)
+  pen.fill()
+}
+
+// Strokes the current path with a dark edge, so that it shows over stones of any color.
+pub fn stroke_edged(pen: Pen, color: Str, width: F64) {
+  pen.line_cap = :round
+  pen.line_join = :round
+  pen.stroke_style = "rgb(20 16 14 / 0.75)"
+  pen.line_width = width + 0.12
+  pen.stroke()
+  pen.stroke_style = color
+  pen.line_width = width
+  pen.stroke()
+}
+
+// Browsers lay out tiny fonts badly, so the text is set large and scaled down.
+pub fn write(pen: Pen, text: Str, x: F64, y: F64, size: F64, color: Str) {
+  pen.save()
+  pen.translate(x, y)
+  pen.scale(size / 20.0, size / 20.0)
+  pen.font = "600 20px system-ui, sans-serif"
+  pen.text_align = :center
+  pen.text_baseline = :middle
+  pen.fill_style = color
+  pen.fill_text(text, 0, 1)
+  pen.restore()
+}

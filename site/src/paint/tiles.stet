@@ -1,0 +1,43 @@
+// The mosaic's stones, and the trenches that they're seen in.
+import browser
+import ../color { Color }
+import ../grid { Cell, Slab, slab_side }
+import ./pen { Pen, chalk, css_color, fill_rounded, ink, wobble, write }
+
+const side = F64(slab_side)
+
+// A stone was cut by hand, so no two have quite the same shape or shade.
+pub fn paint_stone(pen: Pen, cell: Cell, color: Color) {
+  (x, y) = (F64(cell.x), F64(cell.y))
+  pen.fill_style = "#5a4c3d"
+  pen.fill_rect(x - 0.02, y - 0.02, 1.04, 1.04)
+  pen.begin_path()
+  for i, (right, down) in [(0.06, 0.06), (0.94, 0.06), (0.94, 0.94), (0.06, 0.94)] {
+    pen.line_to(
+      x + right + 0.035 * wobble(cell.x, cell.y, i),
+      y + down + 0.035 * wobble(cell.x, cell.y, i + 4),
+    )
+  }
+
+  pen.fill_style =
+    css_color(color, shade: (10.0 * wobble(cell.x, cell.y, 8)).to_int_clamped(-10, 10))
+  pen.fill()
+}
+
+// The shadow that the pavement casts into a trench, and the string that's pegged round it.
+pub fn paint_trench_edge(pen: Pen, slab: Slab, trenches: [Slab]) {
+  (x, y) = (F64(slab.corner().x), F64(slab.corner().y))
+  pen.fill_style = "rgb(15 10 5 / 0.4)"
+  if not trenches.has(Slab { ..slab, row: slab.row - 1 }) { pen.fill_rect(x, y, side, 0.2) }
+  if not trenches.has(Slab { ..slab, column: slab.column - 1 }) { pen.fill_rect(x, y, 0.16, side) }
+  pen.stroke_style = chalk
+  pen.line_width = 0.04
+  pen.stroke_rect(x, y, side, side)
+}
+
+pub fn paint_trench_tag(pen: Pen, slab: Slab, letter: Str) {
+  (x, y) = (F64(slab.corner().x), F64(slab.corner().y))
+  pen.fill_style = ink
+  fill_rounded(pen, x - 0.14, y - 0.14, 0.58, 0.58, 0.1)
+  write(pen, letter, x + 0.15, y + 0.15, 0.45, chalk)
+}
