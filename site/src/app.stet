@@ -1,5 +1,7 @@
 import ./board { Board }
 import ./game
+import ./survey
+import ./tool
 
 view Page() {
   <div class="game dark">

@@ -1,17 +1,26 @@
 // A game in progress: the slabs that have been lifted at a site, and the symmetries marked on it.
 import ./color { Color }
-import ./grid { Cell, Slab }
+import ./grid { Cell, Grid, Slab }
 import ./site { Site }
 import ./spread { Spread }
 import ./symmetry { Symmetry }
 
 pub type Refusal = off_site | already_open | under_car | permit_spent
 
+// A symmetry that the player suspects. `at` only says where a repeat's arrow is drawn from.
+pub data Mark { symmetry: Symmetry, at: Cell }
+
+// Marks a symmetry with no pointer to say where, so a repeat's arrow is centered on the floor.
+pub fn Mark.centered(symmetry: Symmetry, grid: Grid) -> Mark {
+  (right, down) = if symmetry is :repeat(right, down) { (right, down) } else { (0, 0) }
+  Mark { symmetry, at: Cell { x: (grid.width() - right) / 2, y: (grid.height() - down) / 2 } }
+}
+
 pub type Dig {
   pub readonly site: Site,
   pub readonly lifted: List<Slab>,
   // Any theory may be tried, so there's no rule on these.
-  pub symmetries: List<Symmetry>,
+  pub marks: List<Mark>,
 }
   claim @lifted.size <= @site.permit
   claim every slab in @lifted {
@@ -20,7 +29,7 @@ pub type Dig {
   // The permit is never spent on a slab that was already up.
   claim every i, slab in @lifted { not @site.opened.has(slab) and not @lifted[..i].has(slab) }
 
-pub fn Dig.new(take site: Site) -> Dig { Dig { site, lifted: [], symmetries: [] } }
+pub fn Dig.new(take site: Site) -> Dig { Dig { site, lifted: [], marks: [] } }
 
 // Every opening, in the order that they were made.
 pub fn Dig.trenches(self) -> List<Slab> { @site.opened + @lifted }
@@ -61,11 +70,12 @@ pub fn Dig.excavated(self) -> Map<Cell, Color> {
   @site.floor.tiles.filter((cell, _) => @is_open(cell.slab()))
 }
 
-// What these symmetries make of the excavated tiles. They needn't be marked yet.
-pub fn Dig.spread_by(self, symmetries: [Symmetry]) -> Spread {
-  Spread(@site.floor.grid, @excavated(), symmetries)
+pub fn Dig.symmetries(self) -> List<Symmetry> { @marks.map(mark => mark.symmetry) }
+
+pub fn Dig.is_marked(self, symmetry: Symmetry) -> Bool {
+  @marks.any(mark => mark.symmetry.says_the_same_as(symmetry))
 }
 
-pub fn Dig.spread(self) -> Spread { @spread_by(@symmetries) }
+pub fn Dig.spread(self) -> Spread { Spread(@site.floor.grid, @excavated(), @symmetries()) }
 
 pub fn Dig.is_won(self) -> Bool { @site.floor.is_restored_by(@spread()) }

@@ -1,5 +1,5 @@
 import ./floor { Floor, read_motif }
-import ./grid { Grid, Point }
+import ./grid { Point }
 import ./site { Car }
 
 // Five slabs in a row over stripes that run red, white, blue, white, with a car on the last slab.
@@ -24,7 +24,7 @@ fn slab(column: Int) -> Slab { Slab { column, row: 0 } }
 
 fn wins_with(symmetries: List<Symmetry>) -> Bool {
   var dig = striped_dig()
-  dig.symmetries = symmetries
+  dig.marks = symmetries.map(symmetry => Mark.centered(symmetry, dig.site.floor.grid))
   dig.is_won()
 }
 

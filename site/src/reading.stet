@@ -39,10 +39,6 @@ pub fn read(spread: Spread, cell: Cell) -> Reading {
   Reading { cell, dug: spread.dug.get(cell), predictions }
 }
 
-pub fn read_all(spread: Spread) -> List<Reading> {
-  spread.grid.cells().map(cell => read(spread, cell))
-}
-
 pub fn Reading.is_clash(self) -> Bool { @predictions.size >= 2 }
 
 // The one color that's drawn in the cell. A buried cell has none while its predictions disagree.

@@ -54,6 +54,11 @@ pub fn Symmetry.links(self, from: Cell, to: Cell) -> Bool {
   @image(from) == to or @preimage(from) == to
 }
 
+// A repeat runs both ways, so it says the same as its opposite.
+pub fn Symmetry.says_the_same_as(self, other: Symmetry) -> Bool {
+  self == other or (self is :repeat(right, down) and other == :repeat(-right, -down))
+}
+
 // What a symmetry does to any point of the plane, in half tiles, as a geometry book would put it.
 spec fn moved(symmetry: Symmetry, x: Int, y: Int) -> (Int, Int) {
   match symmetry {

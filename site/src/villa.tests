@@ -1,4 +1,4 @@
-import ./dig { Dig }
+import ./dig { Dig, Mark }
 
 // For each room, the fewest slabs that will do, as found by trying every choice.
 const solutions: List<List<(Int, Int)>> = [
@@ -18,7 +18,7 @@ test "each room can be restored within its par, but not without digging" {
   for i, room in rooms {
     var dig = Dig(room.site())
     expect room.symmetries.all(symmetry => dig.site.floor.obeys(symmetry))
-    dig.symmetries = room.symmetries
+    dig.marks = room.symmetries.map(symmetry => Mark.centered(symmetry, room.grid))
     for (column, row) in solutions[i] {
       expect not dig.is_won()
       dig.lift(slab(column, row))

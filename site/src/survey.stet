@@ -1,0 +1,60 @@
+// The figures by which a player judges a theory. None of them looks under a slab.
+import ./color { Color }
+import ./grid { Cell, Slab }
+import ./reading { Reading, read }
+import ./spread { Spread }
+import ./symmetry { Symmetry }
+
+// A spread, and what it shows in every cell.
+pub data Survey { spread: Spread, readings: List<Reading> }
+
+// How many checks came out each way.
+pub data Tally { right: Int = 0, wrong: Int = 0 }
+
+pub fn Survey.new(take spread: Spread) -> Survey {
+  readings = spread.grid.cells().map(cell => read(spread, cell))
+  Survey { spread, readings }
+}
+
+pub fn Survey.drawn(self) -> Int { @readings.count(reading => reading.color() is not none) }
+
+// It's rounded down, so that 100 means every cell.
+pub fn Survey.percent_drawn(self) -> Int { 100 * @drawn() / @readings.size }
+
+pub fn Survey.gaps(self) -> Int { @readings.count(reading => reading.predictions.is_empty()) }
+
+pub fn Survey.clashes(self) -> List<Reading> { @readings.filter(reading => reading.is_clash()) }
+
+pub fn Survey.gaps_under(self, slab: Slab) -> Int {
+  slab.cells().count(cell => read(@spread, cell).predictions.is_empty())
+}
+
+// How the colors that were drawn on a slab fared, given the tiles that have now been dug up.
+pub fn Survey.check(self, slab: Slab, dug: Map<Cell, Color>) -> Tally {
+  var tally = Tally {}
+  for cell in slab.cells() {
+    drawn = read(@spread, cell).color() else continue
+    tally.add(dug.get(cell) == drawn)
+  }
+
+  tally
+}
+
+// Of the pairs of excavated tiles that a symmetry lays on each other, how many match.
+pub fn evidence(symmetry: Symmetry, dug: Map<Cell, Color>) -> Tally {
+  var tally = Tally {}
+  for cell, color in dug {
+    twin = symmetry.image(cell)
+    twin_color = dug.get(twin) else continue
+
+    // A cell is no evidence for itself, and two that swap places count once.
+    if symmetry.image(twin) == cell and (twin.y, twin.x) <= (cell.y, cell.x) { continue }
+    tally.add(twin_color == color)
+  }
+
+  tally
+}
+
+fn Tally.add(edit self, is_right: Bool) {
+  if is_right { @right += 1 } else { @wrong += 1 }
+}

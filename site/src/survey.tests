@@ -1,0 +1,27 @@
+import ./floor { read_motif }
+import ./grid { Grid }
+import ./symmetry { Pivot }
+
+fn tiles(picture: Str) -> Map<Cell, Color> { read_motif(picture, Cell { x: 0, y: 0 }) }
+
+test "each pair of excavated tiles counts once as evidence" {
+  expect evidence(:mirror(:upright(5)), tiles("rb.gr")) == Tally { right: 1, wrong: 1 }
+  expect evidence(:repeat(-2, 0), tiles("rbrbb")) == Tally { right: 2, wrong: 1 }
+  expect evidence(:repeat(9, 0), tiles("rbrbb")) == Tally {}
+  turn = Symmetry.quarter_turn(Pivot { x: 2, y: 2 })
+  expect evidence(turn, tiles("rr\nrb")) == Tally { right: 2, wrong: 2 }
+}
+
+test "a disputed cell is neither drawn nor a gap" {
+  // The top row comes to "r?  r?  r?", where each ? is both blue and gold.
+  survey = Survey(Spread(Grid { columns: 2, rows: 1 }, tiles("rb   g"), [:repeat(4, 0)]))
+  expect survey.drawn() == 5 and survey.percent_drawn() == 10 and survey.gaps() == 44
+  expect survey.clashes().map(reading => reading.cell.x) == [1, 5, 9]
+  expect survey.gaps_under(Slab { column: 1, row: 0 }) == 22
+}
+
+test "a new trench is checked against what was drawn on it" {
+  survey = Survey(Spread(Grid { columns: 2, rows: 1 }, tiles("rbg"), [:mirror(:upright(10))]))
+  expect survey.check(Slab { column: 1, row: 0 }, tiles("rbg..vvvbr"))
+    == Tally { right: 2, wrong: 1 }
+}

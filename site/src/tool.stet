@@ -1,0 +1,69 @@
+// The tools, and what each one would do at a place on the floor. A pointer can be anywhere, so this
+// is where it's snapped to the nearest symmetry that fits the grid.
+import ./dig { Mark }
+import ./grid { Cell, Grid, Point, Slab }
+import ./symmetry { Pivot, Symmetry }
+
+pub table Tool | label: Str {
+  dig          | "Dig"
+  look         | "Look"
+  upright      | "Upright mirror"
+  level        | "Level mirror"
+  falling      | "Falling mirror"
+  rising       | "Rising mirror"
+  half_turn    | "Half turn"
+  quarter_turn | "Quarter turn"
+  repeat       | "Repeat"
+}
+
+// A place in tiles from the floor's top left corner.
+pub data Spot { x: F64, y: F64 }
+
+pub type Aim = slab(Slab) | cell(Cell) | repeat_start(Cell) | mark(Mark)
+
+pub fn Spot.cell(self) -> Cell { Cell { x: whole(@x.floor()), y: whole(@y.floor()) } }
+
+// `anchor` is the cell where a repeat was begun. Nothing is aimed at from off the floor.
+pub fn Tool.aim(self, spot: Spot, grid: Grid, anchor: Cell?) -> Aim? {
+  cell = spot.cell()
+  if not grid.has(cell) { return none }
+  (x, y) = (spot.x, spot.y)
+  symmetry: Symmetry = match self {
+    :dig => return :slab(cell.slab())
+    :look => return :cell(cell)
+    :repeat => return aim_repeat(anchor else cell, cell)
+    :upright => :mirror(:upright(whole(2.0 * x)))
+    :level => :mirror(:level(whole(2.0 * y)))
+    :falling => :mirror(:falling(whole(y - x)))
+    :rising => :mirror(:rising(whole(x + y)))
+    :half_turn => :half_turn(Point { x: whole(2.0 * x), y: whole(2.0 * y) })
+    :quarter_turn => :quarter_turn(nearest_pivot(spot))
+  }
+
+  :mark(Mark { symmetry, at: cell })
+}
+
+fn aim_repeat(from: Cell, to: Cell) -> Aim {
+  if from == to { return :repeat_start(from) }
+  :mark(Mark { symmetry: :repeat(to.x - from.x, to.y - from.y), at: from })
+}
+
+// The cells' middles and corners are where the diagonals cross, so this rounds along those.
+fn nearest_pivot(spot: Spot) -> Pivot {
+  (sum, drop) = (whole(spot.x + spot.y), whole(spot.y - spot.x))
+  Pivot { x: sum - drop, y: sum + drop }
+}
+
+// The limits are far beyond the edge of any floor.
+fn whole(number: F64) -> Int { number.round().to_int_clamped(-1000, 1000) }
+
+// The tool that marks a symmetry.
+pub table Tool.for_symmetry(symmetry: Symmetry) -> Tool {
+  :mirror(:upright(_)) => :upright
+  :mirror(:level(_))   => :level
+  :mirror(:falling(_)) => :falling
+  :mirror(:rising(_))  => :rising
+  :half_turn(_)        => :half_turn
+  :quarter_turn(_)     => :quarter_turn
+  :repeat(_, _)        => :repeat
+}

@@ -1,0 +1,32 @@
+const lot = Grid { columns: 5, rows: 3 }
+
+fn aimed(tool: Tool, x: F64, y: F64, anchor: Cell? = none) -> Symmetry? {
+  :mark(mark) = try tool.aim(Spot { x, y }, lot, anchor) else return none
+  mark.symmetry
+}
+
+test "a mirror snaps to the nearest line that fits the grid" {
+  expect aimed(:upright, 12.4, 3.0) == Symmetry.mirror(:upright(25))
+  expect aimed(:upright, 12.2, 3.0) == Symmetry.mirror(:upright(24))
+  expect aimed(:level, 1.0, 7.6) == Symmetry.mirror(:level(15))
+  expect aimed(:falling, 9.6, 2.4) == Symmetry.mirror(:falling(-7))
+  expect aimed(:rising, 9.6, 2.3) == Symmetry.mirror(:rising(12))
+}
+
+test "a half turn may sit on an edge, but a quarter turn moves to a middle or a corner" {
+  expect aimed(:half_turn, 3.1, 2.5) == Symmetry.half_turn(Point { x: 6, y: 5 })
+  expect aimed(:quarter_turn, 3.1, 2.5) == Symmetry.quarter_turn(Pivot { x: 7, y: 5 })
+  expect aimed(:quarter_turn, 3.1, 2.2) == Symmetry.quarter_turn(Pivot { x: 6, y: 4 })
+}
+
+test "a repeat needs two different cells" {
+  expect aimed(:repeat, 3.5, 2.5) is none
+  expect aimed(:repeat, 3.5, 2.5, anchor: Cell { x: 3, y: 2 }) is none
+  expect aimed(:repeat, 3.5, 2.5, anchor: Cell { x: 9, y: 1 }) == Symmetry.repeat(-6, 1)
+}
+
+test "a tool aims at something exactly when it's over the floor" (tool: Tool, x: i8, y: i8) {
+  spot = Spot { x: F64(x) / 4.0, y: F64(y) / 4.0 }
+  expect (tool.aim(spot, lot, none) is not none) == (0 <= x < 100 and 0 <= y < 60)
+  if aimed(tool, spot.x, spot.y) is some(symmetry) { expect Tool.for_symmetry(symmetry) == tool }
+}
