@@ -32,6 +32,38 @@ body { background: #1d1a19 }
 h1 { margin-right: auto; color: var(--gold); font-size: 1.7rem; line-height: 1.1 }
 h1 span { color: var(--chalk); font-size: 1.15rem; font-style: italic; font-weight: 400; letter-spacing: 0 }
 
+/* The tools */
+.toolbar { display: flex; flex-wrap: wrap; justify-content: center; gap: 0.5rem }
+.toolbar > div { display: flex; gap: 2px; padding: 3px; border-radius: 11px; background: var(--panel) }
+
+.tool {
+  display: flex;
+  flex-direction: column;
+  align-items: center;
+  gap: 0.2rem;
+  min-width: 4rem;
+  padding: 0.45rem 0.55rem 0.3rem;
+  border-radius: 8px;
+  font-size: 0.75rem;
+  white-space: nowrap;
+}
+
+.tool:hover { background: #37322e }
+.tool[aria-pressed="true"] { background: #4b433b; box-shadow: inset 0 0 0 2px var(--gold) }
+.tool svg { width: 1.5rem; height: 1.5rem }
+
+svg:is(.mirror, .turn, .repeat) {
+  fill: none;
+  stroke: currentColor;
+  stroke-width: 1.8;
+  stroke-linecap: round;
+  stroke-linejoin: round;
+}
+
+.mirror { color: #7fe3f0 }
+.turn { color: #d3b1ff }
+.repeat { color: #c8f56e }
+
 /* The board */
 .stage { flex: 1; display: grid; place-items: center; min-height: 0; container-type: size }
 
@@ -69,5 +101,6 @@ h2 { font: 600 1.5rem/1.2 var(--font-heading) }
   .stage { flex: none; container-type: normal }
   #board { width: min(100%, 75dvh * var(--shape)) }
   h1 span { display: block; font-size: 0.85rem }
+  .toolbar { gap: 0.25rem }
   .caption { height: 4.5em; font-size: 0.9rem }
 }

@@ -1,7 +1,7 @@
 import ./board { Board }
 import ./game
-import ./survey
-import ./tool
+import ./hand
+import ./toolbar { Toolbar }
 
 view Page() {
   <div class="game dark">
@@ -9,8 +9,9 @@ view Page() {
       <h1>"Mosaic " <span>"under the parking lot"</span></h1>
     </header>
     <main>
+      <Toolbar/>
       <div class="stage"><Board/></div>
-      <p class="caption" role="status">{game.news}</p>
+      <p class="caption" role="status">{hand.caption}</p>
     </main>
     <aside>
       <hgroup>
@@ -19,6 +20,8 @@ view Page() {
       </hgroup>
       <dl class="figures">
         <div><dt>"Slabs left"</dt><dd id="slabs-left">"{game.dig.slabs_left()}"</dd></div>
+        <div><dt>"Drawn"</dt><dd id="drawn">"{game.survey.percent_drawn()}%"</dd></div>
+        <div><dt>"Clashes"</dt><dd id="clashes">"{game.survey.clashes().size}"</dd></div>
       </dl>
     </aside>
   </div>

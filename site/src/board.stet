@@ -1,24 +1,21 @@
 // The canvas, and the pointer's events on it.
 import browser
 import ./game
-import ./grid { Cell, Slab }
+import ./hand
 import ./paint/pen { margin }
 import ./paint/scene { Scene, paint }
-
-var aimed_slab: Slab? = none
+import ./tool { Spot }
 
 live width = F64(game.grid.width()) + 2.0 * margin
 live height = F64(game.grid.height()) + 2.0 * margin
 
-fn slab_at(event: PointerEvent) -> Slab {
-  x = (event.x / event.width * @width - margin).floor().to_int_clamped(-1, 99)
-  y = (event.y / event.height * @height - margin).floor().to_int_clamped(-1, 99)
-  Cell { x, y }.slab()
+fn spot_of(event: PointerEvent) -> Spot {
+  Spot { x: event.x / event.width * @width - margin, y: event.y / event.height * @height - margin }
 }
 
 pub view Board() {
   var shown_width = 0
-  live scene = Scene { dig: game.dig, aimed_slab: @aimed_slab }
+  live scene = Scene { dig: game.dig, survey: hand.shown, aim: hand.aim }
 
   task repaint {
     restart on @scene, @shown_width
@@ -33,8 +30,14 @@ pub view Board() {
     aria-label="The parking lot"
     style.--shape={@width / @height}
     on.mount={ResizeObserver(_ => @shown_width = element.client_width).observe(element)}
-    on.pointermove={@aimed_slab = slab_at(event)}
-    on.pointerleave={@aimed_slab = none}
-    on.click={game.lift(slab_at(event))}
+    on.pointerdown={if event.button == 0 { hand.press_at(spot_of(event), event.id) }}
+    on.pointermove={hand.move_to(spot_of(event))}
+    on.pointerup={hand.release_at(spot_of(event))}
+    // A finger leaves as soon as it's lifted, but what it tapped should stay in view.
+    on.pointerleave={if not event.touch { hand.leave() }}
+    on.pointercancel={
+      hand.cancel()
+      hand.leave()
+    }
   ></canvas>
 }

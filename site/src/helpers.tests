@@ -16,7 +16,16 @@ pub fn Player.click(self, x: F64, y: F64) {
   @tab.pointer_up()
 }
 
+pub fn Player.mark(self, tool: Str, x: F64, y: F64) {
+  @tab.click(tool)
+  @click(x, y)
+}
+
+// The slabs left, the share that's drawn and the clashes.
+pub fn Player.figures(self) -> Text { @text(".figures dd") }
+
 pub fn Player.dig(self, column: Int, row: Int) {
+  @tab.click("Dig")
   @click(F64(column) * 5.0 + 2.5, F64(row) * 5.0 + 2.5)
 }
 

@@ -1,5 +1,9 @@
 // How the page names things. Rows and columns are counted from 1, as they are on the curb.
-import ./dig { Refusal }
+import ./dig { Dig, Refusal }
+import ./grid { Cell, Slab, slab_side }
+import ./survey { Survey, Tally }
+import ./symmetry { Symmetry }
+import ./tool { Aim, Tool }
 
 pub fn trench_letter(index: Int) -> Text { "{Char(u8(65 + index))}" }
 
@@ -8,4 +12,77 @@ pub table refusal(reason: Refusal) -> Str {
   :already_open => "That trench is already open."
   :under_car    => "A car is parked on that slab, and nobody can find its owner."
   :permit_spent => "The permit allows no more slabs."
+}
+
+pub table how_to_use(tool: Tool) -> Str {
+  :dig                                      => "Choose a slab to lift. It can't be put back."
+  :look                                     => "Point at any cell to see where its color comes from."
+  :upright or :level or :falling or :rising => "Slide the mirror over the floor, and click to mark it."
+  :half_turn or :quarter_turn               => "Find the point that the pattern turns on, and click to mark it."
+  :repeat                                   => "Drag from a tile to its twin in the next copy of the pattern, or click each in turn."
+}
+
+pub fn place(cell: Cell) -> Text { "column {cell.x + 1}, row {cell.y + 1}" }
+
+// A distance in half tiles, as the curb would number it: 13 is the middle of the thirteenth tile,
+// and 13½ is its far edge.
+fn curb_number(halves: Int) -> Text { "{(halves + 1) / 2}{if halves % 2 == 0 { "½" } else { "" }}" }
+
+fn point(x: Int, y: Int) -> Text { "column {curb_number(x)}, row {curb_number(y)}" }
+
+pub fn name(symmetry: Symmetry) -> Text {
+  position = match symmetry {
+    :mirror(:upright(x)) => "on column {curb_number(x)}"
+    :mirror(:level(y)) => "on row {curb_number(y)}"
+    :mirror(:falling(drop)) => "from {place(Cell { x: max(0, -drop), y: max(0, drop) })}"
+    :mirror(:rising(sum)) => "where column + row = {sum + 1}"
+    :half_turn(center) => "on {point(center.x, center.y)}"
+    :quarter_turn(pivot) => "on {point(pivot.x, pivot.y)}"
+    :repeat(right, down) => distance(right, down)
+  }
+
+  "{Tool.for_symmetry(symmetry).label} {position}"
+}
+
+fn distance(right: Int, down: Int) -> Text {
+  across = "{right.abs()} {if right > 0 { "right" } else { "left" }}"
+  along = "{down.abs()} {if down > 0 { "down" } else { "up" }}"
+  if down == 0 { across } else if right == 0 { along } else { "{across}, {along}" }
+}
+
+pub fn evidence(pairs: Tally) -> Text {
+  total = (pairs.right + pairs.wrong).with_noun("pair", "pairs")
+  if pairs.wrong > 0 { return "It fails on {pairs.wrong} of {total} of dug tiles" }
+  if pairs.right > 0 { "It fits {total} of dug tiles" } else { "It pairs up no dug tiles yet" }
+}
+
+pub fn lifted(trench: Int, predictions: Tally) -> Text {
+  opened = "Trench {trench_letter(trench)} is open."
+  total = (predictions.right + predictions.wrong).with_noun("prediction", "predictions")
+  if predictions.wrong > 0 {
+    return "{opened} It disproves {predictions.wrong} of {total}."
+  }
+
+  if predictions.right > 0 { "{opened} It confirms {total}." } else { opened }
+}
+
+// What the tool would do where it's pointing. `shown` already has any symmetry that's being tried.
+pub fn prospect(aim: Aim, dig: Dig, shown: Survey) -> Text {
+  match aim {
+    :slab(slab) => slab_prospect(slab, dig, shown)
+    :cell(cell) => place(cell)
+    :repeat_start(cell) => "A repeat from {place(cell)}. Which tile is its twin?"
+    :mark(mark) => {
+      fit = evidence(survey.evidence(mark.symmetry, shown.spread.dug))
+      clashes = shown.clashes().size.with_noun("clash", "clashes")
+      "{name(mark.symmetry)}. {fit}, and leaves {shown.percent_drawn()}% drawn with {clashes}."
+    }
+  }
+}
+
+fn slab_prospect(slab: Slab, dig: Dig, shown: Survey) -> Text {
+  if dig.refusal(slab) is some(reason) { return refusal(reason) }
+  gaps = shown.gaps_under(slab)
+  tested = (slab_side * slab_side - gaps).with_noun("predicted cell", "predicted cells")
+  "Lifting this slab would fill {gaps.with_noun("blank cell", "blank cells")} and test {tested}."
 }

@@ -1,13 +1,16 @@
 // Paints the whole board, from the ground up.
 import browser
 import ../dig { Dig }
-import ../grid { Slab, slab_side }
+import ../grid { Cell, slab_side }
+import ../survey { Survey }
+import ../tool { Aim }
 import ../words
 import ./lot
+import ./marks
 import ./pen { Pen, chalk, margin, stroke_edged }
 import ./tiles
 
-pub data Scene { dig: Dig, aimed_slab: Slab? }
+pub data Scene { dig: Dig, survey: Survey, aim: Aim? }
 
 pub fn paint(canvas: HTMLCanvasElement, scene: Scene) {
   grid = scene.dig.site.floor.grid
@@ -22,8 +25,10 @@ pub fn paint(canvas: HTMLCanvasElement, scene: Scene) {
   pen.translate(margin, margin)
 
   paint_pavement(pen, scene.dig)
+  paint_predictions(pen, scene.survey)
   paint_trenches(pen, scene.dig)
-  if scene.aimed_slab is some(slab) { paint_aimed_slab(pen, slab, scene.dig.refusal(slab) is none) }
+  for i, mark in scene.dig.marks { marks.paint_mark(pen, mark, "{i + 1}", grid) }
+  if scene.aim is some(aim) { paint_aim(pen, aim, scene.dig) }
 }
 
 fn paint_pavement(pen: Pen, dig: Dig) {
@@ -34,6 +39,14 @@ fn paint_pavement(pen: Pen, dig: Dig) {
   for number, car in dig.site.cars { lot.paint_car(pen, car, number) }
 }
 
+fn paint_predictions(pen: Pen, survey: Survey) {
+  for reading in survey.readings {
+    if reading.dug is none and reading.color() is some(color) {
+      tiles.paint_prediction(pen, reading.cell, color)
+    }
+  }
+}
+
 fn paint_trenches(pen: Pen, dig: Dig) {
   for cell, color in dig.excavated() { tiles.paint_stone(pen, cell, color) }
   trenches = dig.trenches()
@@ -41,11 +54,17 @@ fn paint_trenches(pen: Pen, dig: Dig) {
   for i, slab in trenches { tiles.paint_trench_tag(pen, slab, words.trench_letter(i)) }
 }
 
-fn paint_aimed_slab(pen: Pen, slab: Slab, can_lift: Bool) {
-  if not can_lift { return }
+fn paint_aim(pen: Pen, aim: Aim, dig: Dig) {
+  match aim {
+    :slab(slab) => paint_frame(pen, slab.corner(), slab_side, dig.refusal(slab) is none)
+    :cell(cell) => paint_frame(pen, cell, 1, true)
+    :repeat_start(cell) => marks.paint_repeat_start(pen, F64(cell.x) + 0.5, F64(cell.y) + 0.5)
+    :mark(mark) => marks.paint_mark(pen, mark, "", dig.site.floor.grid)
+  }
+}
+
+fn paint_frame(pen: Pen, corner: Cell, side: Int, is_allowed: Bool) {
   pen.begin_path()
-  pen.round_rect(slab.corner().x, slab.corner().y, slab_side, slab_side, 0.15)
-  pen.fill_style = "rgb(255 248 231 / 0.16)"
-  pen.fill()
-  stroke_edged(pen, chalk, 0.14)
+  pen.round_rect(corner.x, corner.y, side, side, 0.15)
+  if is_allowed { stroke_edged(pen, chalk, 0.13) } else { stroke_edged(pen, "#8d857a", 0.05) }
 }

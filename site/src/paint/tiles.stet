@@ -24,6 +24,12 @@ pub fn paint_stone(pen: Pen, cell: Cell, color: Color) {
   pen.fill()
 }
 
+// A prediction is a smaller square, dabbed on the pavement, so that it's never taken for a stone.
+pub fn paint_prediction(pen: Pen, cell: Cell, color: Color) {
+  pen.fill_style = css_color(color)
+  fill_rounded(pen, F64(cell.x) + 0.16, F64(cell.y) + 0.16, 0.68, 0.68, 0.16)
+}
+
 // The shadow that the pavement casts into a trench, and the string that's pegged round it.
 pub fn paint_trench_edge(pen: Pen, slab: Slab, trenches: [Slab]) {
   (x, y) = (F64(slab.corner().x), F64(slab.corner().y))

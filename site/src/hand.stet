@@ -1,0 +1,95 @@
+// The tool that the player holds, where it's pointing, and the gesture that's under way.
+import ./game
+import ./grid { Cell }
+import ./spread { Spread }
+import ./survey { Survey }
+import ./symmetry { Symmetry }
+import ./tool { Aim, Spot, Tool }
+import ./words
+
+// A press acts when it's let go, so that a finger can slide a mirror into place first.
+data Press { pointer: Int, first_aim: Aim?, began_repeat: Bool }
+
+pub var tool = Tool.dig
+var spot: Spot? = none
+var anchor: Cell? = none
+var press: Press? = none
+
+pub live aim: Aim? = if @spot is some(spot) { @tool.aim(spot, game.grid, @anchor) } else { none }
+
+// The symmetry that a click would add.
+live trial: Symmetry? = match @aim {
+  some(:mark(mark)) if not game.dig.is_marked(mark.symmetry) => mark.symmetry
+  else => none
+}
+
+// The board shows the floor as it would be with that symmetry marked.
+pub live shown: Survey = match @trial {
+  some(symmetry) => {
+    Survey(Spread(game.grid, game.dig.excavated(), game.dig.symmetries() + [symmetry]))
+  }
+  none => game.survey
+}
+
+pub live caption: Text = if not game.news.is_empty() {
+  game.news
+} else if @aim is some(aim) {
+  words.prospect(aim, game.dig, @shown)
+} else {
+  words.how_to_use(@tool)
+}
+
+pub fn pick(tool: Tool) {
+  @tool = tool
+  game.clear_news()
+  cancel()
+}
+
+pub fn cancel() {
+  @press = none
+  @anchor = none
+}
+
+// The news of a move stays up until the pointer has gone on to something else.
+pub fn move_to(spot: Spot) {
+  before = @aim
+  @spot = spot
+  if @aim != before { game.clear_news() }
+}
+
+pub fn leave() { @spot = none }
+
+pub fn press_at(spot: Spot, pointer: Int) {
+  // A second finger means a pinch, and not a move.
+  if @press is some(press) and press.pointer != pointer { return cancel() }
+  move_to(spot)
+  began_repeat = @anchor is none and @aim is some(:repeat_start(_))
+  if began_repeat { @anchor = spot.cell() }
+  @press = Press { pointer, first_aim: @aim, began_repeat }
+}
+
+pub fn release_at(spot: Spot) {
+  ended = @press.take() else return
+  move_to(spot)
+  match @aim {
+    none => cancel()
+    // A slab can't be put back, so a press that slides off it lifts nothing.
+    some(:slab(_)) if @aim != ended.first_aim => {}
+    // A click on one tile waits for a second click on its twin.
+    some(:repeat_start(_)) if ended.began_repeat => {}
+    some(_) => use_tool()
+  }
+}
+
+fn use_tool() {
+  match @aim else return {
+    :slab(slab) => game.lift(slab)
+    :cell(_) => game.clear_news()
+    :repeat_start(cell) => @anchor = if @anchor is none { cell } else { none }
+    :mark(mark) => {
+      // Otherwise the next preview would cover up what this mark has done.
+      pick(:look)
+      game.add_mark(mark)
+    }
+  }
+}
