@@ -7,6 +7,7 @@
   --radius: 8px;
   --chalk: #fff8e7;
   --gold: #e4a83a;
+  --alarm: #ff4f9a;
   --panel: #292523;
   --rule: #443e39;
 }
@@ -95,6 +96,17 @@ h2 { font: 600 1.5rem/1.2 var(--font-heading) }
 .figures > div { flex: 1; display: flex; flex-direction: column-reverse; text-align: center }
 .figures dt { color: var(--muted-foreground); font-size: 0.8rem }
 .figures dd { font: 600 1.6rem/1.2 var(--font-heading); font-variant-numeric: lining-nums }
+
+.alarm { color: var(--alarm) }
+
+aside section { display: flex; flex-direction: column; gap: 0.4rem; font-size: 0.875rem }
+aside section > header { display: flex; align-items: center }
+aside h3 { margin-right: auto; font-size: 0.95rem }
+aside ul { margin: 0; padding: 0; list-style: none }
+
+.clash-card { padding: 0.4rem 0.75rem 0.7rem; border: 1px solid var(--alarm); border-radius: 8px }
+.clash-card li { display: flex; align-items: center; gap: 0.5rem }
+.swatch { flex: none; width: 0.9rem; height: 0.9rem; border: 1px solid #8d857a; border-radius: 3px }
 
 @media (max-width: 56rem) {
   .game { grid-template: "header" "main" "aside" / minmax(0, 1fr); height: auto; padding: 0.6rem }

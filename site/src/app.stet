@@ -1,4 +1,5 @@
 import ./board { Board }
+import ./clash_card { ClashCard }
 import ./game
 import ./hand
 import ./toolbar { Toolbar }
@@ -21,8 +22,11 @@ view Page() {
       <dl class="figures">
         <div><dt>"Slabs left"</dt><dd id="slabs-left">"{game.dig.slabs_left()}"</dd></div>
         <div><dt>"Drawn"</dt><dd id="drawn">"{game.survey.percent_drawn()}%"</dd></div>
-        <div><dt>"Clashes"</dt><dd id="clashes">"{game.survey.clashes().size}"</dd></div>
+        <div>
+          <dt>"Clashes"</dt><dd class.alarm={game.clashes.size > 0}>"{game.clashes.size}"</dd>
+        </div>
       </dl>
+      <ClashCard/>
     </aside>
   </div>
 }

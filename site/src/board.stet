@@ -15,7 +15,13 @@ fn spot_of(event: PointerEvent) -> Spot {
 
 pub view Board() {
   var shown_width = 0
-  live scene = Scene { dig: game.dig, survey: hand.shown, aim: hand.aim }
+  live scene = Scene {
+    dig: game.dig,
+    survey: hand.shown,
+    aim: hand.aim,
+    misfits: hand.misfits,
+    traced: hand.traced,
+  }
 
   task repaint {
     restart on @scene, @shown_width

@@ -1,6 +1,7 @@
 // The dig that's being played, and the moves that change it.
 import ./dig { Dig, Mark }
-import ./grid { Slab }
+import ./grid { Cell, Slab }
+import ./reading { Reading }
 import ./survey { Survey, evidence }
 import ./villa
 import ./words
@@ -12,6 +13,18 @@ pub var news = ""
 
 pub live grid = @dig.site.floor.grid
 pub live survey = Survey(@dig.spread())
+pub live clashes = @survey.clashes()
+
+// One clash at a time is traced in full, and the player can step through them.
+var clash_steps = 0
+pub live clash_index = @clash_steps.floor_mod(max(1, @clashes.size))
+pub live featured_clash: Reading? = @clashes.get(@clash_index)
+
+pub fn step_clash(by: Int) { @clash_steps = @clash_index + by }
+
+pub fn feature_clash_at(cell: Cell) {
+  @clash_steps = @clashes.find_where(clash => clash.cell == cell) else return
+}
 
 pub fn clear_news() { @news = "" }
 

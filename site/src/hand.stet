@@ -1,6 +1,7 @@
 // The tool that the player holds, where it's pointing, and the gesture that's under way.
 import ./game
 import ./grid { Cell }
+import ./reading { Reading, read }
 import ./spread { Spread }
 import ./survey { Survey }
 import ./symmetry { Symmetry }
@@ -23,18 +24,33 @@ live trial: Symmetry? = match @aim {
   else => none
 }
 
-// The board shows the floor as it would be with that symmetry marked.
-pub live shown: Survey = match @trial {
+// The floor as it would be with that symmetry marked.
+live tried: Survey = match @trial {
   some(symmetry) => {
     Survey(Spread(game.grid, game.dig.excavated(), game.dig.symmetries() + [symmetry]))
   }
   none => game.survey
 }
 
+// Most places that a mirror slides past are wrong, and their clashes would bury the pattern that
+// the player is aiming by. So the board previews only a trial that fits, and crosses the misfits of
+// any other.
+live does_trial_fit = @tried.clash_count() == game.clashes.size
+pub live shown: Survey = if @does_trial_fit { @tried } else { game.survey }
+pub live misfits: List<Cell> = @trial.map(symmetry => game.survey.misfits(symmetry)) else []
+
+// The cell whose colors are traced back to their sources. The one that was just clicked to make a
+// mark wasn't chosen for that, so it waits until the news of the mark has gone.
+pub live traced: Reading? = match @aim {
+  some(:cell(cell)) if game.news.is_empty() => read(game.survey.spread, cell)
+  some(:mark(_)) => none
+  else => game.featured_clash
+}
+
 pub live caption: Text = if not game.news.is_empty() {
   game.news
 } else if @aim is some(aim) {
-  words.prospect(aim, game.dig, @shown)
+  words.prospect(aim, game.dig, @tried)
 } else {
   words.how_to_use(@tool)
 }
@@ -84,7 +100,10 @@ pub fn release_at(spot: Spot) {
 fn use_tool() {
   match @aim else return {
     :slab(slab) => game.lift(slab)
-    :cell(_) => game.clear_news()
+    :cell(cell) => {
+      game.clear_news()
+      game.feature_clash_at(cell)
+    }
     :repeat_start(cell) => @anchor = if @anchor is none { cell } else { none }
     :mark(mark) => {
       // Otherwise the next preview would cover up what this mark has done.

@@ -31,9 +31,11 @@ pub fn Player.dig(self, column: Int, row: Int) {
 
 pub fn Player.text(self, selector: Str) -> Text { @tab.texts(css(selector)).join("|") }
 
-// The letter of the stone color that's painted at a place, or "_" if it's anything else.
+// The letter of the stone color that's painted at a place, "!" for the pink of a clash, or "_"
+// for anything else.
 pub fn Player.paint_at(self, x: F64, y: F64) -> Text {
   seen = @tab.color_at(css("#board"), @pixel(x), @pixel(y))
+  if seen.r > 245 and seen.g < 90 and 140 < seen.b < 170 { return "!" }
   color = Color.all.first_where(
     it => (it.r - seen.r).abs() <= 12
       and (it.g - seen.g).abs() <= 12

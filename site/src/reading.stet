@@ -3,7 +3,7 @@ import ./color { Color }
 import ./grid { Cell }
 import ./spread { Spread, Tile }
 
-pub data Prediction { color: Color, source: Cell }
+pub data Prediction { color: Color, source: Cell, steps: Size }
 
 // An excavated tile counts among its own cell's predictions, with itself as the source.
 pub data Reading { cell: Cell, dug: Color?, predictions: List<Prediction> }
@@ -32,7 +32,7 @@ pub fn read(spread: Spread, cell: Cell) -> Reading {
   var predictions = List<Prediction>()
   for color in Color.all {
     if spread.leads.get(Tile { cell, color }) is some(lead) {
-      predictions.push(Prediction { color, source: lead.source })
+      predictions.push(Prediction { color, source: lead.source, steps: lead.steps })
     }
   }
 

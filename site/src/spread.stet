@@ -110,13 +110,20 @@ fn pass_on(edit leads: Map<Tile, Lead>, tile: Tile, symmetries: [Symmetry], grid
   }
 }
 
-// The cells by which a prediction came, from its source to the tile itself.
-pub fn Spread.trail(self, tile: Tile) -> List<Cell> {
+// Which of the symmetries carried a prediction from its source, by their places in the list.
+pub fn Spread.carriers(self, tile: Tile) -> List<Int> {
   require @leads.has(tile)
 
-  lead = @leads[tile]
-  if lead.steps == 0 { return [tile.cell] }
-  @trail(Tile { cell: lead.previous, color: tile.color }) + [tile.cell]
+  var carriers = List<Int>(), cell = tile.cell
+  for _ in 0..@leads[tile].steps {
+    previous = @leads[Tile { cell, color: tile.color }].previous
+    carrier = @symmetries.find_where(symmetry => symmetry.links(previous, cell))
+      else panic("every lead is founded on a symmetry")
+    if not carriers.has(carrier) { carriers.push(carrier) }
+    cell = previous
+  }
+
+  carriers.sorted()
 }
 
 // A theory that's true of the floor never predicts a wrong color, so it never clashes either.

@@ -1,6 +1,6 @@
 import ./grid { Point }
 import ./symmetry { Pivot }
-import ./reading { Prediction, read }
+import ./reading { read }
 
 const yard = Grid { columns: 2, rows: 1 }
 
@@ -64,23 +64,24 @@ test "a repeat carries a tile both ways, as far as the walls" {
     == Set.of([at(1, 1), at(4, 1), at(7, 1)])
 }
 
-test "a trail leads from the source through each symmetry" {
-  mirrors: List<Symmetry> = [:mirror(:upright(10)), :mirror(:level(5))]
-  spread = Spread(yard, Map.of_pairs([(at(1, 0), Color.red)]), mirrors)
-  expect spread.trail(Tile { cell: at(8, 4), color: :red }) == [at(1, 0), at(8, 0), at(8, 4)]
+test "a prediction knows which symmetries carried it" {
+  symmetries: List<Symmetry> = [:mirror(:upright(10)), :repeat(0, 1), :mirror(:level(5))]
+  spread = Spread(yard, Map.of_pairs([(at(1, 0), Color.red)]), symmetries)
+  expect spread.carriers(Tile { cell: at(8, 4), color: :red }) == [0, 2]
+  expect spread.carriers(Tile { cell: at(1, 2), color: :red }) == [1]
+  expect spread.carriers(Tile { cell: at(1, 0), color: :red }).is_empty()
 }
 
 test "a clash names both sources, and leaves the excavated tiles as they are" {
   dug = Map.of_pairs([(at(0, 0), Color.red), (at(8, 0), Color.blue)])
   spread = Spread(yard, dug, [:repeat(4, 0)])
-  both = [
-    Prediction { color: :red, source: at(0, 0) },
-    Prediction { color: :blue, source: at(8, 0) },
-  ]
+  both = [(Color.red, at(0, 0)), (Color.blue, at(8, 0))]
 
   between = read(spread, at(4, 0))
-  expect between.is_clash() and between.color() is none and between.predictions == both
+  expect between.is_clash() and between.color() is none
+  expect between.predictions.map(it => (it.color, it.source)) == both
 
   excavated = read(spread, at(8, 0))
-  expect excavated.is_clash() and excavated.color() == Color.blue and excavated.predictions == both
+  expect excavated.is_clash() and excavated.color() == Color.blue
+  expect excavated.predictions.map(it => (it.color, it.source)) == both
 }

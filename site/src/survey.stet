@@ -23,7 +23,28 @@ pub fn Survey.percent_drawn(self) -> Int { 100 * @drawn() / @readings.size }
 
 pub fn Survey.gaps(self) -> Int { @readings.count(reading => reading.predictions.is_empty()) }
 
-pub fn Survey.clashes(self) -> List<Reading> { @readings.filter(reading => reading.is_clash()) }
+pub fn Survey.clash_count(self) -> Int { @readings.count(reading => reading.is_clash()) }
+
+// Those with the shortest explanations come first.
+pub fn Survey.clashes(self) -> List<Reading> {
+  clashes = @readings.filter(reading => reading.is_clash())
+  clashes.sorted_by(clash => clash.predictions.sum(prediction => prediction.steps))
+}
+
+// The drawn cells that a symmetry would pair with a cell that's drawn in another color.
+pub fn Survey.misfits(self, symmetry: Symmetry) -> List<Cell> {
+  var misfits = Set<Cell>()
+  for reading in @readings {
+    color = reading.color() else continue
+    twin = symmetry.image(reading.cell)
+    if (read(@spread, twin).color() else color) != color {
+      misfits.add(reading.cell)
+      misfits.add(twin)
+    }
+  }
+
+  @spread.grid.cells().filter(cell => misfits.has(cell))
+}
 
 pub fn Survey.gaps_under(self, slab: Slab) -> Int {
   slab.cells().count(cell => read(@spread, cell).predictions.is_empty())

@@ -20,6 +20,11 @@ test "a disputed cell is neither drawn nor a gap" {
   expect survey.gaps_under(Slab { column: 1, row: 0 }) == 22
 }
 
+test "a misfit is either cell of a pair that's drawn in two colors" {
+  survey = Survey(Spread(Grid { columns: 2, rows: 1 }, tiles("rbg"), [:mirror(:upright(10))]))
+  expect survey.misfits(:repeat(7, 0)).map(cell => cell.x) == [0, 2, 7, 9]
+}
+
 test "a new trench is checked against what was drawn on it" {
   survey = Survey(Spread(Grid { columns: 2, rows: 1 }, tiles("rbg"), [:mirror(:upright(10))]))
   expect survey.check(Slab { column: 1, row: 0 }, tiles("rbg..vvvbr"))

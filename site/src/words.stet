@@ -1,6 +1,8 @@
 // How the page names things. Rows and columns are counted from 1, as they are on the curb.
 import ./dig { Dig, Refusal }
 import ./grid { Cell, Slab, slab_side }
+import ./reading { Prediction, Reading, read }
+import ./spread { Spread, Tile }
 import ./survey { Survey, Tally }
 import ./symmetry { Symmetry }
 import ./tool { Aim, Tool }
@@ -66,23 +68,39 @@ pub fn lifted(trench: Int, predictions: Tally) -> Text {
   if predictions.right > 0 { "{opened} It confirms {total}." } else { opened }
 }
 
-// What the tool would do where it's pointing. `shown` already has any symmetry that's being tried.
-pub fn prospect(aim: Aim, dig: Dig, shown: Survey) -> Text {
+// What the tool would do where it's pointing. `tried` already has any symmetry that's being tried.
+pub fn prospect(aim: Aim, dig: Dig, tried: Survey) -> Text {
   match aim {
-    :slab(slab) => slab_prospect(slab, dig, shown)
-    :cell(cell) => place(cell)
+    :slab(slab) => slab_prospect(slab, dig, tried)
+    :cell(cell) => account(read(tried.spread, cell), dig, tried.spread)
     :repeat_start(cell) => "A repeat from {place(cell)}. Which tile is its twin?"
     :mark(mark) => {
-      fit = evidence(survey.evidence(mark.symmetry, shown.spread.dug))
-      clashes = shown.clashes().size.with_noun("clash", "clashes")
-      "{name(mark.symmetry)}. {fit}, and leaves {shown.percent_drawn()}% drawn with {clashes}."
+      fit = evidence(survey.evidence(mark.symmetry, tried.spread.dug))
+      clashes = tried.clash_count().with_noun("clash", "clashes")
+      "{name(mark.symmetry)}. {fit}, and leaves {tried.percent_drawn()}% drawn with {clashes}."
     }
   }
 }
 
-fn slab_prospect(slab: Slab, dig: Dig, shown: Survey) -> Text {
+fn slab_prospect(slab: Slab, dig: Dig, tried: Survey) -> Text {
   if dig.refusal(slab) is some(reason) { return refusal(reason) }
-  gaps = shown.gaps_under(slab)
+  gaps = tried.gaps_under(slab)
   tested = (slab_side * slab_side - gaps).with_noun("predicted cell", "predicted cells")
   "Lifting this slab would fill {gaps.with_noun("blank cell", "blank cells")} and test {tested}."
+}
+
+fn account(reading: Reading, dig: Dig, spread: Spread) -> Text {
+  if reading.predictions.is_empty() { return "Nothing reaches {place(reading.cell)} yet." }
+  origins = reading.predictions.map(it => origin(it, reading.cell, dig, spread)).join("; ")
+  "{if reading.is_clash() { "A clash at" } else { "At" }} {place(reading.cell)}: {origins}."
+}
+
+// Where one of a cell's colors comes from.
+pub fn origin(prediction: Prediction, cell: Cell, dig: Dig, spread: Spread) -> Text {
+  Prediction { color, source, .. } = prediction
+  if source == cell { return "{color.name}, dug up here" }
+  trench = dig.trenches().find(source.slab()) else panic("a source is in a trench")
+  numbers = spread.carriers(Tile { cell, color }).map(index => "{index + 1}")
+  marks = "{if numbers.size == 1 { "mark" } else { "marks" }} {numbers.join(", ")}"
+  "{color.name}, from trench {trench_letter(trench)} ({place(source)}) by {marks}"
 }

@@ -1,16 +1,18 @@
 // Paints the whole board, from the ground up.
 import browser
 import ../dig { Dig }
-import ../grid { Cell, slab_side }
+import ../grid { Cell, Slab, slab_side }
+import ../reading { Reading }
 import ../survey { Survey }
 import ../tool { Aim }
 import ../words
+import ./clashes
 import ./lot
 import ./marks
 import ./pen { Pen, chalk, margin, stroke_edged }
 import ./tiles
 
-pub data Scene { dig: Dig, survey: Survey, aim: Aim? }
+pub data Scene { dig: Dig, survey: Survey, aim: Aim?, misfits: List<Cell>, traced: Reading? }
 
 pub fn paint(canvas: HTMLCanvasElement, scene: Scene) {
   grid = scene.dig.site.floor.grid
@@ -25,10 +27,22 @@ pub fn paint(canvas: HTMLCanvasElement, scene: Scene) {
   pen.translate(margin, margin)
 
   paint_pavement(pen, scene.dig)
-  paint_predictions(pen, scene.survey)
-  paint_trenches(pen, scene.dig)
+  paint_findings(pen, scene.dig, scene.survey)
+  for cell in scene.misfits { clashes.paint_misfit(pen, cell) }
   for i, mark in scene.dig.marks { marks.paint_mark(pen, mark, "{i + 1}", grid) }
+  if scene.traced is some(reading) { clashes.paint_sources(pen, reading) }
   if scene.aim is some(aim) { paint_aim(pen, aim, scene.dig) }
+}
+
+fn paint_findings(pen: Pen, dig: Dig, survey: Survey) {
+  // A few threads can lie over the tiles, but a tangle would hide them, so that goes underneath.
+  disputed = survey.clashes()
+  is_tangle = disputed.size > 16
+  if is_tangle { clashes.paint_threads(pen, disputed) }
+  paint_predictions(pen, survey)
+  paint_trenches(pen, dig)
+  if not is_tangle { clashes.paint_threads(pen, disputed) }
+  for clash in disputed { clashes.paint_clash(pen, clash) }
 }
 
 fn paint_pavement(pen: Pen, dig: Dig) {
@@ -56,15 +70,15 @@ fn paint_trenches(pen: Pen, dig: Dig) {
 
 fn paint_aim(pen: Pen, aim: Aim, dig: Dig) {
   match aim {
-    :slab(slab) => paint_frame(pen, slab.corner(), slab_side, dig.refusal(slab) is none)
-    :cell(cell) => paint_frame(pen, cell, 1, true)
+    :slab(slab) => paint_frame(pen, slab, dig.refusal(slab) is none)
+    :cell(_) => {}
     :repeat_start(cell) => marks.paint_repeat_start(pen, F64(cell.x) + 0.5, F64(cell.y) + 0.5)
     :mark(mark) => marks.paint_mark(pen, mark, "", dig.site.floor.grid)
   }
 }
 
-fn paint_frame(pen: Pen, corner: Cell, side: Int, is_allowed: Bool) {
+fn paint_frame(pen: Pen, slab: Slab, is_allowed: Bool) {
   pen.begin_path()
-  pen.round_rect(corner.x, corner.y, side, side, 0.15)
+  pen.round_rect(slab.corner().x, slab.corner().y, slab_side, slab_side, 0.15)
   if is_allowed { stroke_edged(pen, chalk, 0.13) } else { stroke_edged(pen, "#8d857a", 0.05) }
 }

@@ -1,0 +1,57 @@
+import test_tabs { css, open_tab, wait }
+import ./helpers { Player }
+
+with test_tabs
+
+// Row 8 is dug up from column 6 to 15 as "bb.ggr.#.r", and a repeat of 9 ties each end of the
+// trenches to the other. Rows 6 to 10 all disagree there, so columns 6, 15 and 24 clash in each.
+fn player_with_clashes() -> Player {
+  player = Player { tab: open_tab("/") }
+  player.mark("Repeat", 0.5, 13.5)
+  player.click(9.5, 13.5)
+  player.tab.hover(css("h1"))
+  wait(100ms)
+  player
+}
+
+test "a buried cell that's predicted in two colors shows both, and names both sources" {
+  player = player_with_clashes()
+  expect player.text(".alarm") == "15"
+  expect player.paint_at(23.35, 7.5) == "r" and player.paint_at(23.65, 7.5) == "b"
+  expect player.paint_at(23.5, 7.87) == "!"
+
+  player.click(23.5, 7.5)
+  red = "red, from trench A (column 15, row 8) by mark 1"
+  blue = "blue, from trench B (column 6, row 8) by mark 1"
+  expect player.text(".caption") == "A clash at column 24, row 8: {red}; {blue}."
+  expect player.text(".clash-card li") == "{red}|{blue}"
+}
+
+test "an excavated tile keeps its color when it's contradicted, and is flagged" {
+  player = player_with_clashes()
+  expect player.paint_at(5.25, 9.75) == "." and player.paint_at(5.87, 9.13) == "!"
+  expect player.paint_at(14.75, 9.8) == "g" and player.paint_at(14.87, 9.13) == "!"
+  expect player.paint_at(12.87, 9.13) != "!"
+}
+
+test "the clashes can be stepped through in either direction, and round the end" {
+  player = player_with_clashes()
+  expect player.text(".clash-card h3") == "Clash 1 of 15"
+  expect player.text(".clash-card li")
+    == "white, dug up here|gold, from trench A (column 15, row 6) by mark 1"
+  player.tab.click("Previous clash")
+  expect player.text(".clash-card h3") == "Clash 15 of 15"
+  player.tab.click("Next clash")
+  player.tab.click("Next clash")
+  expect player.text(".clash-card p")
+    == "The cell at column 15, row 6 can't be more than one of these."
+}
+
+test "a trial that doesn't fit crosses its misfits, and spreads nothing" {
+  player = Player { tab: open_tab("/") }
+  player.tab.click("Upright mirror")
+  player.point(12.0, 1.0)
+  wait(100ms)
+  expect player.paint_at(10.5, 7.5) == "!" and player.paint_at(5.5, 7.5) == "b"
+  expect player.paint_at(18.5, 7.5) == "_"
+}
