@@ -108,6 +108,12 @@ aside ul { margin: 0; padding: 0; list-style: none }
 .clash-card li { display: flex; align-items: center; gap: 0.5rem }
 .swatch { flex: none; width: 0.9rem; height: 0.9rem; border: 1px solid #8d857a; border-radius: 3px }
 
+.marks li { display: flex; align-items: center; gap: 0.5rem; padding: 0.3rem 0 }
+.marks li > div { flex: 1; line-height: 1.3 }
+.marks li > svg { flex: none; width: 1.3rem }
+.marks small { display: block }
+.marks small:not(.alarm) { color: var(--muted-foreground) }
+
 @media (max-width: 56rem) {
   .game { grid-template: "header" "main" "aside" / minmax(0, 1fr); height: auto; padding: 0.6rem }
   .stage { flex: none; container-type: normal }

@@ -1,7 +1,9 @@
+import widgets/tooltips
 import ./board { Board }
 import ./clash_card { ClashCard }
 import ./game
 import ./hand
+import ./mark_list { MarkList }
 import ./toolbar { Toolbar }
 
 view Page() {
@@ -26,7 +28,9 @@ view Page() {
           <dt>"Clashes"</dt><dd class.alarm={game.clashes.size > 0}>"{game.clashes.size}"</dd>
         </div>
       </dl>
+      <MarkList/>
       <ClashCard/>
     </aside>
+    <tooltips.Tooltips/>
   </div>
 }

@@ -16,7 +16,7 @@ fn player_with_clashes() -> Player {
 
 test "a buried cell that's predicted in two colors shows both, and names both sources" {
   player = player_with_clashes()
-  expect player.text(".alarm") == "15"
+  expect player.text(".figures .alarm") == "15"
   expect player.paint_at(23.35, 7.5) == "r" and player.paint_at(23.65, 7.5) == "b"
   expect player.paint_at(23.5, 7.87) == "!"
 

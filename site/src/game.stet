@@ -1,12 +1,16 @@
 // The dig that's being played, and the moves that change it.
+import extra/undo { History }
 import ./dig { Dig, Mark }
 import ./grid { Cell, Slab }
 import ./reading { Reading }
-import ./survey { Survey, evidence }
+import ./survey { Survey }
 import ./villa
 import ./words
 
 pub var dig = Dig(villa.rooms[0].site())
+
+// Only the marks can be undone, since a player can't unsee what was under a slab.
+pub var history = History<List<Mark>>.new()
 
 // What came of the latest move.
 pub var news = ""
@@ -44,6 +48,19 @@ pub fn add_mark(mark: Mark) {
     return
   }
 
-  @dig.marks.push(mark)
-  @news = "Marked. {words.evidence(evidence(mark.symmetry, @dig.excavated()))}."
+  @history.change(edit @dig.marks, marks => marks.push(mark))
+  @news = "Marked. That leaves {words.progress(@survey)}."
+}
+
+pub fn remove_mark(mark: Mark) {
+  @history.change(edit @dig.marks, marks => marks.retain(other => other != mark))
+  clear_news()
+}
+
+pub fn undo() {
+  if @history.undo(edit @dig.marks) { clear_news() }
+}
+
+pub fn redo() {
+  if @history.redo(edit @dig.marks) { clear_news() }
 }

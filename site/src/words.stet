@@ -58,6 +58,10 @@ pub fn evidence(pairs: Tally) -> Text {
   if pairs.right > 0 { "It fits {total} of dug tiles" } else { "It pairs up no dug tiles yet" }
 }
 
+pub fn progress(survey: Survey) -> Text {
+  "{survey.percent_drawn()}% drawn with {survey.clash_count().with_noun("clash", "clashes")}"
+}
+
 pub fn lifted(trench: Int, predictions: Tally) -> Text {
   opened = "Trench {trench_letter(trench)} is open."
   total = (predictions.right + predictions.wrong).with_noun("prediction", "predictions")
@@ -76,8 +80,7 @@ pub fn prospect(aim: Aim, dig: Dig, tried: Survey) -> Text {
     :repeat_start(cell) => "A repeat from {place(cell)}. Which tile is its twin?"
     :mark(mark) => {
       fit = evidence(survey.evidence(mark.symmetry, tried.spread.dug))
-      clashes = tried.clash_count().with_noun("clash", "clashes")
-      "{name(mark.symmetry)}. {fit}, and leaves {tried.percent_drawn()}% drawn with {clashes}."
+      "{name(mark.symmetry)}. {fit}, and leaves {progress(tried)}."
     }
   }
 }

@@ -1,0 +1,63 @@
+// The notebook's list of marks, each with the evidence for it.
+import icons { Icon }
+import ./dig { Mark }
+import ./game
+import ./survey { evidence }
+import ./tool { Tool }
+import ./toolbar { ToolIcon }
+import ./words
+
+pub view MarkList() {
+  <section class="marks" aria-label="Marks" tabindex="-1">
+    <header>
+      <h3>"Your theory"</h3>
+      <button
+        class="ghost icon small"
+        aria-label="Undo"
+        data-tip="Undo a change to the marks"
+        disabled={not game.history.can_undo()}
+        on.click={game.undo()}
+      >
+        <Icon name={icons.undo_2}/>
+      </button>
+      <button
+        class="ghost icon small"
+        aria-label="Redo"
+        data-tip="Redo"
+        disabled={not game.history.can_redo()}
+        on.click={game.redo()}
+      >
+        <Icon name={icons.redo_2}/>
+      </button>
+    </header>
+    if game.dig.marks.is_empty() {
+      <p class="muted">
+        "Nothing is marked yet. Marks are free, and you can always take one back."
+      </p>
+    }
+    <ul>
+      for i, mark in game.dig.marks key i { <MarkRow number={i + 1} mark={mark}/> }
+    </ul>
+  </section>
+}
+
+view MarkRow(number: Int, mark: Mark) {
+  live pairs = evidence(mark.symmetry, game.survey.spread.dug)
+
+  <li>
+    <b>"{number}"</b>
+    <ToolIcon tool={Tool.for_symmetry(mark.symmetry)}/>
+    <div>
+      <span>{words.name(mark.symmetry)}</span>
+      <small class.alarm={@pairs.wrong > 0}>{words.evidence(@pairs)}</small>
+    </div>
+    <button
+      class="ghost icon small"
+      aria-label="Remove mark {number}"
+      // The next row slides under the pointer, so the second half of a double click is ignored.
+      on.click={if event.click_count < 2 { game.remove_mark(mark) }}
+    >
+      <Icon name={icons.x}/>
+    </button>
+  </li>
+}
