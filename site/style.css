@@ -49,7 +49,8 @@ h1 span { color: var(--chalk); font-size: 1.15rem; font-style: italic; font-weig
   white-space: nowrap;
 }
 
-.tool:hover { background: #37322e }
+.tool:disabled { opacity: 0.35 }
+.tool:enabled:hover { background: #37322e }
 .tool[aria-pressed="true"] { background: #4b433b; box-shadow: inset 0 0 0 2px var(--gold) }
 .tool svg { width: 1.5rem; height: 1.5rem }
 
@@ -102,6 +103,7 @@ h2 { font: 600 1.5rem/1.2 var(--font-heading) }
 aside section { display: flex; flex-direction: column; gap: 0.4rem; font-size: 0.875rem }
 aside section > header { display: flex; align-items: center }
 aside h3 { margin-right: auto; font-size: 0.95rem }
+aside section > :is(h2, p, header), aside hgroup, .figures { margin: 0 }
 aside ul { margin: 0; padding: 0; list-style: none }
 
 .clash-card { padding: 0.4rem 0.75rem 0.7rem; border: 1px solid var(--alarm); border-radius: 8px }
@@ -113,6 +115,18 @@ aside ul { margin: 0; padding: 0; list-style: none }
 .marks li > svg { flex: none; width: 1.3rem }
 .marks small { display: block }
 .marks small:not(.alarm) { color: var(--muted-foreground) }
+
+aside > footer { display: flex; align-items: center; gap: 0.4rem; margin-top: auto }
+aside > footer small { margin-left: auto }
+
+.advice { padding-left: 0.75rem; border-left: 3px solid var(--gold); color: var(--chalk) }
+
+.verdict { gap: 0.75rem; font-size: 0.95rem }
+.verdict h2 { color: var(--gold) }
+.verdict li { display: flex; align-items: center; gap: 0.6rem; padding: 0.2rem 0 }
+.verdict li:not(.earned) { color: var(--muted-foreground) }
+.verdict li svg { width: 1.4rem; height: 1.4rem }
+.earned svg { color: var(--gold); fill: currentColor }
 
 @media (max-width: 56rem) {
   .game { grid-template: "header" "main" "aside" / minmax(0, 1fr); height: auto; padding: 0.6rem }

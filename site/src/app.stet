@@ -1,9 +1,8 @@
+import widgets/dialog
 import widgets/tooltips
 import ./board { Board }
-import ./clash_card { ClashCard }
-import ./game
 import ./hand
-import ./mark_list { MarkList }
+import ./notebook { Notebook }
 import ./toolbar { Toolbar }
 
 view Page() {
@@ -16,21 +15,8 @@ view Page() {
       <div class="stage"><Board/></div>
       <p class="caption" role="status">{hand.caption}</p>
     </main>
-    <aside>
-      <hgroup>
-        <h2>{game.dig.site.name}</h2>
-        <p>{game.dig.site.story}</p>
-      </hgroup>
-      <dl class="figures">
-        <div><dt>"Slabs left"</dt><dd id="slabs-left">"{game.dig.slabs_left()}"</dd></div>
-        <div><dt>"Drawn"</dt><dd id="drawn">"{game.survey.percent_drawn()}%"</dd></div>
-        <div>
-          <dt>"Clashes"</dt><dd class.alarm={game.clashes.size > 0}>"{game.clashes.size}"</dd>
-        </div>
-      </dl>
-      <MarkList/>
-      <ClashCard/>
-    </aside>
+    <Notebook/>
+    <dialog.ConfirmDialog/>
     <tooltips.Tooltips/>
   </div>
 }

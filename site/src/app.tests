@@ -1,10 +1,10 @@
-import test_tabs { open_tab }
+import test_tabs
 import ./helpers { Player }
 
 with test_tabs
 
 test "lifting a slab shows the tiles under it, and no others" {
-  player = Player { tab: open_tab("/") }
+  player = Player()
   expect player.row(3, 0, 15) == "_____r..#b_____"
   player.dig(0, 0)
   expect player.row(3, 0, 15) == "#.rrrr..#b_____"
@@ -12,7 +12,7 @@ test "lifting a slab shows the tiles under it, and no others" {
 }
 
 test "a slab that's clicked twice is paid for once" {
-  player = Player { tab: open_tab("/") }
+  player = Player()
   player.dig(0, 0)
   player.dig(0, 0)
   expect player.text("#slabs-left") == "4"
@@ -20,7 +20,7 @@ test "a slab that's clicked twice is paid for once" {
 }
 
 test "no slab comes up once the permit is spent" {
-  player = Player { tab: open_tab("/") }
+  player = Player()
   for column in 0..5 { player.dig(column, 2) }
   player.dig(0, 0)
   expect player.text("#slabs-left") == "0" and player.row(3, 0, 5) == "_____"

@@ -2,6 +2,7 @@
 import browser
 import ./game
 import ./hand
+import ./motion
 import ./paint/pen { margin }
 import ./paint/scene { Scene, paint }
 import ./tool { Spot }
@@ -21,6 +22,9 @@ pub view Board() {
     aim: hand.aim,
     misfits: hand.misfits,
     traced: hand.traced,
+    rising: motion.rising_slab.map(slab => (slab, motion.risen)),
+    unveiled: if game.is_won { motion.unveiled } else { 0.0 },
+    shows_workings: game.shows_workings,
   }
 
   task repaint {

@@ -1,4 +1,4 @@
-import test_tabs { css, open_tab, wait }
+import test_tabs { css, wait }
 import ./helpers { Player }
 
 with test_tabs
@@ -6,7 +6,7 @@ with test_tabs
 // Row 8 is dug up from column 6 to 15 as "bb.ggr.#.r", and a repeat of 9 ties each end of the
 // trenches to the other. Rows 6 to 10 all disagree there, so columns 6, 15 and 24 clash in each.
 fn player_with_clashes() -> Player {
-  player = Player { tab: open_tab("/") }
+  player = Player()
   player.mark("Repeat", 0.5, 13.5)
   player.click(9.5, 13.5)
   player.tab.hover(css("h1"))
@@ -48,7 +48,7 @@ test "the clashes can be stepped through in either direction, and round the end"
 }
 
 test "a trial that doesn't fit crosses its misfits, and spreads nothing" {
-  player = Player { tab: open_tab("/") }
+  player = Player()
   player.tab.click("Upright mirror")
   player.point(12.0, 1.0)
   wait(100ms)

@@ -79,3 +79,5 @@ pub fn Dig.is_marked(self, symmetry: Symmetry) -> Bool {
 pub fn Dig.spread(self) -> Spread { Spread(@site.floor.grid, @excavated(), @symmetries()) }
 
 pub fn Dig.is_won(self) -> Bool { @site.floor.is_restored_by(@spread()) }
+
+pub fn Dig.is_within_par(self) -> Bool { @lifted.size <= @site.par }

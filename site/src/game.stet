@@ -2,6 +2,7 @@
 import extra/undo { History }
 import ./dig { Dig, Mark }
 import ./grid { Cell, Slab }
+import ./motion
 import ./reading { Reading }
 import ./survey { Survey }
 import ./villa
@@ -17,6 +18,7 @@ pub var news = ""
 
 pub live grid = @dig.site.floor.grid
 pub live survey = Survey(@dig.spread())
+pub live is_won = @dig.is_won()
 pub live clashes = @survey.clashes()
 
 // One clash at a time is traced in full, and the player can step through them.
@@ -30,6 +32,23 @@ pub fn feature_clash_at(cell: Cell) {
   @clash_steps = @clashes.find_where(clash => clash.cell == cell) else return
 }
 
+// Whether a restored floor has the trenches and marks drawn over it.
+pub var shows_workings = false
+
+pub fn show_workings(is_shown: Bool) { @shows_workings = is_shown }
+
+task celebrate {
+  restart on @is_won
+
+  if @is_won { motion.unveil() } else { motion.veil() }
+}
+
+pub fn start_over() {
+  @dig = Dig(@dig.site)
+  @history.clear()
+  clear_news()
+}
+
 pub fn clear_news() { @news = "" }
 
 pub fn lift(slab: Slab) {
@@ -39,6 +58,7 @@ pub fn lift(slab: Slab) {
     return
   }
 
+  motion.raise(slab)
   @news = words.lifted(@dig.trenches().size - 1, before.check(slab, @dig.excavated()))
 }
 

@@ -16,7 +16,11 @@ var spot: Spot? = none
 var anchor: Cell? = none
 var press: Press? = none
 
-pub live aim: Aim? = if @spot is some(spot) { @tool.aim(spot, game.grid, @anchor) } else { none }
+// A restored floor is left in peace.
+pub live aim: Aim? = match @spot {
+  some(spot) if not game.is_won => @tool.aim(spot, game.grid, @anchor)
+  else => none
+}
 
 // The symmetry that a click would add.
 live trial: Symmetry? = match @aim {
@@ -47,7 +51,9 @@ pub live traced: Reading? = match @aim {
   else => game.featured_clash
 }
 
-pub live caption: Text = if not game.news.is_empty() {
+pub live caption: Text = if game.is_won {
+  "{game.dig.site.name} sees daylight again."
+} else if not game.news.is_empty() {
   game.news
 } else if @aim is some(aim) {
   words.prospect(aim, game.dig, @tried)

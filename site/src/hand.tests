@@ -1,10 +1,10 @@
-import test_tabs { css, open_blank_tab, open_tab, wait }
+import test_tabs { css, open_blank_tab, wait }
 import ./helpers { Player }
 
 with test_tabs
 
 test "a mirror is previewed under the pointer, and marked by a click" {
-  player = Player { tab: open_tab("/") }
+  player = Player()
   player.tab.click("Upright mirror")
   player.point(12.5, 1.0)
   wait(100ms)
@@ -19,7 +19,7 @@ test "a mirror is previewed under the pointer, and marked by a click" {
 
 test "a repeat is made by a drag, or by two clicks" {
   is_dragged = each(true, false)
-  player = Player { tab: open_tab("/") }
+  player = Player()
   player.tab.click("Repeat")
   player.point(5.5, 0.5)
   player.tab.pointer_down()
@@ -31,7 +31,7 @@ test "a repeat is made by a drag, or by two clicks" {
 }
 
 test "a half-made repeat is dropped with its tool, by a second click, or off the floor" {
-  player = Player { tab: open_tab("/") }
+  player = Player()
   player.mark("Repeat", 5.5, 0.5)
   player.tab.click("Dig")
   player.mark("Repeat", 7.5, 0.5)
@@ -44,7 +44,7 @@ test "a half-made repeat is dropped with its tool, by a second click, or off the
 }
 
 test "a press that slides to another slab lifts neither" {
-  player = Player { tab: open_tab("/") }
+  player = Player()
   player.point(2.5, 2.5)
   player.tab.pointer_down()
   player.point(2.5, 7.5)
@@ -70,7 +70,7 @@ test "a tap lifts a slab, but a pinch or a canceled touch doesn't" {
 }
 
 test "a trench says what it would test, and then how that went" {
-  player = Player { tab: open_tab("/") }
+  player = Player()
   player.mark("Upright mirror", 12.5, 1.0)
   player.tab.click("Dig")
   player.point(17.5, 2.5)

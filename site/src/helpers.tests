@@ -1,8 +1,15 @@
 // Steps and questions for the page's tests. Places are in tiles, from the floor's top left corner.
-import test_tabs { BrowserTab, css, wait }
+import test_tabs { BrowserTab, css, open_tab, wait }
 import ./color { Color }
 
-pub data Player { tab: BrowserTab, columns: Int = 25 }
+pub data Player { tab: BrowserTab, columns: Int }
+
+// Few frames are drawn, which keeps the animations cheap.
+pub fn Player.new(address: Str = "/", columns: Int = 25) -> Player {
+  tab = open_tab(address)
+  tab.set_frame_rate(10)
+  Player { tab, columns }
+}
 
 fn Player.pixel(self, tiles: F64) -> F64 {
   (tiles + 1.5) * @tab.bounding_box(css("#board")).width / F64(@columns + 3)
@@ -44,11 +51,18 @@ pub fn Player.paint_at(self, x: F64, y: F64) -> Text {
   color.map(it => "{it.letter}") else "_"
 }
 
-// What's painted in the middle of each of a row's cells, once the pointer has left the board.
+// What's painted in the middle of each of a row's cells, once the pointer has left the board and
+// any slab has gone.
 pub fn Player.row(self, y: Int, from: Int, to: Int) -> Text {
   @tab.hover(css("h1"))
-  wait(100ms)
+  wait(700ms)
   var letters = ""
   for x in from..to { letters += @paint_at(F64(x) + 0.5, F64(y) + 0.5) }
   letters
+}
+
+pub fn Player.restore_doorstep(self) {
+  @mark("Upright mirror", 12.5, 1.0)
+  @mark("Level mirror", 1.0, 7.5)
+  for (column, row) in [(0, 0), (0, 1), (2, 0)] { @dig(column, row) }
 }

@@ -1,10 +1,10 @@
-import test_tabs { open_tab }
+import test_tabs
 import ./helpers { Player }
 
 with test_tabs
 
 test "each kind of mark is listed with where it is" {
-  player = Player { tab: open_tab("/") }
+  player = Player()
   player.mark("Upright mirror", 3.0, 1.0)
   player.mark("Level mirror", 1.0, 7.5)
   player.mark("Falling mirror", 6.5, 2.5)
@@ -25,7 +25,7 @@ test "each kind of mark is listed with where it is" {
 }
 
 test "a mark's evidence follows the digging" {
-  player = Player { tab: open_tab("/") }
+  player = Player()
   player.mark("Repeat", 0.5, 0.5)
   player.click(0.5, 10.5)
   expect player.text(".marks small") == "It pairs up no dug tiles yet"
@@ -37,7 +37,7 @@ test "a mark's evidence follows the digging" {
 }
 
 test "undo and redo change the marks, and never put a slab back" {
-  player = Player { tab: open_tab("/") }
+  player = Player()
   expect player.tab.is_disabled("Undo")
   player.mark("Upright mirror", 12.5, 1.0)
   player.dig(0, 0)
@@ -52,7 +52,7 @@ test "undo and redo change the marks, and never put a slab back" {
 }
 
 test "a double click removes one mark" {
-  player = Player { tab: open_tab("/") }
+  player = Player()
   player.mark("Upright mirror", 12.5, 1.0)
   player.mark("Level mirror", 1.0, 7.5)
   player.tab.double_click("Remove mark 1")
@@ -60,7 +60,7 @@ test "a double click removes one mark" {
 }
 
 test "a repeat isn't marked again from its other end" {
-  player = Player { tab: open_tab("/") }
+  player = Player()
   player.mark("Repeat", 0.5, 0.5)
   player.click(20.5, 0.5)
   player.mark("Repeat", 22.5, 3.5)

@@ -1,5 +1,6 @@
 // The row of tools above the board.
 import icons { Icon }
+import ./game
 import ./hand
 import ./tool { Tool }
 
@@ -19,6 +20,7 @@ view Group(name: Str, tools: [Tool]) {
         class="plain tool"
         aria-label={tool.label}
         aria-pressed={hand.tool == tool}
+        disabled={game.is_won}
         on.click={hand.pick(tool)}
       >
         <ToolIcon tool={tool}/>

@@ -41,6 +41,19 @@ pub fn paint_slab(pen: Pen, slab: Slab) {
   }
 }
 
+// The slab comes toward the viewer, tilts and fades, as `risen` goes from 0 to 1.
+pub fn paint_rising_slab(pen: Pen, slab: Slab, risen: F64) {
+  (x, y) = (F64(slab.corner().x) + side / 2.0, F64(slab.corner().y) + side / 2.0)
+  pen.save()
+  pen.global_alpha = 1.0 - risen * risen
+  pen.translate(x + 1.5 * risen, y - 2.5 * risen)
+  pen.rotate(0.2 * risen)
+  pen.scale(1.0 + 0.25 * risen, 1.0 + 0.25 * risen)
+  pen.translate(-x, -y)
+  paint_slab(pen, slab)
+  pen.restore()
+}
+
 // The worn lines of the bays, which are two slabs deep and leave a lane between the rows.
 pub fn paint_bays(pen: Pen, grid: Grid) {
   pen.fill_style = "rgb(245 240 225 / 0.3)"

@@ -1,7 +1,7 @@
 // Paints the whole board, from the ground up.
 import browser
 import ../dig { Dig }
-import ../grid { Cell, Slab, slab_side }
+import ../grid { Cell, Grid, Slab, slab_side }
 import ../reading { Reading }
 import ../survey { Survey }
 import ../tool { Aim }
@@ -12,26 +12,41 @@ import ./marks
 import ./pen { Pen, chalk, margin, stroke_edged }
 import ./tiles
 
-pub data Scene { dig: Dig, survey: Survey, aim: Aim?, misfits: List<Cell>, traced: Reading? }
+pub data Scene {
+  dig: Dig,
+  survey: Survey,
+  aim: Aim?,
+  misfits: List<Cell>,
+  traced: Reading?,
+  // A slab on its way up, and how far it has got.
+  rising: (Slab, F64)?,
+  // How much of the real floor shows, which is 0 until the game is won.
+  unveiled: F64,
+  shows_workings: Bool,
+}
 
 pub fn paint(canvas: HTMLCanvasElement, scene: Scene) {
-  grid = scene.dig.site.floor.grid
-  pen = canvas.get_context("2d") else return
+  pen = fitted_pen(canvas, scene.dig.site.floor.grid) else return
+  paint_pavement(pen, scene.dig)
+  paint_findings(pen, scene.dig, scene.survey)
+  for cell in scene.misfits { clashes.paint_misfit(pen, cell) }
+  if scene.unveiled > 0.0 { tiles.paint_floor(pen, scene.dig.site.floor, scene.unveiled) }
+  if scene.unveiled == 0.0 or scene.shows_workings { paint_workings(pen, scene.dig) }
+  if scene.traced is some(reading) { clashes.paint_sources(pen, reading) }
+  if scene.aim is some(aim) { paint_aim(pen, aim, scene.dig) }
+  if scene.rising is some((slab, risen)) { lot.paint_rising_slab(pen, slab, risen) }
+}
+
+// Gives the canvas a pixel for each of the screen's, which wipes it, and scales its pen to tiles.
+fn fitted_pen(canvas: HTMLCanvasElement, grid: Grid) -> Pen? {
+  pen = try canvas.get_context("2d")
   (width, height) = (F64(grid.width()) + 2.0 * margin, F64(grid.height()) + 2.0 * margin)
   pixels = F64(canvas.client_width) * window.device_pixel_ratio
-
-  // Setting the size wipes the canvas too.
   canvas.width = pixels.round()
   canvas.height = (pixels * height / width).round()
   pen.scale(F64(canvas.width) / width, F64(canvas.height) / height)
   pen.translate(margin, margin)
-
-  paint_pavement(pen, scene.dig)
-  paint_findings(pen, scene.dig, scene.survey)
-  for cell in scene.misfits { clashes.paint_misfit(pen, cell) }
-  for i, mark in scene.dig.marks { marks.paint_mark(pen, mark, "{i + 1}", grid) }
-  if scene.traced is some(reading) { clashes.paint_sources(pen, reading) }
-  if scene.aim is some(aim) { paint_aim(pen, aim, scene.dig) }
+  pen
 }
 
 fn paint_findings(pen: Pen, dig: Dig, survey: Survey) {
@@ -40,7 +55,7 @@ fn paint_findings(pen: Pen, dig: Dig, survey: Survey) {
   is_tangle = disputed.size > 16
   if is_tangle { clashes.paint_threads(pen, disputed) }
   paint_predictions(pen, survey)
-  paint_trenches(pen, dig)
+  for cell, color in survey.spread.dug { tiles.paint_stone(pen, cell, color) }
   if not is_tangle { clashes.paint_threads(pen, disputed) }
   for clash in disputed { clashes.paint_clash(pen, clash) }
 }
@@ -61,11 +76,11 @@ fn paint_predictions(pen: Pen, survey: Survey) {
   }
 }
 
-fn paint_trenches(pen: Pen, dig: Dig) {
-  for cell, color in dig.excavated() { tiles.paint_stone(pen, cell, color) }
+fn paint_workings(pen: Pen, dig: Dig) {
   trenches = dig.trenches()
   for slab in trenches { tiles.paint_trench_edge(pen, slab, trenches) }
   for i, slab in trenches { tiles.paint_trench_tag(pen, slab, words.trench_letter(i)) }
+  for i, mark in dig.marks { marks.paint_mark(pen, mark, "{i + 1}", dig.site.floor.grid) }
 }
 
 fn paint_aim(pen: Pen, aim: Aim, dig: Dig) {

@@ -1,6 +1,7 @@
 // The mosaic's stones, and the trenches that they're seen in.
 import browser
 import ../color { Color }
+import ../floor { Floor }
 import ../grid { Cell, Slab, slab_side }
 import ./pen { Pen, chalk, css_color, fill_rounded, ink, wobble, write }
 
@@ -22,6 +23,22 @@ pub fn paint_stone(pen: Pen, cell: Cell, color: Color) {
   pen.fill_style =
     css_color(color, shade: (10.0 * wobble(cell.x, cell.y, 8)).to_int_clamped(-10, 10))
   pen.fill()
+}
+
+// The whole floor, spreading out from its middle behind a band of light as `unveiled` goes to 1.
+pub fn paint_floor(pen: Pen, floor: Floor, unveiled: F64) {
+  band = 4.0
+  (middle_x, middle_y) = (F64(floor.grid.width()) / 2.0, F64(floor.grid.height()) / 2.0)
+  reach = unveiled * (middle_x.hypot(middle_y) + band)
+  for cell, color in floor.tiles {
+    behind = reach - (F64(cell.x) + 0.5 - middle_x).hypot(F64(cell.y) + 0.5 - middle_y)
+    if behind <= 0.0 { continue }
+    paint_stone(pen, cell, color)
+    if behind < band {
+      pen.fill_style = "rgb(255 240 200 / {0.85 * (1.0 - behind / band)})"
+      pen.fill_rect(cell.x, cell.y, 1, 1)
+    }
+  }
 }
 
 // A prediction is a smaller square, dabbed on the pavement, so that it's never taken for a stone.

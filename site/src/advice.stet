@@ -1,0 +1,42 @@
+// A line on what to try next. It goes only by what the player can see.
+import ./dig { Dig }
+import ./survey { Survey }
+
+pub fn next_step(dig: Dig, survey: Survey) -> Text {
+  if survey.clash_count() > 0 {
+    return "Pink cells are given two colors at once, so one of your marks must be wrong."
+  }
+
+  if dig.site.id == "doorstep" and first_lesson(dig) is some(lesson) { return lesson }
+  if dig.marks.is_empty() {
+    return "Look for a symmetry in the open trenches, or lift a slab to see more of the pattern."
+  }
+
+  gaps = survey.gaps().with_noun("cell is", "cells are")
+  match (survey.gaps() > 0, dig.slabs_left() > 0) {
+    (true, true) => "{gaps} still blank. Look for another symmetry, or dig in a gap."
+    (true, false) => "{gaps} still blank, with no slabs left. Find another symmetry, or start over."
+    (false, _) => {
+      "Every cell is drawn and nothing clashes, yet this isn't the real floor. One of your marks "
+        + "fails somewhere that you haven't dug."
+    }
+  }
+}
+
+// The lesson stops if the player goes their own way.
+fn first_lesson(dig: Dig) -> Text? {
+  match dig.symmetries() {
+    [] => {
+      "Trench A is the same on its left as on its right. Pick the upright mirror, and click the "
+        + "black tile in its middle."
+    }
+    [:mirror(:upright(25))] => {
+      "The small squares are predictions. Now try the level mirror on the same black tile."
+    }
+    [:mirror(:upright(25)), :mirror(:level(15))] if dig.lifted.is_empty() => {
+      "No mirror reaches the bare slabs. Pick Dig and lift one, and the mirrors will copy what you "
+        + "find."
+    }
+    else => none
+  }
+}

@@ -1,0 +1,47 @@
+// The panel beside the board.
+import icons { Icon }
+import widgets/dialog
+import ./advice
+import ./clash_card { ClashCard }
+import ./game
+import ./hand
+import ./mark_list { MarkList }
+import ./verdict { Verdict }
+
+pub view Notebook() {
+  <aside>
+    <hgroup>
+      <h2>{game.dig.site.name}</h2>
+      <p>{game.dig.site.story}</p>
+    </hgroup>
+    <dl class="figures">
+      <div><dt>"Slabs left"</dt><dd id="slabs-left">"{game.dig.slabs_left()}"</dd></div>
+      <div><dt>"Drawn"</dt><dd>"{game.survey.percent_drawn()}%"</dd></div>
+      <div>
+        <dt>"Clashes"</dt><dd class.alarm={game.clashes.size > 0}>"{game.clashes.size}"</dd>
+      </div>
+    </dl>
+    if game.is_won {
+      <Verdict/>
+    } else {
+      <p class="advice">{advice.next_step(game.dig, game.survey)}</p>
+      <MarkList/>
+    }
+    <ClashCard/>
+    <footer>
+      <button class="ghost" on.click={await start_over()}>
+        <Icon name={icons.rotate_ccw}/>
+        "Start over"
+      </button>
+      <small class="muted">"Par: {game.dig.site.par} slabs"</small>
+    </footer>
+  </aside>
+}
+
+fn start_over() {
+  detail = "The slabs you lifted go back, and your marks are rubbed out."
+  if await dialog.confirm("Start this floor over?", detail: detail, accept: "Put the slabs back") {
+    game.start_over()
+    hand.pick(:dig)
+  }
+}
