@@ -128,6 +128,42 @@ aside > footer small { margin-left: auto }
 .verdict li svg { width: 1.4rem; height: 1.4rem }
 .earned svg { color: var(--gold); fill: currentColor }
 
+/* The gallery */
+dialog.gallery { width: 56rem; max-width: calc(100vw - 1.5rem) }
+dialog > header { display: flex; align-items: start; justify-content: space-between }
+
+.gallery ol {
+  display: grid;
+  grid-template-columns: repeat(auto-fill, minmax(8.5rem, 1fr));
+  gap: 0.5rem;
+  padding: 0;
+  list-style: none;
+}
+
+.gallery li { margin: 0 }
+.gallery li a { display: grid; padding: 0.4rem; border-radius: 10px; color: inherit; text-decoration: none }
+.gallery li a:hover { background: #37322e }
+.gallery li a[aria-current="true"] { box-shadow: inset 0 0 0 2px var(--gold) }
+.gallery small { color: var(--muted-foreground) }
+.gallery .stars { color: var(--gold) }
+
+.picture {
+  position: relative;
+  display: grid;
+  place-items: center;
+  aspect-ratio: 7 / 5;
+  margin-bottom: 0.35rem;
+  overflow: hidden;
+  border-radius: 6px;
+  background:
+    linear-gradient(#0003 1px, transparent 0) 0 0 / 100% 33.4%,
+    linear-gradient(90deg, #0003 1px, #66625d 0) 0 0 / 25% 100%;
+  color: var(--chalk);
+  font: 600 2rem var(--font-heading);
+}
+
+.picture canvas { position: absolute; width: 100%; height: 100%; object-fit: cover }
+
 @media (max-width: 56rem) {
   .game { grid-template: "header" "main" "aside" / minmax(0, 1fr); height: auto; padding: 0.6rem }
   .stage { flex: none; container-type: normal }

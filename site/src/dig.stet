@@ -1,4 +1,5 @@
 // A game in progress: the slabs that have been lifted at a site, and the symmetries marked on it.
+import json { Json }
 import ./color { Color }
 import ./grid { Cell, Grid, Slab }
 import ./site { Site }
@@ -9,6 +10,7 @@ pub type Refusal = off_site | already_open | under_car | permit_spent
 
 // A symmetry that the player suspects. `at` only says where a repeat's arrow is drawn from.
 pub data Mark { symmetry: Symmetry, at: Cell }
+Mark is Json
 
 // Marks a symmetry with no pointer to say where, so a repeat's arrow is centered on the floor.
 pub fn Mark.centered(symmetry: Symmetry, grid: Grid) -> Mark {
@@ -81,3 +83,8 @@ pub fn Dig.spread(self) -> Spread { Spread(@site.floor.grid, @excavated(), @symm
 pub fn Dig.is_won(self) -> Bool { @site.floor.is_restored_by(@spread()) }
 
 pub fn Dig.is_within_par(self) -> Bool { @lifted.size <= @site.par }
+
+// One for restoring the floor, and one more for keeping to par.
+pub fn Dig.stars(self) -> Int {
+  if not @is_won() { 0 } else if @is_within_par() { 2 } else { 1 }
+}

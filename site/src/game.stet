@@ -1,14 +1,20 @@
 // The dig that's being played, and the moves that change it.
+import router
+import storage
 import extra/undo { History }
 import ./dig { Dig, Mark }
 import ./grid { Cell, Slab }
+import ./journal { Journal }
 import ./motion
 import ./reading { Reading }
+import ./sites
 import ./survey { Survey }
-import ./villa
 import ./words
 
-pub var dig = Dig(villa.rooms[0].site())
+live saved = storage.slot("journal", Journal {}, on.outside_change: catch_up())
+pub live journal = @saved.value
+
+pub var dig = @journal.resume(sites.find_or_next(router.query("site"), @journal))
 
 // Only the marks can be undone, since a player can't unsee what was under a slab.
 pub var history = History<List<Mark>>.new()
@@ -38,15 +44,41 @@ pub var shows_workings = false
 pub fn show_workings(is_shown: Bool) { @shows_workings = is_shown }
 
 task celebrate {
-  restart on @is_won
+  restart on @is_won, @dig.site.id
 
-  if @is_won { motion.unveil() } else { motion.veil() }
+  motion.veil()
+  if @is_won { motion.unveil() }
+}
+
+// The address always names the site, so that a reload, Back and a shared link all come to it.
+task follow_address {
+  restart on router.query("site")
+
+  id = router.query("site")
+  if id != @dig.site.id { take_up(@journal.resume(sites.find_or_next(id, @journal))) }
+  if id != @dig.site.id { router.replace("?site={@dig.site.id}") }
+}
+
+// Another tab has saved a move, which may have been at this same site.
+fn catch_up() {
+  latest = @journal.resume(@dig.site)
+  if latest != @dig { take_up(latest) }
+}
+
+fn take_up(take dig: Dig) {
+  @dig = dig
+  @history.clear()
+  clear_news()
+}
+
+fn save() {
+  (played, stars) = (@dig, @dig.stars())
+  @saved.change(journal => journal.record(played, stars))
 }
 
 pub fn start_over() {
-  @dig = Dig(@dig.site)
-  @history.clear()
-  clear_news()
+  take_up(Dig(@dig.site))
+  save()
 }
 
 pub fn clear_news() { @news = "" }
@@ -58,6 +90,7 @@ pub fn lift(slab: Slab) {
     return
   }
 
+  save()
   motion.raise(slab)
   @news = words.lifted(@dig.trenches().size - 1, before.check(slab, @dig.excavated()))
 }
@@ -69,18 +102,24 @@ pub fn add_mark(mark: Mark) {
   }
 
   @history.change(edit @dig.marks, marks => marks.push(mark))
+  save()
   @news = "Marked. That leaves {words.progress(@survey)}."
 }
 
 pub fn remove_mark(mark: Mark) {
   @history.change(edit @dig.marks, marks => marks.retain(other => other != mark))
-  clear_news()
+  save_quietly()
 }
 
 pub fn undo() {
-  if @history.undo(edit @dig.marks) { clear_news() }
+  if @history.undo(edit @dig.marks) { save_quietly() }
 }
 
 pub fn redo() {
-  if @history.redo(edit @dig.marks) { clear_news() }
+  if @history.redo(edit @dig.marks) { save_quietly() }
+}
+
+fn save_quietly() {
+  save()
+  clear_news()
 }

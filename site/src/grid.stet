@@ -1,16 +1,20 @@
 // Places on a floor: its cells, the points between them, and the paving slabs that cover them.
+import json { Json }
 
 // A slab covers this many cells each way.
 pub const slab_side = 5
 
 // The place of one tile, counted from 0 at the top left. It may be off the floor.
 pub data Cell { x: Int, y: Int }
+Cell is Json
 
 // A place measured in half tiles, so that it can be a cell's middle, its corner or the middle of
 // one of its edges.
 pub data Point { x: Int, y: Int }
+Point is Json
 
 pub data Slab { column: Int, row: Int }
+Slab is Json
 
 // A floor's size, in slabs.
 pub data Grid { columns: Int, rows: Int } where 1 <= columns <= 8 and 1 <= rows <= 8

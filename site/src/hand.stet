@@ -61,6 +61,14 @@ pub live caption: Text = if game.is_won {
   words.how_to_use(@tool)
 }
 
+// Nothing that was half done at one site carries over to the next.
+task begin_site {
+  restart on game.dig.site.id
+
+  pick(:dig)
+  leave()
+}
+
 pub fn pick(tool: Tool) {
   @tool = tool
   game.clear_news()

@@ -1,9 +1,11 @@
 // The mirrors, turns and repeats that can be marked on a floor. One that would lay a tile across
 // two cells can't be written down: there's no such value of these types.
+import json { Json }
 import ./grid { Cell, Point }
 
 // Only a cell's middle or its corner will do as the center of a quarter turn.
 pub data Pivot { x: Int, y: Int } where x.floor_mod(2) == y.floor_mod(2)
+Pivot is Json
 
 pub type Mirror =
   | upright(x: Int)     // The line is x half tiles from the left edge.
@@ -11,11 +13,15 @@ pub type Mirror =
   | falling(drop: Int)  // The line is y = x + drop, in whole tiles.
   | rising(sum: Int)    // The line is x + y = sum, in whole tiles.
 
+Mirror is Json
+
 pub type Symmetry =
   | mirror(Mirror)
   | half_turn(Point)
   | quarter_turn(Pivot)
   | repeat(right: Int, down: Int)
+
+Symmetry is Json
 
 fn Mirror.reflect(self, cell: Cell) -> Cell {
   match self {

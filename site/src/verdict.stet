@@ -1,6 +1,7 @@
 // What the notebook says once the floor is restored.
 import icons { Icon }
 import ./game
+import ./sites
 
 pub view Verdict() {
   live lifted = game.dig.lifted.size
@@ -18,6 +19,9 @@ pub view Verdict() {
         "Lift at most {game.dig.site.par} slabs (you lifted {@lifted})"
       </Award>
     </ul>
+    if sites.next_room(game.journal) is some(id) {
+      <a class="button primary" href="?site={id}">"Next floor"<Icon name={icons.arrow_right}/></a>
+    }
     <label class="row">
       <input type="checkbox" checked={game.shows_workings} on.change={game.show_workings(checked)}/>
       "Show my trenches and marks"

@@ -1,0 +1,68 @@
+import test_tabs { css, wait }
+import ./helpers { Player }
+
+with test_tabs
+
+test "each floor's dig is kept through a reload and a visit to another" {
+  player = Player()
+  player.mark("Upright mirror", 12.5, 1.0)
+  player.dig(0, 0)
+  player.tab.reload()
+  expect player.figures() == "4|46%|0"
+
+  player.tab.click("Floors")
+  player.tab.click(css("a", showing: "The Atrium"))
+  expect player.text("aside h2") == "The Atrium" and player.figures() == "7|8%|0"
+  expect player.tab.count(css(".gallery")) == 0
+  player.tab.back()
+  expect player.text("aside h2") == "The Doorstep" and player.figures() == "4|46%|0"
+}
+
+test "neither a half-made repeat nor an undo follows the player to another floor" {
+  player = Player()
+  player.mark("Upright mirror", 12.5, 1.0)
+  player.mark("Repeat", 0.5, 0.5)
+  player.tab.click("Floors")
+  player.tab.click(css("a", showing: "The Atrium"))
+  expect player.tab.is_disabled("Undo") and player.text(".tool[aria-pressed=true]") == "Dig"
+}
+
+test "a restored floor hangs in the gallery, and keeps its stars if it's started over" {
+  player = Player()
+  player.restore_doorstep()
+  player.tab.click("Start over")
+  player.tab.click("Put the slabs back")
+  player.tab.click("Floors")
+  expect player.text(".gallery hgroup p") == "1 of 10 floors restored"
+  expect player.text(".stars") == "★★☆" and player.tab.count(css(".picture canvas")) == 1
+}
+
+test "the next floor is offered after a win, and is where a plain or a wrong address leads" {
+  player = Player()
+  player.restore_doorstep()
+  player.tab.click("Next floor")
+  expect player.text("aside h2") == "The Atrium" and player.row(0, 0, 3) == "___"
+  for address in ["/", "/?site=cellar"] {
+    player.tab.visit(address)
+    expect player.tab.address() == "/?site=atrium"
+  }
+}
+
+test "two tabs at one site share one permit" {
+  (first, second) = (Player(), Player())
+  first.mark("Upright mirror", 12.5, 1.0)
+  first.dig(0, 0)
+  wait(1s)
+  second.dig(0, 1)
+  wait(1s)
+  expect first.figures() == "3|60%|0" and second.figures() == "3|60%|0"
+  expect first.tab.is_disabled("Undo")
+}
+
+test "the game goes on when nothing can be saved" {
+  player = Player()
+  player.tab.set_storage_full(true)
+  player.restore_doorstep()
+  player.tab.click("Next floor")
+  expect player.text("aside h2") == "The Atrium"
+}

@@ -1,0 +1,18 @@
+// Finds the site that an address names, and the one to offer next.
+import ./journal { Journal }
+import ./site { Site }
+import ./villa { rooms }
+
+pub fn find(id: Str) -> Site? {
+  rooms.first_where(room => room.id == id).map(room => room.site())
+}
+
+// The first room that hasn't been restored, if there is one.
+pub fn next_room(journal: Journal) -> Text? {
+  rooms.first_where(room => journal.entry(room.id).best == 0).map(room => room.id)
+}
+
+// An address that names no site leads to wherever the player has got to.
+pub fn find_or_next(id: Str?, journal: Journal) -> Site {
+  find(id else "") else find(next_room(journal) else rooms[0].id) else panic("every room is found")
+}
