@@ -22,6 +22,7 @@ pub view Board() {
     aim: hand.aim,
     misfits: hand.misfits,
     traced: hand.traced,
+    suggested: if game.hint is some(:slab(slab)) { slab } else { none },
     rising: motion.rising_slab.map(slab => (slab, motion.risen)),
     unveiled: if game.is_won { motion.unveiled } else { 0.0 },
     shows_workings: game.shows_workings,

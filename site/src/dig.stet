@@ -23,6 +23,7 @@ pub type Dig {
   pub readonly lifted: List<Slab>,
   // Any theory may be tried, so there's no rule on these.
   pub marks: List<Mark>,
+  pub had_hint: Bool = false,
 }
   claim @lifted.size <= @site.permit
   claim every slab in @lifted {
@@ -84,7 +85,8 @@ pub fn Dig.is_won(self) -> Bool { @site.floor.is_restored_by(@spread()) }
 
 pub fn Dig.is_within_par(self) -> Bool { @lifted.size <= @site.par }
 
-// One for restoring the floor, and one more for keeping to par.
+// One for restoring the floor, one more for keeping to par, and another for taking no hint.
 pub fn Dig.stars(self) -> Int {
-  if not @is_won() { 0 } else if @is_within_par() { 2 } else { 1 }
+  if not @is_won() { return 0 }
+  1 + [@is_within_par(), not @had_hint].count(is_earned => is_earned)
 }

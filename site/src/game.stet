@@ -4,6 +4,7 @@ import storage
 import extra/undo { History }
 import ./dig { Dig, Mark }
 import ./grid { Cell, Slab }
+import ./hint { Hint, hint_for }
 import ./journal { Journal }
 import ./motion
 import ./reading { Reading }
@@ -21,6 +22,9 @@ pub var history = History<List<Mark>>.new()
 
 // What came of the latest move.
 pub var news = ""
+
+// The latest hint, which stands until the next move.
+pub var hint: Hint? = none
 
 pub live grid = @dig.site.floor.grid
 pub live survey = Survey(@dig.spread())
@@ -67,11 +71,14 @@ fn catch_up() {
 
 fn take_up(take dig: Dig) {
   @dig = dig
+  @hint = none
   @history.clear()
   clear_news()
 }
 
+// Every move ends with this.
 fn save() {
+  @hint = none
   (played, stars) = (@dig, @dig.stars())
   @saved.change(journal => journal.record(played, stars))
 }
@@ -122,4 +129,17 @@ pub fn redo() {
 fn save_quietly() {
   save()
   clear_news()
+}
+
+pub fn take_hint() {
+  if @is_won { return }
+  given = hint_for(@dig)
+  @dig.had_hint = true
+  if given is :symmetry(symmetry) {
+    add_mark(Mark.centered(symmetry, @grid))
+  } else {
+    save_quietly()
+  }
+
+  @hint = given
 }

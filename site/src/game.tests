@@ -34,7 +34,7 @@ test "a restored floor hangs in the gallery, and keeps its stars if it's started
   player.tab.click("Put the slabs back")
   player.tab.click("Floors")
   expect player.text(".gallery hgroup p") == "1 of 10 floors restored"
-  expect player.text(".stars") == "★★☆" and player.tab.count(css(".picture canvas")) == 1
+  expect player.text(".stars") == "★★★" and player.tab.count(css(".picture canvas")) == 1
 }
 
 test "the next floor is offered after a win, and is where a plain or a wrong address leads" {

@@ -6,7 +6,13 @@ import ./site { Site }
 
 pub type Stars = Int where 0 <= it <= 3
 
-pub data Entry { lifted: List<Slab> = [], marks: List<Mark> = [], best: Stars = 0 }
+pub data Entry {
+  lifted: List<Slab> = [],
+  marks: List<Mark> = [],
+  had_hint: Bool = false,
+  best: Stars = 0,
+}
+
 Entry is Json
 
 pub data Journal { entries: Map<Text, Entry> = Map() }
@@ -20,7 +26,12 @@ pub fn Journal.record(edit self, dig: Dig, stars: Stars) {
   claim every id, entry in old @entries { id == dig.site.id or @entries.get(id) == entry }
 
   best = max(stars, @entry(dig.site.id).best)
-  @entries[dig.site.id] = Entry { lifted: dig.lifted, marks: dig.marks, best }
+  @entries[dig.site.id] = Entry {
+    lifted: dig.lifted,
+    marks: dig.marks,
+    had_hint: dig.had_hint,
+    best,
+  }
 }
 
 // Saved text can be edited by hand, so the moves are played again, and any that break the rules are
@@ -33,6 +44,7 @@ pub fn Journal.resume(self, take site: Site) -> Dig {
   }
 
   dig.marks = entry.marks.filter(is_near_the_floor)
+  dig.had_hint = entry.had_hint
   dig
 }
 

@@ -7,6 +7,7 @@ import ./game
 import ./hand
 import ./mark_list { MarkList }
 import ./verdict { Verdict }
+import ./words
 
 pub view Notebook() {
   <aside>
@@ -24,12 +25,20 @@ pub view Notebook() {
     if game.is_won {
       <Verdict/>
     } else {
-      <p class="advice">{advice.next_step(game.dig, game.survey)}</p>
+      <p class="advice" aria-live="polite">
+        {game.hint.map(words.hint) else advice.next_step(game.dig, game.survey)}
+      </p>
       <MarkList/>
     }
     <ClashCard/>
     <footer>
-      <button class="ghost" on.click={await start_over()}>
+      if not game.is_won {
+        <button class="small" on.click={if event.click_count < 2 { game.take_hint() }}>
+          <Icon name={icons.lightbulb}/>
+          if game.dig.had_hint { "Hint" } else { "Hint (−1 ★)" }
+        </button>
+      }
+      <button class="ghost small" on.click={await start_over()}>
         <Icon name={icons.rotate_ccw}/>
         "Start over"
       </button>

@@ -56,3 +56,20 @@ test "a restored floor takes no more digging, until it's started over" {
   expect player.figures() == "5|20%|0" and player.tab.is_disabled("Undo")
   expect player.row(3, 0, 15) == "_____r..#b_____"
 }
+
+test "a hint names a false mark, then marks a true one, and costs a star even after a reload" {
+  player = Player()
+  player.mark("Upright mirror", 20.0, 1.0)
+  player.tab.click("Hint (−1 ★)")
+  expect player.text(".advice") == "Mark 1 isn't true of the whole floor. Take it away."
+  player.tab.click("Remove mark 1")
+  expect player.text(".advice").starts_with("Trench A is the same")
+  player.tab.double_click("Hint")
+  expect player.text(".marks li span") == "Upright mirror on column 13"
+
+  player.tab.reload()
+  player.restore_doorstep()
+  expect player.text(".verdict li:not(.earned)").contains("Take no hints")
+  player.tab.click("Floors")
+  expect player.text(".stars") == "★★☆"
+}

@@ -18,6 +18,7 @@ pub view Verdict() {
       <Award is_earned={game.dig.is_within_par()}>
         "Lift at most {game.dig.site.par} slabs (you lifted {@lifted})"
       </Award>
+      <Award is_earned={not game.dig.had_hint}>"Take no hints"</Award>
     </ul>
     if sites.next_room(game.journal) is some(id) {
       <a class="button primary" href="?site={id}">"Next floor"<Icon name={icons.arrow_right}/></a>

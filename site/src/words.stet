@@ -1,6 +1,7 @@
 // How the page names things. Rows and columns are counted from 1, as they are on the curb.
 import ./dig { Dig, Refusal }
 import ./grid { Cell, Slab, slab_side }
+import ./hint { Hint }
 import ./reading { Prediction, Reading, read }
 import ./spread { Spread, Tile }
 import ./survey { Survey, Tally }
@@ -56,6 +57,18 @@ pub fn evidence(pairs: Tally) -> Text {
   total = (pairs.right + pairs.wrong).with_noun("pair", "pairs")
   if pairs.wrong > 0 { return "It fails on {pairs.wrong} of {total} of dug tiles" }
   if pairs.right > 0 { "It fits {total} of dug tiles" } else { "It pairs up no dug tiles yet" }
+}
+
+pub fn hint(given: Hint) -> Text {
+  match given {
+    :false_mark(index) => "Mark {index + 1} isn't true of the whole floor. Take it away."
+    :symmetry(symmetry) => "The mosaicist used this one, so it's now marked: {name(symmetry)}."
+    :slab(slab) => {
+      corner = slab.corner()
+      "Lift the slab that's outlined in gold, whose top left is at {place(corner)}."
+    }
+    :dead_end => "Even the mosaicist's symmetries leave gaps with these trenches. Best start over."
+  }
 }
 
 pub fn progress(survey: Survey) -> Text {

@@ -18,6 +18,7 @@ pub data Scene {
   aim: Aim?,
   misfits: List<Cell>,
   traced: Reading?,
+  suggested: Slab?,
   // A slab on its way up, and how far it has got.
   rising: (Slab, F64)?,
   // How much of the real floor shows, which is 0 until the game is won.
@@ -33,6 +34,7 @@ pub fn paint(canvas: HTMLCanvasElement, scene: Scene) {
   if scene.unveiled > 0.0 { tiles.paint_floor(pen, scene.dig.site.floor, scene.unveiled) }
   if scene.unveiled == 0.0 or scene.shows_workings { paint_workings(pen, scene.dig) }
   if scene.traced is some(reading) { clashes.paint_sources(pen, reading) }
+  if scene.suggested is some(slab) { paint_frame(pen, slab, "#ffc94d", 0.26) }
   if scene.aim is some(aim) { paint_aim(pen, aim, scene.dig) }
   if scene.rising is some((slab, risen)) { lot.paint_rising_slab(pen, slab, risen) }
 }
@@ -85,15 +87,16 @@ fn paint_workings(pen: Pen, dig: Dig) {
 
 fn paint_aim(pen: Pen, aim: Aim, dig: Dig) {
   match aim {
-    :slab(slab) => paint_frame(pen, slab, dig.refusal(slab) is none)
+    :slab(slab) if dig.refusal(slab) is none => paint_frame(pen, slab, chalk, 0.13)
+    :slab(slab) => paint_frame(pen, slab, "#8d857a", 0.05)
     :cell(_) => {}
     :repeat_start(cell) => marks.paint_repeat_start(pen, F64(cell.x) + 0.5, F64(cell.y) + 0.5)
     :mark(mark) => marks.paint_mark(pen, mark, "", dig.site.floor.grid)
   }
 }
 
-fn paint_frame(pen: Pen, slab: Slab, is_allowed: Bool) {
+fn paint_frame(pen: Pen, slab: Slab, color: Str, width: F64) {
   pen.begin_path()
   pen.round_rect(slab.corner().x, slab.corner().y, slab_side, slab_side, 0.15)
-  if is_allowed { stroke_edged(pen, chalk, 0.13) } else { stroke_edged(pen, "#8d857a", 0.05) }
+  stroke_edged(pen, color, width)
 }

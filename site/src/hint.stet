@@ -1,0 +1,34 @@
+// Help from someone who has seen the whole floor.
+import ./dig { Dig }
+import ./grid { Slab }
+import ./planner { families, plan }
+import ./spread { Spread }
+import ./survey { Survey }
+import ./symmetry { Symmetry }
+
+pub type Hint = false_mark(index: Int) | symmetry(Symmetry) | slab(Slab) | dead_end
+
+pub fn hint_for(dig: Dig) -> Hint {
+  if dig.marks.find_where(mark => not dig.site.floor.obeys(mark.symmetry)) is some(index) {
+    return :false_mark(index)
+  }
+
+  if useful_symmetry(dig) is some(symmetry) { return :symmetry(symmetry) }
+
+  grid = dig.site.floor.grid
+  choices = grid.slabs().filter(slab => dig.refusal(slab) is none)
+  symmetries = dig.symmetries() + dig.site.symmetries
+  slabs = plan(families(grid, symmetries), dig.trenches(), choices) else return :dead_end
+  :slab(slabs.first() else return :dead_end)
+}
+
+// The mosaicist's symmetry that fills the most gaps. It's none if all of them together fill none.
+fn useful_symmetry(dig: Dig) -> Symmetry? {
+  missing = dig.site.symmetries.filter(symmetry => not dig.is_marked(symmetry))
+  if gaps_with(dig, missing) == gaps_with(dig, []) { return none }
+  missing.min_by(symmetry => gaps_with(dig, [symmetry]))
+}
+
+fn gaps_with(dig: Dig, more: [Symmetry]) -> Int {
+  Survey(Spread(dig.site.floor.grid, dig.excavated(), dig.symmetries() + more)).gaps()
+}

@@ -1,0 +1,35 @@
+import ./dig { Mark }
+import ./site { Site }
+import ./villa { rooms }
+
+// Whether doing as each hint says restores the floor.
+pub fn is_won_by_hints(site: Site) -> Bool {
+  var dig = Dig(site)
+  while not dig.is_won() {
+    match hint_for(dig) {
+      :symmetry(symmetry) => dig.marks.push(Mark.centered(symmetry, site.floor.grid))
+      :slab(slab) => dig.lift(slab)
+      :false_mark(_) | :dead_end => return false
+    }
+  }
+
+  true
+}
+
+fn doorstep_with(symmetries: [Symmetry]) -> Dig {
+  var dig = Dig(rooms[0].site())
+  dig.marks = symmetries.map(symmetry => Mark.centered(symmetry, rooms[0].grid))
+  dig
+}
+
+test "the hints alone restore every room" { expect is_won_by_hints(rooms[each(0..10)].site()) }
+
+test "a false mark is pointed out, even if nothing that's dug up clashes with it" {
+  expect hint_for(doorstep_with([:mirror(:level(15)), :repeat(20, 0)])) == :false_mark(1)
+}
+
+test "a wasted permit is called a dead end" {
+  var dig = doorstep_with(rooms[0].symmetries)
+  for (column, row) in [(3, 0), (3, 1), (3, 2), (1, 2), (0, 0)] { dig.lift(Slab { column, row }) }
+  expect hint_for(dig) == :dead_end
+}
