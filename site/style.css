@@ -157,12 +157,14 @@ dialog > header { display: flex; align-items: start; justify-content: space-betw
   border-radius: 6px;
   background:
     linear-gradient(#0003 1px, transparent 0) 0 0 / 100% 33.4%,
-    linear-gradient(90deg, #0003 1px, #66625d 0) 0 0 / 25% 100%;
+    linear-gradient(90deg, #0003 1px, #66625d 0) 0 0 / 33.4% 100%;
   color: var(--chalk);
   font: 600 2rem var(--font-heading);
 }
 
 .picture canvas { position: absolute; width: 100%; height: 100%; object-fit: cover }
+
+.rescue { display: grid; gap: 0.75rem; padding-top: 1rem; border-top: 1px solid var(--rule) }
 
 @media (max-width: 56rem) {
   .game { grid-template: "header" "main" "aside" / minmax(0, 1fr); height: auto; padding: 0.6rem }

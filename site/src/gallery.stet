@@ -5,6 +5,8 @@ import widgets/dialog
 import ./floor { Floor }
 import ./game
 import ./paint/pen { css_color }
+import ./rescue
+import ./sites
 import ./villa { Room, rooms }
 
 pub view Gallery(on.close) {
@@ -25,7 +27,34 @@ pub view Gallery(on.close) {
         <li><RoomLink room={room} number={i + 1} on.follow={on.close()}/></li>
       }
     </ol>
+    <RescueDigs on.follow={on.close()}/>
   </dialog.Dialog>
+}
+
+view RescueDigs(on.follow) {
+  <section class="rescue">
+    <hgroup>
+      <h2>"Rescue digs"</h2>
+      <p>"There are thousands more floors across town. Send a friend the address to share one."</p>
+    </hgroup>
+    <div class="row">
+      <button
+        on.click={
+          game.go_to_random_lot()
+          on.follow()
+        }
+      >
+        <Icon name={icons.dices}/>
+        "Dig a new lot"
+      </button>
+      for number in sites.recent_lots(game.journal) {
+        id = rescue.id_of(number)
+        <a href="?site={id}" on.click={on.follow()}>
+          "Lot {number} {"★".repeat(game.journal.entry(id).best)}"
+        </a>
+      }
+    </div>
+  </section>
 }
 
 view RoomLink(room: Room, number: Int, on.follow) {

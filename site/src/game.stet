@@ -8,6 +8,7 @@ import ./hint { Hint, hint_for }
 import ./journal { Journal }
 import ./motion
 import ./reading { Reading }
+import ./rescue
 import ./sites
 import ./survey { Survey }
 import ./words
@@ -142,4 +143,8 @@ pub fn take_hint() {
   }
 
   @hint = given
+}
+
+pub fn go_to_random_lot() {
+  router.push("?site={rescue.id_of(1 + Random.below(rescue.lot_count))}")
 }

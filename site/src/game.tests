@@ -1,4 +1,4 @@
-import test_tabs { css, wait }
+import test_tabs { css, open_tab, wait }
 import ./helpers { Player }
 
 with test_tabs
@@ -33,7 +33,7 @@ test "a restored floor hangs in the gallery, and keeps its stars if it's started
   player.tab.click("Start over")
   player.tab.click("Put the slabs back")
   player.tab.click("Floors")
-  expect player.text(".gallery hgroup p") == "1 of 10 floors restored"
+  expect player.text(".gallery > header p") == "1 of 10 floors restored"
   expect player.text(".stars") == "★★★" and player.tab.count(css(".picture canvas")) == 1
 }
 
@@ -65,4 +65,18 @@ test "the game goes on when nothing can be saved" {
   player.restore_doorstep()
   player.tab.click("Next floor")
   expect player.text("aside h2") == "The Atrium"
+}
+
+test "a new lot has an address that gives a friend the same floor, and is listed once it's begun" {
+  player = Player(columns: 35)
+  player.tab.click("Floors")
+  player.tab.click("Dig a new lot")
+  name = player.text("aside h2")
+  expect player.tab.address() == "/?site=lot-{name.strip_prefix("Lot ") else "?"}"
+  friend = Player { tab: open_tab(player.tab.address(), browser: "friend"), columns: 35 }
+  expect friend.row(12, 14, 21) == player.row(12, 14, 21) and player.row(12, 14, 21) != "_______"
+
+  player.dig(0, 2)
+  player.tab.click("Floors")
+  expect player.text(".rescue a") == name
 }

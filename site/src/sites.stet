@@ -1,9 +1,11 @@
 // Finds the site that an address names, and the one to offer next.
 import ./journal { Journal }
+import ./rescue
 import ./site { Site }
 import ./villa { rooms }
 
 pub fn find(id: Str) -> Site? {
+  if rescue.number_in(id) is some(number) { return rescue.site(number) }
   rooms.first_where(room => room.id == id).map(room => room.site())
 }
 
@@ -15,4 +17,11 @@ pub fn next_room(journal: Journal) -> Text? {
 // An address that names no site leads to wherever the player has got to.
 pub fn find_or_next(id: Str?, journal: Journal) -> Site {
   find(id else "") else find(next_room(journal) else rooms[0].id) else panic("every room is found")
+}
+
+// The rescue digs that were begun most lately, newest first.
+pub fn recent_lots(journal: Journal) -> List<rescue.LotNumber> {
+  var numbers = journal.entries.filter_map((id, _) => rescue.number_in(id)).reversed()
+  numbers.truncate(6)
+  numbers
 }

@@ -1,6 +1,7 @@
 // What the notebook says once the floor is restored.
 import icons { Icon }
 import ./game
+import ./rescue
 import ./sites
 
 pub view Verdict() {
@@ -20,8 +21,13 @@ pub view Verdict() {
       </Award>
       <Award is_earned={not game.dig.had_hint}>"Take no hints"</Award>
     </ul>
-    if sites.next_room(game.journal) is some(id) {
+    if rescue.number_in(game.dig.site.id) is none and sites.next_room(game.journal) is some(id) {
       <a class="button primary" href="?site={id}">"Next floor"<Icon name={icons.arrow_right}/></a>
+    } else {
+      <button class="primary" on.click={game.go_to_random_lot()}>
+        "Dig a new lot"
+        <Icon name={icons.arrow_right}/>
+      </button>
     }
     <label class="row">
       <input type="checkbox" checked={game.shows_workings} on.change={game.show_workings(checked)}/>

@@ -1,0 +1,14 @@
+import ./hint { is_won_by_hints }
+
+test "a rescue dig obeys its symmetries, and can be won within its permit" {
+  lot = site(each(1..=40))
+  expect lot.symmetries.all(symmetry => lot.floor.obeys(symmetry))
+  expect is_won_by_hints(lot) and lot.permit <= 12
+}
+
+test "those lots include every pattern" {
+  expect Set.of(List.filled_by(40, i => site(i + 1).story)).size == Pattern.all.size
+}
+
+expect number_in("lot-42") == 42
+expect number_in("lot-0") is none and number_in("lot-") is none and number_in("42") is none
