@@ -166,6 +166,14 @@ dialog > header { display: flex; align-items: start; justify-content: space-betw
 
 .rescue { display: grid; gap: 0.75rem; padding-top: 1rem; border-top: 1px solid var(--rule) }
 
+/* The help */
+dialog.help { width: 38rem; max-width: calc(100vw - 1.5rem) }
+.help ul { padding: 0; list-style: none }
+.help li { display: flex; gap: 0.8rem; margin: 0.7rem 0 }
+.help li svg { flex: none; width: 1.6rem; height: 1.6rem }
+.help li p { margin: 0 }
+.help b { color: var(--gold) }
+
 @media (max-width: 56rem) {
   .game { grid-template: "header" "main" "aside" / minmax(0, 1fr); height: auto; padding: 0.6rem }
   .stage { flex: none; container-type: normal }

@@ -4,18 +4,25 @@ import widgets/tooltips
 import ./board { Board }
 import ./gallery { Gallery }
 import ./hand
+import ./help { Help }
+import ./keys
 import ./notebook { Notebook }
 import ./toolbar { Toolbar }
 
 view Page() {
   var shows_gallery = false
+  var shows_help = false
 
-  <div class="game dark">
+  <div class="game dark" on.keydown={keys.press_anywhere(event)}>
     <header>
       <h1>"Mosaic " <span>"under the parking lot"</span></h1>
       <button class="ghost" on.click={@shows_gallery = true}>
         <Icon name={icons.layout_grid}/>
         "Floors"
+      </button>
+      <button class="ghost" aria-label="How to play" on.click={@shows_help = true}>
+        <Icon name={icons.circle_question_mark}/>
+        <span class="wide-only">"How to play"</span>
       </button>
     </header>
     <main>
@@ -25,6 +32,7 @@ view Page() {
     </main>
     <Notebook/>
     if @shows_gallery { <Gallery on.close={@shows_gallery = false}/> }
+    if @shows_help { <Help on.close={@shows_help = false}/> }
     <dialog.ConfirmDialog/>
     <tooltips.Tooltips/>
   </div>

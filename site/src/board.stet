@@ -2,6 +2,7 @@
 import browser
 import ./game
 import ./hand
+import ./keys
 import ./motion
 import ./paint/pen { margin }
 import ./paint/scene { Scene, paint }
@@ -37,10 +38,12 @@ pub view Board() {
 
   <canvas
     id="board"
-    role="img"
-    aria-label="The parking lot"
+    role="application"
+    tabindex="0"
+    aria-label="The parking lot. The arrow keys move the tool, and Enter uses it."
     style.--shape={@width / @height}
     on.mount={ResizeObserver(_ => @shown_width = element.client_width).observe(element)}
+    on.keydown={keys.press_on_board(event)}
     on.pointerdown={if event.button == 0 { hand.press_at(spot_of(event), event.id) }}
     on.pointermove={hand.move_to(spot_of(event))}
     on.pointerup={hand.release_at(spot_of(event))}

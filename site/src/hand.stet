@@ -111,7 +111,14 @@ pub fn release_at(spot: Spot) {
   }
 }
 
-fn use_tool() {
+// The first key only brings the tool onto the board, so that nothing is dug unseen.
+pub fn nudge(right: Int, down: Int, is_far: Bool) {
+  from = @spot else return move_to(Spot.middle_of(game.grid))
+  move_to(@tool.step(from, right, down, is_far, game.grid))
+}
+
+pub fn use_tool() {
+  if @spot is none { return move_to(Spot.middle_of(game.grid)) }
   match @aim else return {
     :slab(slab) => game.lift(slab)
     :cell(cell) => {

@@ -1,19 +1,20 @@
 // The tools, and what each one would do at a place on the floor. A pointer can be anywhere, so this
 // is where it's snapped to the nearest symmetry that fits the grid.
 import ./dig { Mark }
-import ./grid { Cell, Grid, Point, Slab }
+import ./grid { Cell, Grid, Point, Slab, slab_side }
 import ./symmetry { Pivot, Symmetry }
 
-pub table Tool | label: Str {
-  dig          | "Dig"
-  look         | "Look"
-  upright      | "Upright mirror"
-  level        | "Level mirror"
-  falling      | "Falling mirror"
-  rising       | "Rising mirror"
-  half_turn    | "Half turn"
-  quarter_turn | "Quarter turn"
-  repeat       | "Repeat"
+// `stride` is how many tiles an arrow key moves the tool.
+pub table Tool | label: Str       | stride: F64 {
+  dig          | "Dig"            | 5.0
+  look         | "Look"           | 1.0
+  upright      | "Upright mirror" | 0.5
+  level        | "Level mirror"   | 0.5
+  falling      | "Falling mirror" | 1.0
+  rising       | "Rising mirror"  | 1.0
+  half_turn    | "Half turn"      | 0.5
+  quarter_turn | "Quarter turn"   | 0.5
+  repeat       | "Repeat"         | 1.0
 }
 
 // A place in tiles from the floor's top left corner.
@@ -22,6 +23,20 @@ pub data Spot { x: F64, y: F64 }
 pub type Aim = slab(Slab) | cell(Cell) | repeat_start(Cell) | mark(Mark)
 
 pub fn Spot.cell(self) -> Cell { Cell { x: whole(@x.floor()), y: whole(@y.floor()) } }
+
+pub fn Spot.middle_of(grid: Grid) -> Spot {
+  Spot { x: F64(grid.width() / 2) + 0.5, y: F64(grid.height() / 2) + 0.5 }
+}
+
+// Where an arrow key takes the tool. Each step reaches the tool's next position, and stays on the
+// floor.
+pub fn Tool.step(self, from: Spot, right: Int, down: Int, is_far: Bool, grid: Grid) -> Spot {
+  stride = if is_far { F64(slab_side) } else { @stride }
+  Spot {
+    x: (from.x + stride * F64(right)).clamp(0.5, F64(grid.width()) - 0.5),
+    y: (from.y + stride * F64(down)).clamp(0.5, F64(grid.height()) - 0.5),
+  }
+}
 
 // `anchor` is the cell where a repeat was begun. Nothing is aimed at from off the floor.
 pub fn Tool.aim(self, spot: Spot, grid: Grid, anchor: Cell?) -> Aim? {

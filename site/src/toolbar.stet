@@ -2,6 +2,7 @@
 import icons { Icon }
 import ./game
 import ./hand
+import ./keys
 import ./tool { Tool }
 
 pub view Toolbar() {
@@ -20,6 +21,8 @@ view Group(name: Str, tools: [Tool]) {
         class="plain tool"
         aria-label={tool.label}
         aria-pressed={hand.tool == tool}
+        data-tip={tool.label}
+        data-tip-keys={keys.key_for(tool)}
         disabled={game.is_won}
         on.click={hand.pick(tool)}
       >

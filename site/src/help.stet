@@ -1,0 +1,52 @@
+// The dialog that explains the game.
+import icons { Icon }
+import widgets/dialog
+import widgets/shortcuts
+import ./keys
+import ./tool { Tool }
+import ./toolbar { ToolIcon }
+
+pub view Help(on.close) {
+  <dialog.Dialog class="help" aria-label="How to play" on.close={on.close()}>
+    <header>
+      <h2>"How to play"</h2>
+      <button class="ghost icon" aria-label="Close" on.click={on.close()}>
+        <Icon name={icons.x}/>
+      </button>
+    </header>
+    <p>
+      "There's a mosaic under the pavement, and you may lift only a few slabs. Work out how its "
+      "pattern copies itself, and the tiles that you've seen will draw the rest. Any marks that draw "
+      "the right floor win."
+    </p>
+    <ul>
+      <Lesson tool={:dig} title="Dig">
+        "to fill a gap, or to test what you've predicted. A slab can't be put back."
+      </Lesson>
+      <Lesson tool={:upright} title="A mirror">
+        "has the same tiles on both sides. It may run along a joint or through a row of tiles."
+      </Lesson>
+      <Lesson tool={:quarter_turn} title="A turn">
+        "is a point round which the floor can be spun, by a half or a quarter, and look the same."
+      </Lesson>
+      <Lesson tool={:repeat} title="A repeat">
+        "slides the pattern onto itself. Drag from any tile to its twin."
+      </Lesson>
+      <Lesson tool={:look} title="Look">
+        "at a cell to see where its color comes from. Small squares are predictions. A pink disc is a "
+        "cell that's predicted in several colors, and a pink corner is a dug tile that's contradicted."
+      </Lesson>
+    </ul>
+    <details>
+      <summary>"Playing by keyboard"</summary>
+      <p>
+        "On the board, the arrows move the tool, Shift moves it a whole slab, and Enter uses it."
+      </p>
+      <shortcuts.Sheet commands={keys.commands}/>
+    </details>
+  </dialog.Dialog>
+}
+
+view Lesson(tool: Tool, title: Str, children: view()) {
+  <li><ToolIcon tool={tool}/><p><b>"{title} "</b>children()</p></li>
+}

@@ -1,0 +1,43 @@
+import test_tabs { css }
+import ./helpers { Player }
+
+with test_tabs
+
+fn press_all(player: Player, keys: Str) {
+  for key in keys.split(' ') { player.tab.press(key) }
+}
+
+test "the first floor can be restored by keyboard alone" {
+  player = Player()
+  press_all(player, "3 enter")
+  expect player.figures() == "5|20%|0"
+  press_all(player, "enter 4 enter 1 up enter left left left enter down space")
+  expect player.tab.is_visible("Floor restored") and player.figures() == "2|100%|0"
+}
+
+test "an arrow moves a mirror by half a tile, or with Shift by a slab" {
+  player = Player()
+  press_all(player, "3 left left")
+  expect player.text(".caption").starts_with("Upright mirror on column 12½.")
+  press_all(player, "shift+right")
+  expect player.text(".caption").starts_with("Upright mirror on column 17½.")
+}
+
+test "Escape drops a half-made repeat, and undo and redo have keys" {
+  player = Player()
+  press_all(player, "9 up enter right escape enter right right down enter")
+  expect player.text(".marks li span") == "Repeat 2 right, 1 down"
+  press_all(player, "ctrl+z")
+  expect player.tab.count(css(".marks li")) == 0
+  press_all(player, "ctrl+shift+z")
+  expect player.tab.count(css(".marks li")) == 1
+}
+
+test "the help lists the keys, which do nothing behind it" {
+  player = Player()
+  player.tab.click("How to play")
+  player.tab.click("Playing by keyboard")
+  expect player.text("dl.shortcuts").contains("Quarter turn")
+  press_all(player, "3 escape")
+  expect player.tab.count(css("dialog")) == 0 and player.text(".tool[aria-pressed=true]") == "Dig"
+}
