@@ -4,22 +4,23 @@ import ./game
 import ./hand
 import ./keys
 import ./motion
-import ./paint/pen { margin }
-import ./paint/scene { Scene, paint }
+import ./paint/ground { paint_ground }
+import ./paint/pen { board_size, margin }
+import ./paint/scene { Scene, paint_scene }
 import ./tool { Spot }
 
-live width = F64(game.grid.width()) + 2.0 * margin
-live height = F64(game.grid.height()) + 2.0 * margin
+live width = board_size(game.grid).0
+live height = board_size(game.grid).1
 
 fn spot_of(event: PointerEvent) -> Spot {
   Spot { x: event.x / event.width * @width - margin, y: event.y / event.height * @height - margin }
 }
 
 pub view Board() {
-  var shown_width = 0
+  var pixels = 0.0
+  var ground_paintings = 0
   live scene = Scene {
     dig: game.dig,
-    survey: hand.shown,
     aim: hand.aim,
     misfits: hand.misfits,
     traced: hand.traced,
@@ -29,20 +30,33 @@ pub view Board() {
     shows_workings: game.shows_workings,
   }
 
-  task repaint {
-    restart on @scene, @shown_width
-
-    await next_draw()
-    paint(document.element("canvas#board"), @scene)
+  fn measure(canvas: HTMLCanvasElement) {
+    @pixels = F64(canvas.client_width) * window.device_pixel_ratio
   }
 
+  task repaint_ground {
+    restart on game.dig.site, hand.shown, @pixels
+
+    await next_draw()
+    paint_ground(document.element("canvas#ground"), @pixels, game.dig.site, hand.shown)
+    @ground_paintings += 1
+  }
+
+  task repaint {
+    restart on @scene, @ground_paintings
+
+    await next_draw()
+    paint_scene(document.element("canvas#board"), document.element("canvas#ground"), @scene)
+  }
+
+  <canvas id="ground" hidden></canvas>
   <canvas
     id="board"
     role="application"
     tabindex="0"
     aria-label="The parking lot. The arrow keys move the tool, and Enter uses it."
     style.--shape={@width / @height}
-    on.mount={ResizeObserver(_ => @shown_width = element.client_width).observe(element)}
+    on.mount={ResizeObserver(_ => measure(element)).observe(element)}
     on.keydown={keys.press_on_board(event)}
     on.pointerdown={if event.button == 0 { hand.press_at(spot_of(event), event.id) }}
     on.pointermove={hand.move_to(spot_of(event))}

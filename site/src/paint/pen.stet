@@ -2,6 +2,7 @@
 import browser
 import math { tau }
 import ../color { Color }
+import ../grid { Grid }
 
 pub type Pen = CanvasRenderingContext2D
 
@@ -10,6 +11,23 @@ pub const margin = 1.5
 
 pub const ink = "#1d1a19"
 pub const chalk = "#fff8e7"
+
+pub fn board_size(grid: Grid) -> (F64, F64) {
+  (F64(grid.width()) + 2.0 * margin, F64(grid.height()) + 2.0 * margin)
+}
+
+// Makes the canvas `pixels` wide, which wipes it, and scales its pen to tiles.
+pub fn fitted_pen(canvas: HTMLCanvasElement, pixels: F64, grid: Grid) -> Pen? {
+  pen = try canvas.get_context("2d")
+  (width, height) = board_size(grid)
+
+  // A browser refuses to copy from a canvas that has no pixels.
+  canvas.width = max(1.0, pixels.round())
+  canvas.height = max(1.0, (F64(canvas.width) * height / width).round())
+  pen.scale(F64(canvas.width) / width, F64(canvas.height) / height)
+  pen.translate(margin, margin)
+  pen
+}
 
 // `shade` lightens the color, or darkens it if it's negative.
 pub fn css_color(color: Color, shade: Int = 0) -> Text {

@@ -1,0 +1,49 @@
+// The board's lower layer: the pavement, and all that's been dug up or predicted. It's slow to
+// paint and seldom changes, so it's kept on a canvas of its own.
+import browser
+import ../site { Site }
+import ../survey { Survey }
+import ./clashes
+import ./lot
+import ./pen { Pen, fitted_pen }
+import ./tiles
+
+pub fn paint_ground(canvas: HTMLCanvasElement, pixels: F64, site: Site, survey: Survey) {
+  pen = fitted_pen(canvas, pixels, site.floor.grid) else return
+  lot.paint_curb(pen, site.floor.grid)
+  for slab in site.floor.grid.slabs() { lot.paint_slab(pen, slab) }
+  lot.paint_bays(pen, site.floor.grid)
+  paint_cars(pen, site, survey)
+
+  // A few threads can lie over the tiles, but a tangle would hide them, so that goes underneath.
+  disputed = survey.clashes()
+  is_tangle = disputed.size > 16
+  if is_tangle { clashes.paint_threads(pen, disputed) }
+  paint_tiles(pen, survey)
+  if not is_tangle { clashes.paint_threads(pen, disputed) }
+  for clash in disputed { clashes.paint_clash(pen, clash) }
+}
+
+// A car fades once there are predictions on it, whose colors would be lost against its paint.
+fn paint_cars(pen: Pen, site: Site, survey: Survey) {
+  for number, car in site.cars {
+    is_drawn_on = survey.readings.any(
+      reading => car.stands_on(reading.cell.slab()) and not reading.predictions.is_empty()
+    )
+    pen.global_alpha = if is_drawn_on { 0.4 } else { 1.0 }
+    lot.paint_car(pen, car, number)
+  }
+
+  pen.global_alpha = 1
+}
+
+fn paint_tiles(pen: Pen, survey: Survey) {
+  for reading in survey.readings {
+    color = reading.color() else continue
+    if reading.dug is none {
+      tiles.paint_prediction(pen, reading.cell, color)
+    } else {
+      tiles.paint_stone(pen, reading.cell, color)
+    }
+  }
+}
