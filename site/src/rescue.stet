@@ -17,6 +17,7 @@ const lot_grid = Grid { columns: 7, rows: 5 }
 // The slabs that are allowed beyond a plan that's made with the symmetries known.
 const spare_for_par = 1
 const spare_for_permit = 5
+const largest_permit = 12
 
 // Eight of the seventeen wallpaper groups, under the crystallographers' names.
 table Pattern | clue: Str {
@@ -81,7 +82,7 @@ pub fn site(number: LotNumber) -> Site {
     symmetries,
     opened,
     cars: park_cars(needed + opened, edit rng),
-    permit: needed.size + spare_for_permit,
+    permit: min(needed.size + spare_for_permit, largest_permit),
     par: needed.size + spare_for_par,
   }
 }

@@ -6,7 +6,12 @@ test "a rescue dig obeys its symmetries, and can be won within its permit" {
   expect is_won_by_hints(lot) and lot.permit <= 12
 }
 
-test "those lots include every pattern" {
+test "the lot that needs the most digging still gets only a few slabs, and enough" {
+  lot = site(66)
+  expect lot.par == 9 and lot.permit == 12 and is_won_by_hints(lot)
+}
+
+test "the first forty lots include every pattern" {
   expect Set.of(List.filled_by(40, i => site(i + 1).story)).size == Pattern.all.size
 }
 
