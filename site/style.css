@@ -30,7 +30,7 @@ body { background: #1d1a19 }
 .game > header { grid-area: header; display: flex; align-items: center; gap: 0.5rem }
 .game > main { grid-area: main; display: flex; flex-direction: column; gap: 0.6rem }
 
-h1 { margin-right: auto; color: var(--gold); font-size: 1.7rem; line-height: 1.1 }
+h1 { margin: 0 auto 0 0; color: var(--gold); font-size: 1.7rem; line-height: 1.1 }
 h1 span { color: var(--chalk); font-size: 1.15rem; font-style: italic; font-weight: 400; letter-spacing: 0 }
 
 /* The tools */
@@ -41,11 +41,13 @@ h1 span { color: var(--chalk); font-size: 1.15rem; font-style: italic; font-weig
   display: flex;
   flex-direction: column;
   align-items: center;
+  justify-content: start;
   gap: 0.2rem;
   min-width: 4rem;
   padding: 0.45rem 0.55rem 0.3rem;
   border-radius: 8px;
   font-size: 0.75rem;
+  text-align: center;
   white-space: nowrap;
 }
 
@@ -77,7 +79,7 @@ svg:is(.mirror, .turn, .repeat) {
   user-select: none;
 }
 
-.caption { height: 3em; color: var(--chalk); text-align: center }
+.caption { height: 3em; margin: 0; overflow-y: auto; color: var(--chalk); text-align: center }
 
 /* The notebook */
 aside {
@@ -102,7 +104,7 @@ h2 { font: 600 1.5rem/1.2 var(--font-heading) }
 
 aside section { display: flex; flex-direction: column; gap: 0.4rem; font-size: 0.875rem }
 aside section > header { display: flex; align-items: center }
-aside h3 { margin-right: auto; font-size: 0.95rem }
+aside h3 { margin: 0 auto 0 0; font-size: 0.95rem }
 aside section > :is(h2, p, header), aside hgroup, .figures { margin: 0 }
 aside ul { margin: 0; padding: 0; list-style: none }
 
@@ -179,6 +181,17 @@ dialog.help { width: 38rem; max-width: calc(100vw - 1.5rem) }
   .stage { flex: none; container-type: normal }
   #board { width: min(100%, 75dvh * var(--shape)) }
   h1 span { display: block; font-size: 0.85rem }
-  .toolbar { gap: 0.25rem }
-  .caption { height: 4.5em; font-size: 0.9rem }
+  .caption { height: 4.5em; font-size: 0.85rem }
+
+  /* What's needed during play comes first, so that it's on the screen with the board. */
+  .figures, .advice, .verdict { order: -1 }
+  .figures { padding-top: 0; border-top: 0 }
+}
+
+/* The tools stay on one row, with their labels on two lines. */
+@media (max-width: 72rem) {
+  .toolbar { flex-wrap: nowrap; gap: 0; padding: 2px; border-radius: 10px; background: var(--panel) }
+  .toolbar > div { display: contents }
+  .tool { flex: 1; min-width: 0; padding-inline: 0; font-size: 0.62rem; line-height: 1.15 }
+  .tool span { width: min-content; white-space: normal; overflow-wrap: normal }
 }

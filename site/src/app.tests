@@ -1,4 +1,4 @@
-import test_tabs
+import test_tabs { css }
 import ./helpers { Player }
 
 with test_tabs
@@ -26,3 +26,14 @@ test "no slab comes up once the permit is spent" {
   expect player.text("#slabs-left") == "0" and player.row(3, 0, 5) == "_____"
   expect player.text(".caption") == "The permit allows no more slabs."
 }
+
+test "the page fits a phone, with the tools, the board and the figures on one screen" {
+  player = Player("/?site=hall", 35)
+  player.tab.resize(360, 740)
+  expect not player.tab.overflows_horizontally(css("html"))
+  expect player.tab.bounding_boxes(css(".tool")).all(tool => tool.y < 120.0)
+  figures = player.tab.bounding_box(css(".figures"))
+  expect figures.y + figures.height < 740.0
+}
+
+test "random use never panics" { Player().tab.run_random_steps(60) }

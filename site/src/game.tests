@@ -80,3 +80,14 @@ test "a new lot has an address that gives a friend the same floor, and is listed
   player.tab.click("Floors")
   expect player.text(".rescue a") == name
 }
+
+test "going Back while asked about starting over doesn't wipe the floor that it leads to" {
+  player = Player()
+  player.dig(0, 0)
+  player.tab.click("Floors")
+  player.tab.click(css("a", showing: "The Atrium"))
+  player.tab.click("Start over")
+  player.tab.back()
+  if player.tab.is_visible("Put the slabs back") { player.tab.click("Put the slabs back") }
+  expect player.figures() == "4|26%|0"
+}

@@ -49,7 +49,12 @@ pub view Notebook() {
 
 fn start_over() {
   detail = "The slabs you lifted go back, and your marks are rubbed out."
-  if await dialog.confirm("Start this floor over?", detail: detail, accept: "Put the slabs back") {
+  asked_about = game.dig.site.id
+  is_sure =
+    await dialog.confirm("Start this floor over?", detail: detail, accept: "Put the slabs back")
+
+  // Back still works while the question is up, and may have led to another floor.
+  if is_sure and game.dig.site.id == asked_about {
     game.start_over()
     hand.pick(:dig)
   }
