@@ -19,6 +19,13 @@ test "a slab that's clicked twice is paid for once" {
   expect player.text(".caption") == "That trench is already open."
 }
 
+test "a slab under a car stays down" {
+  player = Player()
+  player.dig(4, 1)
+  expect player.text("#slabs-left") == "5"
+    and player.text(".caption").starts_with("A car is parked")
+}
+
 test "no slab comes up once the permit is spent" {
   player = Player()
   for column in 0..5 { player.dig(column, 2) }

@@ -25,7 +25,7 @@ test "doing as the advice says restores the first floor" {
 
 test "symmetries other than the mosaicist's win too, and going over par misses a star" {
   player = Player()
-  for (column, row) in [(0, 0), (4, 0), (0, 1), (2, 0)] { player.dig(column, row) }
+  for (column, row) in [(0, 0), (4, 2), (0, 1), (2, 0)] { player.dig(column, row) }
   player.mark("Half turn", 12.5, 7.5)
   player.mark("Level mirror", 1.0, 7.5)
   expect player.tab.is_visible("Floor restored")

@@ -45,11 +45,12 @@ pub const rooms: List<Room> = [
   Room {
     id: "doorstep",
     name: "The Doorstep",
-    story: "A drain crew broke into the porch of a villa. Its threshold looks the same from "
-      + "either side, coming or going.",
+    story: "A drain crew has broken into the porch of a Roman villa. Find the floor's symmetries, "
+      + "and you can draw all of it while lifting only a few slabs.",
     grid: Grid { columns: 5, rows: 3 },
     symmetries: [:mirror(:upright(25)), :mirror(:level(15))],
     opened: [slab(2, 1), slab(1, 1), slab(1, 0)],
+    cars: [slab(4, 0)],
     permit: 5,
     par: 3,
     motif: """
