@@ -79,7 +79,12 @@ pub fn Dig.is_marked(self, symmetry: Symmetry) -> Bool {
   @marks.any(mark => mark.symmetry.says_the_same_as(symmetry))
 }
 
-pub fn Dig.spread(self) -> Spread { Spread(@site.floor.grid, @excavated(), @symmetries()) }
+pub fn Dig.spread(self) -> Spread {
+  claim result.grid == @site.floor.grid and result.dug == @excavated()
+  claim result.symmetries == @marks.map(mark => mark.symmetry)
+
+  Spread(@site.floor.grid, @excavated(), @symmetries())
+}
 
 pub fn Dig.is_won(self) -> Bool { @site.floor.is_restored_by(@spread()) }
 

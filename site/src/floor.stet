@@ -2,7 +2,7 @@
 import ./color { Color }
 import ./grid { Cell, Grid }
 import ./reading { read }
-import ./spread { Spread, Tile }
+import ./spread { Spread, Tile, true_symmetries_predict_truly }
 import ./symmetry { Symmetry }
 
 pub type Floor { pub readonly grid: Grid, pub readonly tiles: Map<Cell, Color> }
@@ -45,6 +45,28 @@ pub fn Floor.is_restored_by(self, spread: Spread) -> Bool {
   claim result == (every cell, color in @tiles { is_drawn_in(spread, cell, color) })
 
   @tiles.all((cell, color) => read(spread, cell).color() == color)
+}
+
+// A player whose symmetries are all true of the floor, and reach every cell, is never denied the
+// win.
+pub proof fn a_true_theory_wins(floor: Floor, spread: Spread) {
+  require spread.grid == floor.grid
+  require every cell, color in spread.dug { floor.tiles.get(cell) == color }
+  require every symmetry in spread.symmetries {
+    every from, color in floor.tiles {
+      every to, other in floor.tiles { not symmetry.links(from, to) or color == other }
+    }
+  }
+
+  require every cell, _ in floor.tiles {
+    any color: Color { spread.leads.has(Tile { cell, color }) }
+  }
+
+  claim floor.is_restored_by(spread)
+
+  prove every tile, _ in spread.leads { floor.tiles.get(tile.cell) == tile.color } by {
+    true_symmetries_predict_truly(spread, floor.tiles, tile)
+  }
 }
 
 // The cell was dug up in this color, or else it's predicted in this color and in no other.

@@ -12,6 +12,10 @@ pub data Survey { spread: Spread, readings: List<Reading> }
 pub data Tally { right: Int = 0, wrong: Int = 0 }
 
 pub fn Survey.new(take spread: Spread) -> Survey {
+  claim every cell: Cell {
+    not result.spread.grid.has(cell) or result.readings.has(read(result.spread, cell))
+  }
+
   readings = spread.grid.cells().map(cell => read(spread, cell))
   Survey { spread, readings }
 }
@@ -27,6 +31,8 @@ pub fn Survey.clash_count(self) -> Int { @readings.count(reading => reading.is_c
 
 // Those with the shortest explanations come first.
 pub fn Survey.clashes(self) -> List<Reading> {
+  claim every reading in @readings { result.has(reading) == reading.is_clash() }
+
   clashes = @readings.filter(reading => reading.is_clash())
   clashes.sorted_by(clash => clash.predictions.sum(prediction => prediction.steps))
 }
