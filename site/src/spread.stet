@@ -72,8 +72,6 @@ pub fn Spread.new(grid: Grid, dug: Map<Cell, Color>, symmetries: [Symmetry]) -> 
   // A map keeps its order, so it serves as the queue, and each lead is a shortest one.
   var done = 0
   while done < leads.size {
-    invariant 0 <= done <= leads.size
-    invariant every cell, color in dug { leads.has(Tile { cell, color }) }
     invariant every i in 0..done { is_passed_on(leads.key_at(i), leads, symmetries, grid) }
     invariant every tile, lead in leads { is_founded(tile, lead, leads, symmetries, grid, dug) }
 
