@@ -27,6 +27,14 @@ test "a buried cell that's predicted in two colors shows both, and names both so
   expect player.text(".clash-card li") == "{red}|{blue}"
 }
 
+test "a clash has a thread to each source even when it isn't picked out" {
+  player = player_with_clashes()
+
+  // These are the tops of the arcs that reach column 24 from columns 15 and 6, in row 8.
+  expect player.is_tinted_at(18.85, 6.6, :red) and player.is_tinted_at(14.35, 6.5, :blue)
+  expect not player.is_tinted_at(18.6, 6.35, :red)
+}
+
 test "an excavated tile keeps its color when it's contradicted, and is flagged" {
   player = player_with_clashes()
   expect player.paint_at(5.25, 9.75) == "." and player.paint_at(5.87, 9.13) == "!"

@@ -51,6 +51,13 @@ pub fn Player.paint_at(self, x: F64, y: F64) -> Text {
   color.map(it => "{it.letter}") else "_"
 }
 
+// A thin line is blended with what's under it, so this only asks which color is nearest.
+pub fn Player.is_tinted_at(self, x: F64, y: F64, color: Color) -> Bool {
+  seen = @tab.color_at(css("#board"), @pixel(x), @pixel(y))
+  Color.all.min_by(it => (it.r - seen.r).abs() + (it.g - seen.g).abs() + (it.b - seen.b).abs())
+    == color
+}
+
 // What's painted in the middle of each of a row's cells, once the pointer has left the board and
 // any slab has gone.
 pub fn Player.row(self, y: Int, from: Int, to: Int) -> Text {

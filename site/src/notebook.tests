@@ -73,3 +73,22 @@ test "a hint names a false mark, then marks a true one, and costs a star even af
   player.tab.click("Floors")
   expect player.text(".stars") == "★★☆"
 }
+
+test "a slab that a hint suggests is outlined, and the workings can be shown over a restored floor" {
+  player = Player()
+  player.mark("Upright mirror", 12.5, 1.0)
+  player.mark("Level mirror", 1.0, 7.5)
+  player.dig(0, 0)
+  player.dig(0, 1)
+  player.tab.click("Hint (−1 ★)")
+  wait(1s)
+  expect player.text(".advice").ends_with("whose top left is at column 11, row 1.")
+  expect player.is_tinted_at(15.0, 2.0, :gold) and not player.is_tinted_at(15.0, 12.0, :gold)
+
+  player.dig(2, 0)
+  wait(3s)
+  expect player.paint_at(12.5, 0.5) == "#"
+  player.tab.click("Show my trenches and marks")
+  wait(1s)
+  expect player.paint_at(12.5, 0.5) == "_"
+}
