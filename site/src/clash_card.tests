@@ -25,6 +25,11 @@ test "a buried cell that's predicted in two colors shows both, and names both so
   blue = "blue, from trench B (column 6, row 8) by mark 1"
   expect player.text(".caption") == "A clash at column 24, row 8: {red}; {blue}."
   expect player.text(".clash-card li") == "{red}|{blue}"
+
+  // Its two sources are ringed, and the tile beside one of them isn't.
+  wait(200ms)
+  expect player.is_tinted_at(14.08, 7.5, :white) and player.is_tinted_at(5.92, 7.5, :white)
+  expect not player.is_tinted_at(6.8, 7.5, :white)
 }
 
 test "a clash has a thread to each source even when it isn't picked out" {

@@ -1,0 +1,40 @@
+import test_tabs { wait }
+import ./helpers { Player }
+import ./tool { Tool }
+
+with test_tabs
+
+test "each mirror and turn is drawn through the place where it was marked" {
+  // A tool, and a point that its sign passes through if it's marked at (3.5, 11.5).
+  (tool, x, y) = each(
+    (Tool.upright, 3.5, 2.5),
+    (Tool.level, 17.5, 11.5),
+    (Tool.falling, 6.5, 14.5),
+    (Tool.rising, 13.5, 1.5),
+    (Tool.half_turn, 3.92, 11.5),
+    (Tool.quarter_turn, 3.1, 11.9),
+  )
+  player = Player()
+  expect not player.has_mark_at(x, y)
+  player.mark(tool.label, 3.5, 11.5)
+  player.tab.hover("Dig")
+  wait(200ms)
+  expect player.has_mark_at(x, y)
+}
+
+test "a repeat's arrow runs from the first tile to its twin" {
+  player = Player()
+  player.mark("Repeat", 1.5, 13.5)
+  player.click(21.5, 11.5)
+  wait(200ms)
+  expect player.has_mark_at(6.5, 13.0) and player.has_mark_at(20.5, 11.6)
+  expect not player.has_mark_at(23.5, 11.3)
+}
+
+test "a stone fills its cell, and a prediction leaves the pavement showing round it" {
+  player = Player()
+  player.mark("Upright mirror", 12.5, 1.0)
+  wait(200ms)
+  expect player.paint_at(7.8, 6.8) == "b" and player.paint_at(7.87, 6.87) == "b"
+  expect player.paint_at(17.5, 6.5) == "b" and player.paint_at(17.87, 6.87) == "_"
+}
