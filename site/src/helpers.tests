@@ -54,8 +54,9 @@ pub fn Player.paint_at(self, x: F64, y: F64) -> Text {
 // Whether one of the marks' pale lines is painted at a place.
 pub fn Player.has_mark_at(self, x: F64, y: F64) -> Bool {
   seen = @tab.color_at(css("#board"), @pixel(x), @pixel(y))
-  [(127, 227, 240), (211, 177, 255), (200, 245, 110)].any(((r, g, b)) =>
-    (r - seen.r).abs() + (g - seen.g).abs() + (b - seen.b).abs() < 60)
+  [(127, 227, 240), (211, 177, 255), (200, 245, 110)].any(
+    ((r, g, b)) => (r - seen.r).abs() + (g - seen.g).abs() + (b - seen.b).abs() < 60
+  )
 }
 
 // A thin line is blended with what's under it, so this only asks which color is nearest.
