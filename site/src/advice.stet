@@ -27,8 +27,8 @@ pub fn next_step(dig: Dig, survey: Survey) -> Text {
 fn first_lesson(dig: Dig) -> Text? {
   match dig.symmetries() {
     [] => {
-      "Trench A is the same on its left as on its right. Pick the upright mirror, and click the "
-        + "black tile in its middle."
+      "Trench A is the same on its left as on its right. Pick the upright mirror, slide it over "
+        + "the black tile in the middle until it fits, and click."
     }
     [:mirror(:upright(25))] => {
       "The small squares are predictions. Now try the level mirror on the same black tile."

@@ -5,7 +5,7 @@ with test_tabs
 
 test "doing as the advice says restores the first floor" {
   player = Player()
-  expect player.text(".advice").contains("Pick the upright mirror, and click the black tile")
+  expect player.text(".advice").contains("Pick the upright mirror, slide it over the black tile")
   player.mark("Upright mirror", 12.5, 7.5)
   expect player.text(".advice").contains("try the level mirror on the same black tile")
   player.mark("Level mirror", 12.5, 7.5)
