@@ -3,10 +3,12 @@ import json { Json }
 import ./color { Color }
 import ./grid { Cell, Grid, Slab }
 import ./site { Site }
-import ./spread { Spread }
+import ./spread { Spread, Tile }
 import ./symmetry { Symmetry }
 
 pub type Refusal = off_site | already_open | under_car | permit_spent
+
+pub type Stars = Int where 0 <= it <= 3
 
 // A symmetry that the player suspects. `at` only says where a repeat's arrow is drawn from.
 pub data Mark { symmetry: Symmetry, at: Cell }
@@ -86,12 +88,26 @@ pub fn Dig.spread(self) -> Spread {
   Spread(@site.floor.grid, @excavated(), @symmetries())
 }
 
-pub fn Dig.is_won(self) -> Bool { @site.floor.is_restored_by(@spread()) }
+// Only the picture counts: each cell is dug up, or is predicted in its true color and in no other.
+pub fn Dig.is_won(self) -> Bool {
+  claim result == (every cell, color in @site.floor.tiles {
+    @is_open(cell.slab()) or every other: Color {
+      @spread().leads.has(Tile { cell, color: other }) == (other == color)
+    }
+  })
+
+  @site.floor.is_restored_by(@spread())
+}
 
 pub fn Dig.is_within_par(self) -> Bool { @lifted.size <= @site.par }
 
 // One for restoring the floor, one more for keeping to par, and another for taking no hint.
-pub fn Dig.stars(self) -> Int {
+pub fn Dig.stars(self) -> Stars {
+  claim (result == 0) == not @is_won()
+  claim if @is_won() {
+    result == 3 - (if @lifted.size > @site.par { 1 } else { 0 }) - (if @had_hint { 1 } else { 0 })
+  }
+
   if not @is_won() { return 0 }
   1 + [@is_within_par(), not @had_hint].count(is_earned => is_earned)
 }

@@ -60,3 +60,37 @@ test "a motif that leaves a gap or clashes lays no floor" {
   expect Floor.lay(grid, motif, [:repeat(2, 0), :repeat(0, 1)]) is none
   expect Floor.lay(grid, motif, [:repeat(3, 0), :repeat(0, 1)]) is not none
 }
+
+test "a win doesn't depend on how many marks there are, or on one that does nothing" {
+  expect wins_with(List.filled_by(40, i => Symmetry.repeat(4 * (i % 8), i / 8)))
+  expect wins_with([:repeat(4, 0), :repeat(0, 0), :repeat(25, 0), :repeat(4, 0)])
+}
+
+test "a false mark doesn't spoil a win if it only contradicts tiles that are dug up" {
+  var dig = striped_dig()
+  for column in [1, 2] { dig.lift(slab(column)) }
+
+  // The first mirror fills in the buried columns. The second lays the red one on its white
+  // neighbor.
+  symmetries: List<Symmetry> = [:mirror(:upright(29)), :mirror(:upright(2))]
+  dig.marks = symmetries.map(symmetry => Mark.centered(symmetry, dig.site.floor.grid))
+  expect not dig.site.floor.obeys(symmetries[1]) and dig.is_won()
+}
+
+test "the stars are for the win, for par and for taking no hint" {
+  (is_marked, lifts, had_hint, stars) = each(
+    (false, 0, false, 0),
+    (true, 0, false, 3),
+    (true, 1, false, 2),
+    (true, 0, true, 2),
+    (true, 2, true, 1),
+  )
+  var dig = striped_dig()
+  if is_marked {
+    dig.marks = [Mark.centered(:repeat(4, 0), dig.site.floor.grid)]
+  }
+
+  for column in 1..=lifts { dig.lift(slab(column)) }
+  dig.had_hint = had_hint
+  expect dig.stars() == stars
+}

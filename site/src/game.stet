@@ -32,6 +32,10 @@ pub live survey = Survey(@dig.spread())
 pub live is_won = @dig.is_won()
 pub live clashes = @survey.clashes()
 
+// The page declares a win exactly when the picture that it draws is the floor.
+tested claim @is_won
+  == @survey.readings.all(reading => reading.color() == @dig.site.floor.tiles.get(reading.cell))
+
 // One clash at a time is traced in full, and the player can step through them.
 var clash_steps = 0
 pub live clash_index = @clash_steps.floor_mod(max(1, @clashes.size))

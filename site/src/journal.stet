@@ -1,10 +1,8 @@
 // What the browser keeps between visits: the moves made at each site, and its best result.
 import json { Json }
-import ./dig { Dig, Mark }
+import ./dig { Dig, Mark, Stars }
 import ./grid { Slab }
 import ./site { Site }
-
-pub type Stars = Int where 0 <= it <= 3
 
 pub data Entry {
   lifted: List<Slab> = [],
