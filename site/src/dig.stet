@@ -20,6 +20,18 @@ pub fn Mark.centered(symmetry: Symmetry, grid: Grid) -> Mark {
   Mark { symmetry, at: Cell { x: (grid.width() - right) / 2, y: (grid.height() - down) / 2 } }
 }
 
+// No tool makes a number anywhere near this large, and a huge one would overflow.
+pub fn Mark.is_near_the_floor(self) -> Bool {
+  (first, second) = match @symmetry {
+    :mirror(:upright(n) | :level(n) | :falling(n) | :rising(n)) => (n, 0)
+    :half_turn(center) => (center.x, center.y)
+    :quarter_turn(pivot) => (pivot.x, pivot.y)
+    :repeat(right, down) => (right, down)
+  }
+
+  [first, second, @at.x, @at.y].all(number => -1000 <= number <= 1000)
+}
+
 pub type Dig {
   pub readonly site: Site,
   pub readonly lifted: List<Slab>,
@@ -59,6 +71,7 @@ pub fn Dig.lift(edit self, slab: Slab) {
       and not old @site.has_car_on(slab)
       and old @lifted.size < old @site.permit)
   claim if fails { identical(self, old self) } else { @lifted == old @lifted + [slab] }
+  claim identical(@site, old @site) and @marks == old @marks and @had_hint == old @had_hint
 
   if @refusal(slab) is some(refusal) { fail refusal }
   @lifted.push(slab)

@@ -18,6 +18,9 @@ pub live journal = @saved.value
 
 pub var dig = @journal.resume(sites.find_or_next(router.query("site"), @journal))
 
+// No move is left unsaved, so a reload would bring back this very dig.
+tested claim @journal.resume(@dig.site) == @dig
+
 // Only the marks can be undone, since a player can't unsee what was under a slab.
 pub var history = History<List<Mark>>.new()
 
@@ -84,8 +87,8 @@ fn take_up(take dig: Dig) {
 // Every move ends with this.
 fn save() {
   @hint = none
-  (played, stars) = (@dig, @dig.stars())
-  @saved.change(journal => journal.record(played, stars))
+  played = @dig
+  @saved.change(journal => journal.record(played))
 }
 
 pub fn start_over() {

@@ -18,6 +18,30 @@ test "each floor's dig is kept through a reload and a visit to another" {
   expect player.text("aside h2") == "The Doorstep" and player.figures() == "4|46%|0"
 }
 
+test "a long theory is kept whole through a reload, and wins" {
+  set_time_limit(120s)
+  player = Player()
+  player.mark("Upright mirror", 12.5, 1.0)
+
+  // A mirror or a turn on the very edge of the floor ties no cells together, so it does no harm.
+  for (tool, x, y) in [("Upright mirror", 0.1, 1.0), ("Level mirror", 1.0, 0.1)] {
+    player.mark(tool, x, y)
+  }
+
+  for x in 1..=12 { player.mark("Half turn", F64(x), 0.1) }
+  player.mark("Level mirror", 1.0, 7.5)
+  player.dig(0, 0)
+  theory = player.text(".marks li span")
+  player.tab.reload()
+  expect player.text(".marks li span") == theory and player.tab.count(css(".marks li")) == 16
+
+  player.dig(0, 1)
+  player.dig(2, 0)
+  expect player.tab.is_visible("Floor restored")
+  player.tab.reload()
+  expect player.tab.is_visible("Floor restored") and player.tab.count(css(".earned")) == 3
+}
+
 test "neither a half-made repeat nor an undo follows the player to another floor" {
   player = Player()
   player.mark("Upright mirror", 12.5, 1.0)

@@ -40,9 +40,15 @@ pub fn Tool.step(self, from: Spot, right: Int, down: Int, is_far: Bool, grid: Gr
 
 // `anchor` is the cell where a repeat was begun. Nothing is aimed at from off the floor.
 pub fn Tool.aim(self, spot: Spot, grid: Grid, anchor: Cell?) -> Aim? {
+  // Only such marks are read back from a saved dig.
+  claim if result is some(:mark(mark)) and grid.has(anchor else spot.cell()) {
+    mark.is_near_the_floor()
+  }
+
   cell = spot.cell()
   if not grid.has(cell) { return none }
   (x, y) = (spot.x, spot.y)
+  prove 0.0 <= x <= 41.0 and 0.0 <= y <= 41.0
   symmetry: Symmetry = match self {
     :dig => return :slab(cell.slab())
     :look => return :cell(cell)
@@ -65,12 +71,20 @@ fn aim_repeat(from: Cell, to: Cell) -> Aim {
 
 // The cells' middles and corners are where the diagonals cross, so this rounds along those.
 fn nearest_pivot(spot: Spot) -> Pivot {
+  claim if 0.0 <= spot.x <= 41.0 and 0.0 <= spot.y <= 41.0 {
+    -200 <= result.x <= 200 and -200 <= result.y <= 200
+  }
+
   (sum, drop) = (whole(spot.x + spot.y), whole(spot.y - spot.x))
   Pivot { x: sum - drop, y: sum + drop }
 }
 
 // The limits are far beyond the edge of any floor.
-fn whole(number: F64) -> Int { number.round().to_int_clamped(-1000, 1000) }
+fn whole(number: F64) -> Int {
+  claim if -99.0 <= number <= 99.0 { -100 <= result <= 100 }
+
+  number.round().to_int_clamped(-1000, 1000)
+}
 
 // The tool that marks a symmetry.
 pub table Tool.for_symmetry(symmetry: Symmetry) -> Tool {
