@@ -84,6 +84,11 @@ fn take_up(take dig: Dig) {
   clear_news()
 }
 
+// Every move begins with this. A tab can miss another's save, as it does while it's frozen, and
+// would otherwise write its stale dig over that one, or hear of it halfway through and drop the
+// move.
+fn begin_move() { @saved.read_again() }
+
 // Every move ends with this.
 fn save() {
   @hint = none
@@ -92,6 +97,7 @@ fn save() {
 }
 
 pub fn start_over() {
+  begin_move()
   take_up(Dig(@dig.site))
   save()
 }
@@ -99,6 +105,7 @@ pub fn start_over() {
 pub fn clear_news() { @news = "" }
 
 pub fn lift(slab: Slab) {
+  begin_move()
   before = @survey
   @dig.lift(slab) catch refusal {
     @news = words.refusal(refusal)
@@ -111,6 +118,7 @@ pub fn lift(slab: Slab) {
 }
 
 pub fn add_mark(mark: Mark) {
+  begin_move()
   if @dig.is_marked(mark.symmetry) {
     @news = "That's already marked."
     return
@@ -122,15 +130,18 @@ pub fn add_mark(mark: Mark) {
 }
 
 pub fn remove_mark(mark: Mark) {
+  begin_move()
   @history.change(edit @dig.marks, marks => marks.retain(other => other != mark))
   save_quietly()
 }
 
 pub fn undo() {
+  begin_move()
   if @history.undo(edit @dig.marks) { save_quietly() }
 }
 
 pub fn redo() {
+  begin_move()
   if @history.redo(edit @dig.marks) { save_quietly() }
 }
 
@@ -140,6 +151,7 @@ fn save_quietly() {
 }
 
 pub fn take_hint() {
+  begin_move()
   if @is_won { return }
   given = hint_for(@dig)
   @dig.had_hint = true

@@ -1,5 +1,7 @@
+import json
 import test_tabs { css, open_tab, wait }
 import ./helpers { Player }
+import ./journal { Entry }
 
 with test_tabs
 
@@ -81,6 +83,52 @@ test "two tabs at one site share one permit" {
   wait(1s)
   expect first.figures() == "3|60%|0" and second.figures() == "3|60%|0"
   expect first.tab.is_disabled("Undo")
+}
+
+// Another tab lifts a slab, and this one doesn't hear of it, as happens while it's frozen.
+fn miss_a_lift(player: Player, id: Str, slab: Slab) {
+  var latest = json.decode<Journal>(player.tab.stored(:local, "journal") else `{}`)
+  latest.entries.get_or_insert(id, Entry {}).lifted.push(slab)
+  player.tab.store(:local, "journal", json.encode(latest), is_heard: false)
+}
+
+test "a move in a tab that missed a save is played on the dig that was saved" {
+  player = Player()
+  miss_a_lift(player, "doorstep", Slab { column: 0, row: 0 })
+  player.dig(0, 2)
+  expect player.figures() == "3|33%|0"
+  player.tab.reload()
+  expect player.figures() == "3|33%|0"
+}
+
+test "no kind of move is lost because the tab missed a save at another floor" {
+  set_time_limit(120s)
+  player = Player()
+  moves = [
+    ("Dig", "4|26%|0"),
+    ("Upright mirror", "4|46%|0"),
+    ("Undo", "4|26%|0"),
+    ("Redo", "4|46%|0"),
+    ("Remove mark 1", "4|26%|0"),
+    ("Hint (−1 ★)", "4|46%|0"),
+    ("Start over", "5|20%|0"),
+  ]
+
+  for i, (button, figures) in moves {
+    miss_a_lift(player, "lot-{i + 1}", Slab { column: 0, row: 2 })
+    player.tab.click(button)
+    match button {
+      "Dig" => player.click(2.5, 2.5)
+      "Upright mirror" => player.click(12.5, 1.0)
+      "Start over" => player.tab.click("Put the slabs back")
+      else => {}
+    }
+
+    expect player.figures() == figures
+  }
+
+  player.tab.click("Floors")
+  expect player.text(".rescue a") == "Lot 7|Lot 6|Lot 5|Lot 4|Lot 3|Lot 2"
 }
 
 test "the game goes on when nothing can be saved" {
