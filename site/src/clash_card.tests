@@ -32,6 +32,16 @@ test "a buried cell that's predicted in two colors shows both, and names both so
   expect not player.is_tinted_at(6.8, 7.5, :white)
 }
 
+test "Look names a prediction's trench and the marks that carried it, and no other mark" {
+  player = Player()
+  player.mark("Upright mirror", 12.5, 1.0)
+  player.mark("Half turn", 3.0, 0.1)
+  player.mark("Level mirror", 1.0, 7.5)
+  player.click(19.5, 11.5)
+  expect player.text(".caption")
+    == "At column 20, row 12: red, from trench C (column 6, row 4) by marks 1, 3."
+}
+
 test "a clash has a thread to each source even when it isn't picked out" {
   player = player_with_clashes()
 

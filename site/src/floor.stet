@@ -54,7 +54,7 @@ pub proof fn a_true_theory_wins(floor: Floor, spread: Spread) {
   require every cell, color in spread.dug { floor.tiles.get(cell) == color }
   require every symmetry in spread.symmetries {
     every from, color in floor.tiles {
-      every to, other in floor.tiles { not symmetry.links(from, to) or color == other }
+      every to, other in floor.tiles { not symmetry.ties(from, to) or color == other }
     }
   }
 

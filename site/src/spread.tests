@@ -58,6 +58,47 @@ test "a cell is predicted in the colors of the tiles that it's tied to" (
   expect predictions.all(it => tied.has(it.source))
 }
 
+// A slow model: how many steps it takes to get from any of these cells to another.
+fn steps_between(starts: [Cell], end: Cell, symmetries: [Symmetry]) -> Int? {
+  var reached = Set.of(starts)
+  for steps in 0..yard.cells().size {
+    if reached.has(end) { return steps }
+    nearer = copy reached
+    for from in yard.cells() {
+      for to in symmetries.map(symmetry => symmetry.image(from)) {
+        if yard.has(to) and nearer.has(from) { reached.add(to) }
+        if yard.has(to) and nearer.has(to) { reached.add(from) }
+      }
+    }
+  }
+
+  none
+}
+
+test "a source is the nearest one, and the marks that are named are enough to carry it" (
+  finds: List<(Near, Near, Color)>,
+  marks: List<(Kind, Near, Near)>,
+  x: Near,
+  y: Near,
+) {
+  dug = Map.of(finds, find => (at(find.0, find.1 / 2), find.2))
+  symmetries = marks.map(mark => symmetry_in_yard(mark.0, mark.1, mark.2))
+  cell = at(x, y / 2)
+  spread = Spread(yard, dug, symmetries)
+  for it in read(spread, cell).predictions {
+    sources = dug.filter((_, color) => color == it.color).keys()
+    expect steps_between(sources, cell, symmetries) == it.steps
+    named = spread.carriers(Tile { cell, color: it.color }).map(place => symmetries[place])
+    expect steps_between([it.source], cell, named) == it.steps and named.size <= it.steps
+  }
+}
+
+test "the nearer of two tiles is the source, whichever was dug first" {
+  dug = Map.of_pairs([(at(0, 0), Color.red), (at(9, 0), Color.red)])
+  spread = Spread(yard, dug, [:repeat(1, 0)])
+  expect [4, 5].map(x => read(spread, at(x, 0)).predictions[0].source.x) == [0, 9]
+}
+
 test "a repeat carries a tile both ways, as far as the walls" {
   spread = Spread(yard, Map.of_pairs([(at(4, 1), Color.red)]), [:repeat(3, 0)])
   expect Set.of(spread.leads.keys().map(tile => tile.cell))

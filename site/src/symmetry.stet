@@ -34,6 +34,8 @@ fn Mirror.reflect(self, cell: Cell) -> Cell {
 
 // Where the symmetry carries a cell. A quarter turn goes clockwise.
 pub fn Symmetry.image(self, cell: Cell) -> Cell {
+  claim every other: Cell { @carries(cell, other) == (other == result) }
+
   match self {
     :mirror(mirror) => mirror.reflect(cell)
     :half_turn(center) => Cell { x: center.x - 1 - cell.x, y: center.y - 1 - cell.y }
@@ -46,6 +48,8 @@ pub fn Symmetry.image(self, cell: Cell) -> Cell {
 
 // The cell that the symmetry carries onto this one.
 pub fn Symmetry.preimage(self, cell: Cell) -> Cell {
+  claim every other: Cell { @carries(other, cell) == (other == result) }
+
   match self {
     :mirror(_) | :half_turn(_) => @image(cell)
     :quarter_turn(pivot) => {
@@ -57,6 +61,8 @@ pub fn Symmetry.preimage(self, cell: Cell) -> Cell {
 
 // Whether the symmetry says that two cells have the same color.
 pub fn Symmetry.links(self, from: Cell, to: Cell) -> Bool {
+  claim result == @ties(from, to)
+
   @image(from) == to or @preimage(from) == to
 }
 
@@ -77,6 +83,14 @@ spec fn moved(symmetry: Symmetry, x: Int, y: Int) -> (Int, Int) {
     :repeat(right, down) => (x + 2 * right, y + 2 * down)
   }
 }
+
+// The symmetry moves the middle of the first cell onto the middle of the second.
+pub spec fn Symmetry.carries(self, from: Cell, to: Cell) -> Bool {
+  opaque
+  moved(self, 2 * from.x + 1, 2 * from.y + 1) == (2 * to.x + 1, 2 * to.y + 1)
+}
+
+pub spec fn Symmetry.ties(self, a: Cell, b: Cell) -> Bool { @carries(a, b) or @carries(b, a) }
 
 spec fn covers(cell: Cell, point: (Int, Int)) -> Bool {
   2 * cell.x <= point.0 <= 2 * cell.x + 2 and 2 * cell.y <= point.1 <= 2 * cell.y + 2
