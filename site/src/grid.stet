@@ -45,6 +45,7 @@ pub fn Grid.has_slab(self, slab: Slab) -> Bool {
 // Every cell, in reading order.
 pub fn Grid.cells(self) -> List<Cell> {
   claim every cell: Cell { result.has(cell) == @has(cell) }
+  claim result.size == @width() * @height() and is_in_reading_order(result)
 
   block(Cell { x: 0, y: 0 }, @width(), @height())
 }
@@ -53,7 +54,18 @@ pub fn Grid.slabs(self) -> List<Slab> {
   block(Cell { x: 0, y: 0 }, @columns, @rows).map(place => Slab { column: place.x, row: place.y })
 }
 
+// No cell of such a list is there twice.
+pub spec fn is_in_reading_order(cells: [Cell]) -> Bool {
+  every j in 0..cells.size {
+    every i in 0..j {
+      cells[i].y < cells[j].y or (cells[i].y == cells[j].y and cells[i].x < cells[j].x)
+    }
+  }
+}
+
 fn block(corner: Cell, width: Int, height: Int) -> List<Cell> {
+  claim is_in_reading_order(result)
+  claim if width >= 0 and height >= 0 { result.size == width * height }
   claim every cell: Cell {
     result.has(cell)
       == (corner.x <= cell.x < corner.x + width and corner.y <= cell.y < corner.y + height)

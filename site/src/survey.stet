@@ -6,12 +6,16 @@ import ./spread { Spread }
 import ./symmetry { Symmetry }
 
 // A spread, and what it shows in every cell.
-pub data Survey { spread: Spread, readings: List<Reading> }
+pub type Survey { pub readonly spread: Spread, pub readonly readings: List<Reading> }
+  // There's one reading for each cell of the floor, and no other.
+  claim @readings.map(reading => reading.cell) == @spread.grid.cells()
+  claim every reading in @readings { reading == read(@spread, reading.cell) }
 
 // How many checks came out each way.
 pub data Tally { right: Int = 0, wrong: Int = 0 }
 
 pub fn Survey.new(take spread: Spread) -> Survey {
+  claim identical(result.spread, old spread)
   claim every cell: Cell {
     not result.spread.grid.has(cell) or result.readings.has(read(result.spread, cell))
   }
@@ -20,18 +24,42 @@ pub fn Survey.new(take spread: Spread) -> Survey {
   Survey { spread, readings }
 }
 
-pub fn Survey.drawn(self) -> Int { @readings.count(reading => reading.color() is not none) }
+pub fn Survey.drawn(self) -> Int {
+  claim result == @readings.count(it => it.dug is not none or it.predictions.size == 1)
+
+  @readings.count(reading => reading.color() is not none)
+}
 
 // It's rounded down, so that 100 means every cell.
-pub fn Survey.percent_drawn(self) -> Int { 100 * @drawn() / @readings.size }
+pub fn Survey.percent_drawn(self) -> Int {
+  spec cells = @spread.grid.width() * @spread.grid.height()
+  claim result * cells <= 100 * @drawn() < (result + 1) * cells
+  claim (result == 100) == (every reading in @readings { reading.color() is not none })
 
-pub fn Survey.gaps(self) -> Int { @readings.count(reading => reading.predictions.is_empty()) }
+  100 * @drawn() / @readings.size
+}
 
-pub fn Survey.clash_count(self) -> Int { @readings.count(reading => reading.is_clash()) }
+pub fn Survey.gaps(self) -> Int {
+  // Each cell is drawn, blank, or buried and in dispute.
+  claim result + @drawn() + @readings.count(it => it.dug is none and it.is_clash())
+    == @readings.size
+
+  @readings.count(reading => reading.predictions.is_empty())
+}
+
+pub fn Survey.clash_count(self) -> Int {
+  claim result == @clashes().size
+
+  @readings.count(reading => reading.is_clash())
+}
 
 // Those with the shortest explanations come first.
 pub fn Survey.clashes(self) -> List<Reading> {
   claim every reading in @readings { result.has(reading) == reading.is_clash() }
+  claim is_permutation(result, @readings.filter(reading => reading.is_clash()))
+  claim every cell: Cell {
+    if @spread.grid.has(cell) and read(@spread, cell).is_clash() { result.has(read(@spread, cell)) }
+  }
 
   clashes = @readings.filter(reading => reading.is_clash())
   clashes.sorted_by(clash => clash.predictions.sum(prediction => prediction.steps))

@@ -20,6 +20,12 @@ test "a disputed cell is neither drawn nor a gap" {
   expect survey.gaps_under(Slab { column: 1, row: 0 }) == 22
 }
 
+test "one blank cell keeps the largest floor from being 100% drawn" {
+  grid = Grid { columns: 8, rows: 8 }
+  survey = Survey(Spread(grid, Map.of(grid.cells()[1..], cell => (cell, Color.red)), []))
+  expect survey.readings.size == 1600 and survey.gaps() == 1 and survey.percent_drawn() == 99
+}
+
 test "a misfit is either cell of a pair that's drawn in two colors" {
   survey = Survey(Spread(Grid { columns: 2, rows: 1 }, tiles("rbg"), [:mirror(:upright(10))]))
   expect survey.misfits(:repeat(7, 0)).map(cell => cell.x) == [0, 2, 7, 9]
