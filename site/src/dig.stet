@@ -51,9 +51,17 @@ pub fn Dig.new(take site: Site) -> Dig { Dig { site, lifted: [], marks: [] } }
 // Every opening, in the order that they were made.
 pub fn Dig.trenches(self) -> List<Slab> { @site.opened + @lifted }
 
-pub fn Dig.is_open(self, slab: Slab) -> Bool { @site.opened.has(slab) or @lifted.has(slab) }
+pub fn Dig.is_open(self, slab: Slab) -> Bool {
+  claim result == @trenches().has(slab)
 
-pub fn Dig.slabs_left(self) -> Int { @site.permit - @lifted.size }
+  @site.opened.has(slab) or @lifted.has(slab)
+}
+
+pub fn Dig.slabs_left(self) -> Int {
+  claim result >= 0 and result + @lifted.size == @site.permit
+
+  @site.permit - @lifted.size
+}
 
 // Why this slab can't be lifted, or none if it can.
 pub fn Dig.refusal(self, slab: Slab) -> Refusal? {
@@ -91,6 +99,15 @@ pub fn Dig.excavated(self) -> Map<Cell, Color> {
 pub fn Dig.symmetries(self) -> List<Symmetry> { @marks.map(mark => mark.symmetry) }
 
 pub fn Dig.is_marked(self, symmetry: Symmetry) -> Bool {
+  claim if @symmetries().has(symmetry) { result }
+  claim if result {
+    any mark in @marks {
+      every a: Cell {
+        every b: Cell { mark.symmetry.ties(a, b) == symmetry.ties(a, b) }
+      }
+    }
+  }
+
   @marks.any(mark => mark.symmetry.says_the_same_as(symmetry))
 }
 

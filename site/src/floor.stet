@@ -36,6 +36,10 @@ pub fn read_motif(picture: Str, corner: Cell) -> Map<Cell, Color> {
 
 // Whether every two cells that the symmetry links have the same color.
 pub fn Floor.obeys(self, symmetry: Symmetry) -> Bool {
+  claim result == (every from, color in @tiles {
+    every to, other in @tiles { not symmetry.ties(from, to) or color == other }
+  })
+
   @tiles.all((cell, color) => (@tiles.get(symmetry.image(cell)) else color) == color)
 }
 

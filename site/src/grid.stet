@@ -25,12 +25,20 @@ pub fn Cell.middle(self) -> Point { Point { x: 2 * @x + 1, y: 2 * @y + 1 } }
 pub fn Point.cell(self) -> Cell { Cell { x: @x.floor_div(2), y: @y.floor_div(2) } }
 
 pub fn Cell.slab(self) -> Slab {
+  claim result.column * slab_side <= @x < (result.column + 1) * slab_side
+  claim result.row * slab_side <= @y < (result.row + 1) * slab_side
+
   Slab { column: @x.floor_div(slab_side), row: @y.floor_div(slab_side) }
 }
 
 pub fn Slab.corner(self) -> Cell { Cell { x: @column * slab_side, y: @row * slab_side } }
 
-pub fn Slab.cells(self) -> List<Cell> { block(@corner(), slab_side, slab_side) }
+pub fn Slab.cells(self) -> List<Cell> {
+  claim every cell: Cell { result.has(cell) == (cell.slab() == self) }
+  claim result.size == slab_side * slab_side
+
+  block(@corner(), slab_side, slab_side)
+}
 
 pub fn Grid.width(self) -> Int { @columns * slab_side }
 
@@ -40,6 +48,11 @@ pub fn Grid.has(self, cell: Cell) -> Bool { 0 <= cell.x < @width() and 0 <= cell
 
 pub fn Grid.has_slab(self, slab: Slab) -> Bool {
   0 <= slab.column < @columns and 0 <= slab.row < @rows
+}
+
+// The slabs cover the floor, and nothing else.
+pub proof fn slabs_cover_the_floor(grid: Grid, cell: Cell) {
+  claim grid.has(cell) == grid.has_slab(cell.slab())
 }
 
 // Every cell, in reading order.

@@ -9,6 +9,19 @@ import ./symmetry { Symmetry }
 pub type Hint = false_mark(index: Int) | symmetry(Symmetry) | slab(Slab) | dead_end
 
 pub fn hint_for(dig: Dig) -> Hint {
+  // A true mark is never called false, and no other hint is given while there's a false one.
+  claim if result is :false_mark(index) {
+    0 <= index < dig.marks.size and not dig.site.floor.obeys(dig.marks[index].symmetry)
+  } else {
+    every mark in dig.marks { dig.site.floor.obeys(mark.symmetry) }
+  }
+
+  claim if result is :symmetry(symmetry) {
+    dig.site.symmetries.has(symmetry) and not dig.is_marked(symmetry)
+  }
+
+  claim if result is :slab(slab) { dig.refusal(slab) is none }
+
   if dig.marks.find_where(mark => not dig.site.floor.obeys(mark.symmetry)) is some(index) {
     return :false_mark(index)
   }

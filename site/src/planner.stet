@@ -21,6 +21,10 @@ pub fn families(grid: Grid, symmetries: [Symmetry]) -> List<List<Cell>> {
 // Slabs from `choices` that, with the `open` ones, uncover every family. It takes the most useful
 // one each time, which isn't always the shortest plan. It's none if a family is out of reach.
 pub fn plan(families: [List<Cell>], open: [Slab], choices: [Slab]) -> List<Slab>? {
+  claim if result is some(slabs) {
+    every slab in slabs { choices.has(slab) }
+  }
+
   var unseen = families.map(family => Set.of(family.map(cell => cell.slab())))
   unseen.retain(covers => not open.any(slab => covers.has(slab)))
   var slabs = List<Slab>()

@@ -22,6 +22,8 @@ pub data Site {
 }
 
 pub fn Car.stands_on(self, slab: Slab) -> Bool {
+  claim result == (slab.column == @front.column and 0 <= slab.row - @front.row <= 1)
+
   slab.column == @front.column and (slab.row == @front.row or slab.row - 1 == @front.row)
 }
 

@@ -68,6 +68,13 @@ pub fn Symmetry.links(self, from: Cell, to: Cell) -> Bool {
 
 // A repeat runs both ways, so it says the same as its opposite.
 pub fn Symmetry.says_the_same_as(self, other: Symmetry) -> Bool {
+  // So a mark that's turned away as a duplicate could have added nothing.
+  claim if result {
+    every a: Cell {
+      every b: Cell { @ties(a, b) == other.ties(a, b) }
+    }
+  }
+
   self == other or (self is :repeat(right, down) and other == :repeat(-right, -down))
 }
 
