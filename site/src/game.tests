@@ -153,6 +153,12 @@ test "a new lot has an address that gives a friend the same floor, and is listed
   expect player.text(".rescue a") == name
 }
 
+test "a shared address opens the floor that it always has" {
+  player = Player("/?site=lot-42", 35)
+  expect [10, 11, 12].map(y => player.row(y, 10, 15)).join("/") == "bb.gr/b#gr#/#.gr#"
+  expect player.text("#slabs-left") == "11"
+}
+
 test "going Back while asked about starting over doesn't wipe the floor that it leads to" {
   player = Player()
   player.dig(0, 0)

@@ -1,5 +1,5 @@
 // Rescue digs: an endless supply of sites, each made from its number alone so that it can be
-// shared.
+// shared. sites.tests holds each number to the site that it has always made.
 import random { Rng }
 import ./floor { Floor }
 import ./grid { Grid, Point, Slab }
