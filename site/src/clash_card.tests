@@ -57,6 +57,59 @@ test "an excavated tile keeps its color when it's contradicted, and is flagged" 
   expect player.paint_at(12.87, 9.13) != "!"
 }
 
+// A repeat of 4 sorts row 8 into four classes. The one of columns 4, 8 and 12 is all white, and the
+// one of columns 6, 10 and 14 is blue, gold and white. The other two have two colors each.
+fn make_a_tangle(player: Player) {
+  player.mark("Repeat", 0.5, 13.5)
+  player.click(4.5, 13.5)
+  player.tab.hover(css("h1"))
+  wait(200ms)
+}
+
+test "in a tangle, each clash is still marked, and each excavated tile keeps its color" {
+  set_time_limit(120s)
+  player = Player()
+  make_a_tangle(player)
+  var flags = "", stones = ""
+  for column in 0..25 {
+    (x, is_dug) = (F64(column), 5 <= column < 15)
+    flag = if is_dug { player.paint_at(x + 0.87, 7.13) } else { player.paint_at(x + 0.5, 7.87) }
+    flags += if flag == "!" { "!" } else { "-" }
+    if is_dug { stones += player.paint_at(x + 0.3, 7.7) }
+  }
+
+  expect flags == "!!!-!!!-!!!-!!!-!!!-!!!-!" and stones == "bb.ggr.#.r"
+}
+
+test "in a tangle, the threads are still there under the tiles" {
+  set_time_limit(120s)
+  player = Player()
+
+  // The thread from column 9 to column 1 of row 10 sags across this bare pavement.
+  depths = List.filled_by(12, i => 10.1 + 0.03 * F64(i))
+  bare = depths.map(y => player.color_at(4.6, y))
+  make_a_tangle(player)
+  expect depths.map(y => player.color_at(4.6, y)) != bare
+  expect player.color_at(4.6, 10.1) == bare[0]
+}
+
+test "a cell that's predicted in three colors shows all three, and names each source" {
+  player = Player()
+  make_a_tangle(player)
+  slices = [(17.33, 7.6), (17.5, 7.3), (17.67, 7.6)].map(((x, y)) => player.paint_at(x, y))
+  expect slices.join("") == ".gb"
+
+  player.click(17.5, 7.5)
+  sources = [
+    "white, from trench A (column 14, row 8) by mark 1",
+    "gold, from trench B (column 10, row 8) by mark 1",
+    "blue, from trench B (column 6, row 8) by mark 1",
+  ]
+
+  expect player.text(".caption") == "A clash at column 18, row 8: {sources.join("; ")}."
+  expect player.text(".clash-card li") == sources.join("|")
+}
+
 test "the clashes can be stepped through in either direction, and round the end" {
   player = player_with_clashes()
   expect player.text(".clash-card h3") == "Clash 1 of 15"

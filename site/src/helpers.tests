@@ -1,5 +1,5 @@
 // Steps and questions for the page's tests. Places are in tiles, from the floor's top left corner.
-import test_tabs { BrowserTab, css, open_tab, wait }
+import test_tabs { BrowserTab, TestColor, css, open_tab, wait }
 import ./color { Color }
 
 pub data Player { tab: BrowserTab, columns: Int }
@@ -38,10 +38,14 @@ pub fn Player.dig(self, column: Int, row: Int) {
 
 pub fn Player.text(self, selector: Str) -> Text { @tab.texts(css(selector)).join("|") }
 
+pub fn Player.color_at(self, x: F64, y: F64) -> TestColor {
+  @tab.color_at(css("#board"), @pixel(x), @pixel(y))
+}
+
 // The letter of the stone color that's painted at a place, "!" for the pink of a clash, or "_"
 // for anything else.
 pub fn Player.paint_at(self, x: F64, y: F64) -> Text {
-  seen = @tab.color_at(css("#board"), @pixel(x), @pixel(y))
+  seen = @color_at(x, y)
   if seen.r > 245 and seen.g < 90 and 140 < seen.b < 170 { return "!" }
   color = Color.all.first_where(
     it => (it.r - seen.r).abs() <= 12
@@ -53,7 +57,7 @@ pub fn Player.paint_at(self, x: F64, y: F64) -> Text {
 
 // Whether one of the marks' pale lines is painted at a place.
 pub fn Player.has_mark_at(self, x: F64, y: F64) -> Bool {
-  seen = @tab.color_at(css("#board"), @pixel(x), @pixel(y))
+  seen = @color_at(x, y)
   [(127, 227, 240), (211, 177, 255), (200, 245, 110)].any(
     ((r, g, b)) => (r - seen.r).abs() + (g - seen.g).abs() + (b - seen.b).abs() < 60
   )
@@ -61,7 +65,7 @@ pub fn Player.has_mark_at(self, x: F64, y: F64) -> Bool {
 
 // A thin line is blended with what's under it, so this only asks which color is nearest.
 pub fn Player.is_tinted_at(self, x: F64, y: F64, color: Color) -> Bool {
-  seen = @tab.color_at(css("#board"), @pixel(x), @pixel(y))
+  seen = @color_at(x, y)
   Color.all.min_by(it => (it.r - seen.r).abs() + (it.g - seen.g).abs() + (it.b - seen.b).abs())
     == color
 }

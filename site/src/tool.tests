@@ -19,6 +19,22 @@ test "a half turn may sit on an edge, but a quarter turn moves to a middle or a 
   expect aimed(:quarter_turn, 3.1, 2.2) == Symmetry.quarter_turn(Pivot { x: 6, y: 4 })
 }
 
+test "every mirror and turn through the floor can be marked, by pointing at or just beside it" {
+  slip = each(-0.1, 0.0, 0.1)
+  for x in 1..50 {
+    for y in 1..30 {
+      (right, down) = (F64(x) / 2.0 + slip, F64(y) / 2.0 + slip)
+      expect aimed(:upright, right, down) == Symmetry.mirror(:upright(x))
+      expect aimed(:level, right, down) == Symmetry.mirror(:level(y))
+      expect aimed(:half_turn, right, down) == Symmetry.half_turn(Point { x, y })
+      if x % 2 != y % 2 { continue }
+      expect aimed(:falling, right, down) == Symmetry.mirror(:falling((y - x) / 2))
+      expect aimed(:rising, right, down) == Symmetry.mirror(:rising((x + y) / 2))
+      expect aimed(:quarter_turn, right, down) == Symmetry.quarter_turn(Pivot { x, y })
+    }
+  }
+}
+
 test "a repeat needs two different cells" {
   expect aimed(:repeat, 3.5, 2.5) is none
   expect aimed(:repeat, 3.5, 2.5, anchor: Cell { x: 3, y: 2 }) is none
