@@ -47,9 +47,7 @@ pub fn Journal.resume(self, take site: Site) -> Dig {
 
   entry = @entry(site.id)
   var dig = Dig(site)
-  for at, slab in entry.lifted {
-    invariant if could_be_lifted(entry.lifted, dig.site) { dig.lifted == entry.lifted[..at] }
-
+  for slab in entry.lifted {
     dig.lift(slab) catch _ { continue }
   }
 

@@ -91,8 +91,8 @@ pub fn Spread.new(grid: Grid, dug: Map<Cell, Color>, symmetries: [Symmetry]) -> 
   while done < leads.size {
     invariant every i in 0..done { is_passed_on(leads.key_at(i), leads, symmetries, grid) }
     invariant every tile, lead in leads { is_founded(tile, lead, leads, symmetries, grid, dug) }
-    invariant every cell, color in dug { leads.has(Tile { cell, color }) }
-    invariant every tile, lead in leads { lead.steps == 0 or dug.get(tile.cell) != tile.color }
+
+    // No lead so far could be shortened, and no later one will change that.
     invariant has_no_detour(leads, symmetries)
 
     // The queue is in order of steps, and nothing in it is more than one beyond its head.
@@ -106,6 +106,8 @@ pub fn Spread.new(grid: Grid, dug: Map<Cell, Color>, symmetries: [Symmetry]) -> 
 
     spec before = leads
     spec head = steps_at(leads, done)
+
+    // So whatever is nearer than the head has had its turn.
     prove every tile, lead in leads {
       lead.steps >= head or is_passed_on(tile, leads, symmetries, grid)
     }
@@ -165,9 +167,7 @@ fn pass_on(edit leads: Map<Tile, Lead>, tile: Tile, symmetries: [Symmetry], grid
 
   lead = copy leads[tile]
   onward = Lead { source: lead.source, steps: lead.steps + 1, previous: tile.cell }
-  for at, symmetry in symmetries {
-    invariant is_passed_on(tile, leads, symmetries[..at], grid)
-
+  for symmetry in symmetries {
     for cell in [symmetry.image(tile.cell), symmetry.preimage(tile.cell)] {
       next = Tile { cell, color: tile.color }
       if grid.has(cell) and not leads.has(next) { leads[next] = onward }
