@@ -2,7 +2,7 @@ import ./dig { Mark }
 import ./site { Site }
 import ./villa { rooms }
 
-// Whether doing as each hint says restores the floor.
+// Whether doing as each hint says restores the floor, with marks that a reload would keep.
 pub fn is_won_by_hints(site: Site) -> Bool {
   var dig = Dig(site)
   while not dig.is_won() {
@@ -13,7 +13,7 @@ pub fn is_won_by_hints(site: Site) -> Bool {
     }
   }
 
-  true
+  dig.marks.all(mark => mark.is_near_the_floor())
 }
 
 fn doorstep_with(symmetries: [Symmetry]) -> Dig {
