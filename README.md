@@ -28,21 +28,33 @@ It's written in Stet, whose pages are experimental. It has only been tried in Ch
 
 ## The rules, and how they're checked
 
-The proofs are about the rules' code, for calls that return. What the canvas and the notebook make
-of their answers is only tested, by page tests that read back text and pixels.
+The proofs are about the rules' code, for calls that return, so they don't rule out a panic. What the
+canvas and the notebook make of their answers is only tested, by page tests that read back text and
+pixels.
 
 | Rule | Proved | Only tested |
 |-|-|-|
-| Symmetries map whole cells onto cells. | Every symmetry that can be written down moves a cell's square exactly onto another's, one to one. | Snapping the pointer to the nearest one. |
-| Excavated tiles are never overwritten. | The excavated tiles are the floor's own, under just the open slabs. Such a cell's color is the one that was dug up, whatever is predicted. | Which cells a slab covers, and painting them. |
-| A cell predicted in two colors is marked with both sources. | No prediction is missed or made up. A cell lists every color that reaches it, each with an excavated tile of that color as its source. It's a clash exactly when there are two or more, and the list of clashes leaves none out. | The discs, flags and threads, and the words that name the sources. |
-| Any symmetries that restore the right floor win. | A floor counts as restored exactly when each cell is dug up, or is predicted in its true color and no other. Symmetries that are true of the floor never predict a wrong color, and restore it once they reach every cell. | That the page asks this after each move, and shows the win. |
-| Only a few slabs may be lifted. | A dig never exceeds its permit, lifts a slab twice or lifts one under a car. Any other slab on the site can be lifted. | Which slabs a car stands on, and the gestures. |
+| Symmetries map whole cells onto cells. | Every symmetry that can be written down moves a cell's square exactly onto another's, one to one. | Snapping the pointer to the nearest one, and that every mirror and turn through a floor can be marked. |
+| Excavated tiles are never overwritten. | The excavated tiles are the floor's own, in just the cells that the open slabs cover. Such a cell's color is the one that was dug up, whatever is predicted. | Painting them. |
+| A cell predicted in two colors is marked with both sources. | A cell lists a color, once, exactly when a chain of marks leads to it from an excavated tile of that color. It's a clash exactly when there are two or more, and the list of clashes has each such cell once and no other. | The discs, flags and threads, and the order of the list. |
+| A color's source is the nearest one. | A chain runs from the source to the cell, and no chain from a tile of that color is shorter. The marks that are named are enough for each step of that chain, and each of them takes one. | The words that name the source, its trench and the marks. |
+| Any symmetries that restore the right floor win. | A dig is won exactly when each cell is dug up, or is predicted in its true color and no other. Symmetries that are true of the floor never predict a wrong color, and restore it once they reach every cell. A mark is only a duplicate if an earlier one ties the same cells. | That the page takes each mark and shows the win. Its verdict is compared with its readings of the cells after every event of every page test. |
+| Only a few slabs may be lifted. | A dig never exceeds its permit, lifts a slab twice or lifts one of the two under a car. Any other slab on the site can be lifted while the permit lasts, and that changes nothing else. | The gestures, and the reason that's given for a refusal. |
+| Stars are earned, and kept. | There are none without a win. A win has three, less one for going over par and one for a hint. Saving keeps the better of those and the floor's best so far. | That the page records a hint, and shows the stars. |
+| A saved dig comes back as it was left. | A dig that's put in the journal is resumed with the same slabs, marks and hint, and no other floor's entry changes. That leaves out marks with numbers over 1,000, which a tool can't make on the floor. | The journal's text, including the first release's, and the browser's storage. That a hint's marks are kept. That every move is saved, which is checked after every event of every page test. That a tab catches up with the others before it moves. |
+| The figures are true. | There's one reading for each cell, taken from the spread that was given. The counts of drawn, blank and clashing cells follow from those, and the share that's drawn is 100% only if every cell is. | A mark's evidence, the misfits, and what a slab would test or did. |
+| A hint is sound. | It calls a mark false only if it is, and does so before anything else. A symmetry that it offers is one of the site's that isn't marked yet, and a slab is one that can be lifted. | That following the hints wins, on all ten floors and all 9,999 lots. That a dead end is one. |
+| An address always leads to the same floor. | Nothing. | The tiles, trenches, cars, permit and par of all ten floors and all 9,999 lots are compared with fingerprints of the first release. |
+| Every floor can be restored within par. | Nothing. | All ten floors, and all 9,999 lots. |
 
-It's also proved that saving a dig never lowers its best stars. These are only tested: the figures,
-the hints, the rest of saving, that each of the ten floors can be restored within par, and that
-generated floors can be restored within their permits. The tests try 41 of those, and all 9,999 were
-tried once by hand.
+A floor is also checked for gaps and clashes each time that it's laid from its motif, and saved slabs
+are lifted again by the rules each time that a dig is resumed.
+
+The tests of all the lots run as native code. `slow/sites_in_javascript.sh` checks their fingerprints
+in JavaScript, as players get them, and the gate reads just one lot back from the page.
+
+A browser has no lock on its storage, so if two tabs save within a few milliseconds of each other, one
+move may be lost.
 
 ## Where the brief was silent
 
@@ -51,11 +63,13 @@ tried once by hand.
   named as its source.
 - A buried cell with a clash has no color, so it blocks a win even if one of its colors is right.
 - A generated floor comes from its number alone. So a change to rescue.stet, ornament.stet or
-  planner.stet changes the floors behind shared addresses and saved digs.
+  planner.stet could change the floors behind shared addresses and saved digs, and sites.tests fails
+  if it does. New floors need new addresses.
 
 ## The code
 
-It's all in site/src, with each file's tests beside it.
+It's all in site/src, with each file's tests beside it, and the first release's fingerprints and saved
+text in golden/.
 
 | | |
 |-|-|
