@@ -1,5 +1,7 @@
 import test_tabs { css, wait }
-import ./helpers { Player }
+import ./dig { Dig }
+import ./grid { Point }
+import ./helpers { Player, dig_at }
 
 with test_tabs
 
@@ -108,6 +110,36 @@ test "a cell that's predicted in three colors shows all three, and names each so
 
   expect player.text(".caption") == "A clash at column 18, row 8: {sources.join("; ")}."
   expect player.text(".clash-card li") == sources.join("|")
+}
+
+test "a mark's number doesn't hide the clash that it stands on" {
+  player = Player()
+  player.mark("Repeat", 16.5, 7.5)
+  player.click(20.5, 7.5)
+  player.tab.hover(css("h1"))
+  wait(200ms)
+  expect player.paint_at(18.35, 7.3) == "r" and player.paint_at(18.65, 7.3) == "b"
+  expect player.paint_at(18.5, 7.87) == "!"
+}
+
+// All four corners are dug up, so a false turn in one of them contradicts nothing that's buried.
+pub fn atrium_won_with_clashes() -> Dig {
+  dig_at(
+    "atrium",
+    [(0, 0), (0, 1), (0, 2), (1, 1), (4, 0), (0, 4), (4, 4)],
+    [
+      :half_turn(Point { x: 3, y: 3 }),
+      :mirror(:upright(25)),
+      :mirror(:level(25)),
+      :mirror(:falling(0)),
+    ],
+  )
+}
+
+test "a floor that's won with a clash among its excavated tiles still flags them" {
+  player = Player.resume(atrium_won_with_clashes())
+  expect player.tab.is_visible("Floor restored") and player.text(".figures .alarm") == "24"
+  expect player.paint_at(24.87, 24.13) == "!" and player.paint_at(24.3, 24.7) == "#"
 }
 
 test "the clashes can be stepped through in either direction, and round the end" {

@@ -1,6 +1,12 @@
 // Steps and questions for the page's tests. Places are in tiles, from the floor's top left corner.
+import json
 import test_tabs { BrowserTab, TestColor, css, open_tab, wait }
 import ./color { Color }
+import ./dig { Dig, Mark }
+import ./grid { Slab }
+import ./journal { Journal }
+import ./sites
+import ./symmetry { Symmetry }
 
 pub data Player { tab: BrowserTab, columns: Int }
 
@@ -9,6 +15,28 @@ pub fn Player.new(address: Str = "/", columns: Int = 25) -> Player {
   tab = open_tab(address)
   tab.set_frame_rate(10)
   Player { tab, columns }
+}
+
+// A dig at this site, with these slabs lifted and these symmetries marked.
+pub fn dig_at(id: Str, slabs: [(Int, Int)], symmetries: [Symmetry]) -> Dig {
+  var dig = Dig(sites.find(id) else panic("{id} is a site"))
+  for (column, row) in slabs { dig.lift(Slab { column, row }) }
+  dig.marks = symmetries.map(symmetry => Mark.centered(symmetry, dig.site.floor.grid))
+  dig
+}
+
+pub fn saved_text(dig: Dig) -> Text {
+  var journal = Journal {}
+  journal.record(dig)
+  json.encode(journal)
+}
+
+// A player who comes back to a dig that they left.
+pub fn Player.resume(dig: Dig) -> Player {
+  player = Player("/?site={dig.site.id}", dig.site.floor.grid.width())
+  player.tab.store(:local, "journal", saved_text(dig))
+  wait(3s)
+  player
 }
 
 fn Player.pixel(self, tiles: F64) -> F64 {
