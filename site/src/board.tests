@@ -1,5 +1,9 @@
 import test_tabs { wait }
-import ./helpers { Player }
+import ./clash_card { atrium_won_with_clashes }
+import ./grid { Point }
+import ./helpers { Player, dig_at }
+import ./survey { Survey }
+import ./symmetry { Pivot }
 import ./tool { Tool }
 
 with test_tabs
@@ -37,4 +41,25 @@ test "a stone fills its cell, and a prediction leaves the pavement showing round
   wait(200ms)
   expect player.paint_at(7.8, 6.8) == "b" and player.paint_at(7.87, 6.87) == "b"
   expect player.paint_at(17.5, 6.5) == "b" and player.paint_at(17.87, 6.87) == "_"
+}
+
+test "every clash shows its pink, whatever else is drawn on the board" {
+  set_time_limit(120s)
+
+  // Between them, these lay every sign, a traced clash's rings and a restored floor over clashes.
+  dig = each(
+    dig_at("doorstep", [], [:repeat(4, 0), :half_turn(Point { x: 5, y: 15 })]),
+    dig_at("doorstep", [], [:quarter_turn(Pivot { x: 19, y: 19 }), :repeat(-2, 2)]),
+    dig_at("doorstep", [], [:mirror(:upright(19)), :mirror(:level(13)), :mirror(:rising(14))]),
+    dig_at("doorstep", [(0, 1)], [:mirror(:falling(-3)), :repeat(0, 2)]),
+    atrium_won_with_clashes(),
+  )
+  player = Player.resume(dig)
+  clashes = Survey(dig.spread()).clashes()
+  unmarked = clashes.filter(clash => {
+    (right, down) = if clash.dug is none { (0.5, 0.87) } else { (0.87, 0.13) }
+    player.paint_at(F64(clash.cell.x) + right, F64(clash.cell.y) + down) != "!"
+  })
+
+  expect clashes.size > 0 and unmarked.map(clash => (clash.cell.x, clash.cell.y)) == []
 }
