@@ -19,9 +19,11 @@ fn spot_of(event: PointerEvent) -> Spot {
 pub view Board() {
   var pixels = 0.0
   var ground_paintings = 0
+  live clashes = hand.shown.clashes()
   live scene = Scene {
     dig: game.dig,
     aim: hand.aim,
+    clashes: @clashes,
     misfits: hand.misfits,
     traced: hand.traced,
     suggested: if game.hint is some(:slab(slab)) { slab } else { none },

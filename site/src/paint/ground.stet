@@ -21,7 +21,6 @@ pub fn paint_ground(canvas: HTMLCanvasElement, pixels: F64, site: Site, survey: 
   if is_tangle { clashes.paint_threads(pen, disputed) }
   paint_tiles(pen, survey)
   if not is_tangle { clashes.paint_threads(pen, disputed) }
-  for clash in disputed { clashes.paint_clash(pen, clash) }
 }
 
 // A car fades once there are predictions on it, whose colors would be lost against its paint.

@@ -10,7 +10,8 @@ const mirror_color = "#7fe3f0"
 const turn_color = "#d3b1ff"
 const repeat_color = "#c8f56e"
 
-// `label` is empty for a mark that's only being tried out.
+// `label` is empty for a mark that's only being tried out. It goes on the curb or where four cells
+// meet, so that it hides no cell's color, and no clash hides it.
 pub fn paint_mark(pen: Pen, mark: Mark, label: Str, grid: Grid) {
   match mark.symmetry {
     :mirror(mirror) => paint_mirror(pen, mirror, label, grid)
@@ -19,7 +20,8 @@ pub fn paint_mark(pen: Pen, mark: Mark, label: Str, grid: Grid) {
     :repeat(right, down) => {
       (x, y) = (F64(mark.at.x) + 0.5, F64(mark.at.y) + 0.5)
       paint_arrow(pen, x, y, F64(right), F64(down))
-      paint_label(pen, label, x + F64(right) / 2.0, y + F64(down) / 2.0, repeat_color)
+      (middle_x, middle_y) = (x + F64(right) / 2.0, y + F64(down) / 2.0)
+      paint_label(pen, label, middle_x.floor(), middle_y.floor(), repeat_color)
     }
   }
 }
@@ -65,7 +67,7 @@ fn paint_turn(pen: Pen, x: F64, y: F64, label: Str, turns: Int) {
   pen.close_path()
   stroke_edged(pen, turn_color, 0.12)
   paint_dot(pen, x, y, turn_color)
-  paint_label(pen, label, x + 0.9, y - 0.9, turn_color)
+  paint_label(pen, label, x.ceil() + 1.0, y.ceil() - 1.0, turn_color)
 }
 
 fn paint_arrow(pen: Pen, x: F64, y: F64, right: F64, down: F64) {

@@ -14,6 +14,7 @@ import ./tiles
 pub data Scene {
   dig: Dig,
   aim: Aim?,
+  clashes: List<Reading>,
   misfits: List<Cell>,
   traced: Reading?,
   suggested: Slab?,
@@ -29,11 +30,14 @@ pub fn paint_scene(canvas: HTMLCanvasElement, ground: HTMLCanvasElement, scene: 
   pen = fitted_pen(canvas, F64(ground.width), grid) else return
   (width, height) = board_size(grid)
   pen.draw_image(ground, -margin, -margin, width, height)
-  for cell in scene.misfits { clashes.paint_misfit(pen, cell) }
   if scene.unveiled > 0.0 { tiles.paint_floor(pen, scene.dig.site.floor, scene.unveiled) }
   if scene.unveiled == 0.0 or scene.shows_workings { paint_workings(pen, scene.dig) }
   if scene.traced is some(reading) { clashes.paint_sources(pen, reading) }
   if scene.suggested is some(slab) { paint_frame(pen, slab, "#ffc94d", 0.26) }
+
+  // A clash is always marked, so nothing that stays on the board is painted after it.
+  for clash in scene.clashes { clashes.paint_clash(pen, clash) }
+  for cell in scene.misfits { clashes.paint_misfit(pen, cell) }
   if scene.aim is some(aim) { paint_aim(pen, aim, scene.dig) }
   if scene.rising is some((slab, risen)) { lot.paint_rising_slab(pen, slab, risen) }
 }
