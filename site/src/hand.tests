@@ -69,6 +69,23 @@ test "a tap lifts a slab, but a pinch or a canceled touch doesn't" {
   expect tab.texts(css("#slabs-left")) == ["4"]
 }
 
+test "a tap with three fingers lifts no slab" {
+  player = Player()
+  for finger in 1..=3 {
+    player.tab.finger_down(css("#board"), 90.0, 90.0, finger: finger)
+  }
+
+  for finger in 1..=3 { player.tab.finger_up(finger: finger) }
+  expect player.text("#slabs-left") == "5"
+}
+
+test "a double click on starting over doesn't lift the slab behind the question" {
+  player = Player("/?site=hall", 35)
+  player.tab.click("Start over")
+  player.tab.double_click("Put the slabs back")
+  expect player.text("#slabs-left") == "9"
+}
+
 test "a trench says what it would test, and then how that went" {
   player = Player()
   player.mark("Upright mirror", 12.5, 1.0)
