@@ -96,3 +96,60 @@ test "a trench says what it would test, and then how that went" {
   player.dig(3, 0)
   expect player.text(".caption") == "Trench D is open. It confirms 25 predictions."
 }
+
+test "a touch uses the tool only if its finger is alone from start to end" {
+  set_time_limit(120s)
+  lifts_oldest = each(true, false)
+  player = Player()
+
+  // These are all the ways for up to four fingers to overlap. + puts one down, and - lifts one.
+  for gesture in "++-- +++--- ++-+-- ++++---- +++-+--- +++--+-- ++-++--- ++-+-+-- +-".split(' ') {
+    var down = List<Int>()
+    for i, change in gesture.bytes {
+      if change == '+' {
+        player.tab.finger_down(css("#board"), 80.0 + 5.0 * F64(i), 90.0, finger: i + 1)
+        down.push(i + 1)
+      } else {
+        player.tab.finger_up(finger: down.remove(if lifts_oldest { 0 } else { down.size - 1 }))
+      }
+    }
+
+    expect player.text("#slabs-left") == if gesture == "+-" { "4" } else { "5" }
+  }
+}
+
+// Opens a dialog, and presses one of its controls, which closes it. That's followed by a press on
+// the same point of the board, `pause` later.
+fn press_twice(player: Player, opener: Str, control: Str, is_touch: Bool, pause: Duration) {
+  player.tab.click(opener)
+  button = player.tab.bounding_box(control)
+  if is_touch { player.tab.tap(control) } else { player.tab.click(control) }
+  wait(pause)
+
+  board = player.tab.bounding_box(css("#board"))
+  (x, y) = (button.x + button.width / 2.0 - board.x, button.y + button.height / 2.0 - board.y)
+  if is_touch {
+    player.tab.finger_down(css("#board"), x, y)
+    player.tab.finger_up()
+  } else {
+    player.tab.point_at(css("#board"), x, y)
+    player.tab.pointer_down()
+    player.tab.pointer_up()
+  }
+}
+
+test "a dialog's double press never reaches the board, but a later press there does" {
+  set_time_limit(120s)
+  is_touch = each(true, false)
+  (opener, control) = each(
+    ("Start over", "Put the slabs back"),
+    ("Start over", "Cancel"),
+    ("Floors", css("a", showing: "The Flower Court")),
+  )
+  player = Player("/?site=court", 35)
+  press_twice(player, opener, control, is_touch, 200ms)
+  expect player.text("#slabs-left") == "9"
+  wait(1s)
+  press_twice(player, opener, control, is_touch, 1s)
+  expect player.text("#slabs-left") == "8"
+}
