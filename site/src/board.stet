@@ -16,6 +16,32 @@ fn spot_of(event: PointerEvent) -> Spot {
   Spot { x: event.x / event.width * @width - margin, y: event.y / event.height * @height - margin }
 }
 
+// Two presses that are this close in time and place are a double click or a double tap.
+const double_press_time = 500ms
+const double_press_pixels = 24.0
+
+data Landing { x: F64, y: F64, time: MonotonicTime }
+
+// The latest press that wasn't on the board.
+var stray_press: Landing? = none
+
+// A press in a dialog doesn't bubble out of it, so it's heard on its way in.
+fn watch_for_stray_presses(board: HTMLCanvasElement) {
+  document.on_pointerdown(
+    event => if not board.is_same_node(event.target_element) {
+      @stray_press = Landing { x: event.client_x, y: event.client_y, time: Clock.monotonic() }
+    },
+    capture: true,
+  )
+}
+
+// The first half of a double click may close a dialog, which leaves the board under the second.
+fn repeats_a_stray_press(event: PointerEvent) -> Bool {
+  first = @stray_press else return false
+  distance = (event.client_x - first.x).hypot(event.client_y - first.y)
+  Clock.monotonic() - first.time < double_press_time and distance < double_press_pixels
+}
+
 pub view Board() {
   var pixels = 0.0
   var ground_paintings = 0
@@ -58,14 +84,26 @@ pub view Board() {
     tabindex="0"
     aria-label="The parking lot. The arrow keys move the tool, and Enter uses it."
     style.--shape={@width / @height}
-    on.mount={ResizeObserver(_ => measure(element)).observe(element)}
+    on.mount={
+      ResizeObserver(_ => measure(element)).observe(element)
+      watch_for_stray_presses(element)
+    }
     on.keydown={keys.press_on_board(event)}
-    on.pointerdown={if event.button == 0 { hand.press_at(spot_of(event), event.id) }}
+    on.pointerdown={
+      if event.button == 0 and not repeats_a_stray_press(event) {
+        hand.press_at(spot_of(event), event.id)
+      }
+    }
     on.pointermove={hand.move_to(spot_of(event))}
-    on.pointerup={hand.release_at(spot_of(event))}
-    // A finger leaves as soon as it's lifted, but what it tapped should stay in view.
-    on.pointerleave={if not event.touch { hand.leave() }}
+    on.pointerup={hand.release_at(spot_of(event), event.id)}
+    on.pointerleave={
+      hand.forget(event.id)
+
+      // A finger leaves as soon as it's lifted, but what it tapped should stay in view.
+      if not event.touch { hand.leave() }
+    }
     on.pointercancel={
+      hand.forget(event.id)
       hand.cancel()
       hand.leave()
     }

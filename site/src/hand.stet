@@ -9,12 +9,15 @@ import ./tool { Aim, Spot, Tool }
 import ./words
 
 // A press acts when it's let go, so that a finger can slide a mirror into place first.
-data Press { pointer: Int, first_aim: Aim?, began_repeat: Bool }
+data Press { first_aim: Aim?, began_repeat: Bool }
 
 pub var tool = Tool.dig
 var spot: Spot? = none
 var anchor: Cell? = none
 var press: Press? = none
+
+// The fingers and other pointers that are down on the board.
+var pointers = Set<Int>()
 
 // A restored floor is left in peace.
 pub live aim: Aim? = match @spot {
@@ -90,15 +93,21 @@ pub fn move_to(spot: Spot) {
 pub fn leave() { @spot = none }
 
 pub fn press_at(spot: Spot, pointer: Int) {
-  // A second finger means a pinch, and not a move.
-  if @press is some(press) and press.pointer != pointer { return cancel() }
+  @pointers.add(pointer)
+
+  // More fingers than one mean a pinch, and not a move.
+  if @pointers.size > 1 { return cancel() }
   move_to(spot)
   began_repeat = @anchor is none and @aim is some(:repeat_start(_))
   if began_repeat { @anchor = spot.cell() }
-  @press = Press { pointer, first_aim: @aim, began_repeat }
+  @press = Press { first_aim: @aim, began_repeat }
 }
 
-pub fn release_at(spot: Spot) {
+pub fn forget(pointer: Int) { @pointers.retain(other => other != pointer) }
+
+pub fn release_at(spot: Spot, pointer: Int) {
+  if not @pointers.has(pointer) { return }
+  forget(pointer)
   ended = @press.take() else return
   move_to(spot)
   match @aim {
