@@ -23,6 +23,18 @@ test "an arrow moves a mirror by half a tile, or with Shift by a slab" {
   expect player.text(".caption").starts_with("Upright mirror on column 17½.")
 }
 
+test "the arrows find the long diagonal after another tool has stopped on a joint" {
+  player = Player("/?site=atrium")
+  press_all(player, "3 left left 5")
+  var stops = List<Text>()
+  for key in ["left", "right", "right"] {
+    player.tab.press(key)
+    stops.push(player.text(".caption").cut('.').0)
+  }
+
+  expect stops.has("Falling mirror from column 1, row 1")
+}
+
 test "Escape drops a half-made repeat, and undo and redo have keys" {
   player = Player()
   press_all(player, "9 up enter right escape enter right right down enter")
