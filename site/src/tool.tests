@@ -35,6 +35,46 @@ test "every mirror and turn through the floor can be marked, by pointing at or j
   }
 }
 
+fn press_arrow(tool: Tool, from: Spot, right: Int, down: Int, times: Int) -> Spot {
+  var spot = from
+  for _ in 0..times { spot = tool.step(spot, right, down, false, lot) }
+  spot
+}
+
+// What an aim would do, leaving out the cell that a mark was aimed from.
+fn effect(tool: Tool, spot: Spot) -> Aim? {
+  aim = try tool.aim(spot, lot, Cell { x: 0, y: 0 })
+  :mark(mark) = aim else return aim
+  :mark(Mark.centered(mark.symmetry, lot))
+}
+
+test "from wherever a tool is, the arrows reach all that the pointer does nearby" {
+  tool = each(Tool.all)
+
+  // These are in quarters of a tile, on both sides of the diagonal, and too far in for an edge to
+  // shift a mirror or a turn.
+  for x in 26..34 {
+    for y in 26..34 {
+      start = Spot { x: F64(x) / 4.0, y: F64(y) / 4.0 }
+      corner = press_arrow(tool, start, -1, -1, 4)
+      var by_keys = List<Aim?>()
+      for right in 0..=8 {
+        top = press_arrow(tool, corner, 1, 0, right)
+        for down in 0..=8 {
+          by_keys.push(effect(tool, press_arrow(tool, top, 0, 1, down)))
+        }
+      }
+
+      for right in -4..=4 {
+        for down in -4..=4 {
+          near = Spot { x: F64(x + right) / 4.0, y: F64(y + down) / 4.0 }
+          expect by_keys.has(effect(tool, near))
+        }
+      }
+    }
+  }
+}
+
 test "a repeat needs two different cells" {
   expect aimed(:repeat, 3.5, 2.5) is none
   expect aimed(:repeat, 3.5, 2.5, anchor: Cell { x: 3, y: 2 }) is none
