@@ -22,14 +22,14 @@ pub data Spot { x: F64, y: F64 }
 
 pub type Aim = slab(Slab) | cell(Cell) | repeat_start(Cell) | mark(Mark)
 
-pub fn Spot.cell(self) -> Cell { Cell { x: whole(@x.floor()), y: whole(@y.floor()) } }
+pub fn Spot.cell(self) -> Cell { Cell { x: floored(@x), y: floored(@y) } }
 
 pub fn Spot.middle_of(grid: Grid) -> Spot {
   Spot { x: F64(grid.width() / 2) + 0.5, y: F64(grid.height() / 2) + 0.5 }
 }
 
-// Where an arrow key takes the tool. Each step reaches the tool's next position, and stays on the
-// floor.
+// Where an arrow key takes the tool. It stays on the floor, and its short steps can reach each of
+// the tool's positions.
 pub fn Tool.step(self, from: Spot, right: Int, down: Int, is_far: Bool, grid: Grid) -> Spot {
   stride = if is_far { F64(slab_side) } else { @stride }
   Spot {
@@ -48,7 +48,6 @@ pub fn Tool.aim(self, spot: Spot, grid: Grid, anchor: Cell?) -> Aim? {
   cell = spot.cell()
   if not grid.has(cell) { return none }
   (x, y) = (spot.x, spot.y)
-  prove 0.0 <= x <= 41.0 and 0.0 <= y <= 41.0
   symmetry: Symmetry = match self {
     :dig => return :slab(cell.slab())
     :look => return :cell(cell)
@@ -80,10 +79,13 @@ fn nearest_pivot(spot: Spot) -> Pivot {
 }
 
 // The limits are far beyond the edge of any floor.
+fn floored(number: F64) -> Int { number.floor().to_int_clamped(-1000, 1000) }
+
+// Halves all go up, so that steps of one leave out no number, not even 0.
 fn whole(number: F64) -> Int {
   claim if -99.0 <= number <= 99.0 { -100 <= result <= 100 }
 
-  number.round().to_int_clamped(-1000, 1000)
+  floored(number + 0.5)
 }
 
 // The tool that marks a symmetry.
