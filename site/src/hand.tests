@@ -1,5 +1,5 @@
 import test_tabs { css, open_blank_tab, wait }
-import ./helpers { Player }
+import ./helpers { Player, dig_at }
 
 with test_tabs
 
@@ -95,6 +95,14 @@ test "a trench says what it would test, and then how that went" {
     == "Lifting this slab would fill 0 blank cells and test 25 predicted cells."
   player.dig(3, 0)
   expect player.text(".caption") == "Trench D is open. It confirms 25 predictions."
+}
+
+test "a trench that's dug under clashes doesn't say that it confirms the theory" {
+  player = Player.resume(dig_at("doorstep", [], [:repeat(2, 0)]))
+  player.point(17.5, 2.5)
+  expect player.text(".caption").ends_with("and test 25 predicted cells.")
+  player.dig(3, 0)
+  expect player.text(".caption") == "Trench D is open. It disproves 13 of 25 predictions."
 }
 
 test "a touch uses the tool only if its finger is alone from start to end" {
