@@ -86,6 +86,14 @@ pub fn Survey.gaps_under(self, slab: Slab) -> Int {
 
 // How the colors that were drawn on a slab fared, given the tiles that have now been dug up.
 pub fn Survey.check(self, slab: Slab, dug: Map<Cell, Color>) -> Tally {
+  // Every cell that wasn't blank is counted.
+  claim result.right + result.wrong + @gaps_under(slab) == slab.cells().size
+
+  // The player is told of a mistake exactly when a wrong color was predicted there.
+  claim (result.wrong == 0) == (every tile, _ in @spread.leads {
+    tile.cell.slab() != slab or dug.get(tile.cell) == tile.color
+  })
+
   var tally = Tally {}
   for cell in slab.cells() {
     drawn = read(@spread, cell).color() else continue
