@@ -2,7 +2,7 @@
 import ./color { Color }
 import ./grid { Cell, Slab }
 import ./reading { Reading, read }
-import ./spread { Spread }
+import ./spread { Spread, Tile }
 import ./symmetry { Symmetry }
 
 // A spread, and what it shows in every cell.
@@ -84,23 +84,26 @@ pub fn Survey.gaps_under(self, slab: Slab) -> Int {
   slab.cells().count(cell => read(@spread, cell).predictions.is_empty())
 }
 
-// How the colors that were drawn on a slab fared, given the tiles that have now been dug up.
+// How the predicted cells of a slab fared, given the tiles that have now been dug up. One with a
+// clash was given a wrong color, whatever is found there.
 pub fn Survey.check(self, slab: Slab, dug: Map<Cell, Color>) -> Tally {
   // Every cell that wasn't blank is counted.
-  claim result.right + result.wrong + @gaps_under(slab) == slab.cells().size
+  claim result.right >= 0 and result.right + result.wrong + @gaps_under(slab) == slab.cells().size
 
   // The player is told of a mistake exactly when a wrong color was predicted there.
   claim (result.wrong == 0) == (every tile, _ in @spread.leads {
     tile.cell.slab() != slab or dug.get(tile.cell) == tile.color
   })
 
-  var tally = Tally {}
-  for cell in slab.cells() {
-    drawn = read(@spread, cell).color() else continue
-    tally.add(dug.get(cell) == drawn)
-  }
+  wrong = slab.cells().count(cell => @is_disproved(cell, dug))
+  Tally { right: slab.cells().size - @gaps_under(slab) - wrong, wrong }
+}
 
-  tally
+fn Survey.is_disproved(self, cell: Cell, dug: Map<Cell, Color>) -> Bool {
+  claim result
+    == (any tile, _ in @spread.leads { tile.cell == cell and dug.get(cell) != tile.color })
+
+  Color.all.any(color => @spread.leads.has(Tile { cell, color }) and dug.get(cell) != color)
 }
 
 // Of the pairs of excavated tiles that a symmetry lays on each other, how many match.
