@@ -163,3 +163,12 @@ test "a trial that doesn't fit crosses its misfits, and spreads nothing" {
   expect player.paint_at(10.5, 7.5) == "!" and player.paint_at(5.5, 7.5) == "b"
   expect player.paint_at(18.5, 7.5) == "_"
 }
+
+test "a trial that only clashes by way of another mark crosses the cells where it would" {
+  player = Player.resume(dig_at("doorstep", [], [:mirror(:upright(25))]))
+  player.mark("Repeat", 0.5, 10.5)
+  player.point(19.5, 13.5)
+  wait(200ms)
+  expect player.text(".caption").starts_with("Repeat 19 right, 3 down. It pairs up no dug tiles")
+  expect player.paint_at(0.5, 3.5) == "!" and player.paint_at(1.5, 3.5) == "_"
+}
