@@ -46,6 +46,9 @@ live does_trial_fit = @tried.clash_count() == game.clashes.size
 pub live shown: Survey = if @does_trial_fit { @tried } else { game.survey }
 pub live misfits: List<Cell> = @trial.map(symmetry => game.survey.misfits(symmetry)) else []
 
+// A trial is never passed over in silence: it's either previewed or crossed.
+tested claim @shown == @tried or not @misfits.is_empty()
+
 // The cell whose colors are traced back to their sources. The one that was just clicked to make a
 // mark wasn't chosen for that, so it waits until the news of the mark has gone.
 pub live traced: Reading? = match @aim {

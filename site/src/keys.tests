@@ -1,5 +1,5 @@
 import test_tabs { css }
-import ./helpers { Player }
+import ./helpers { Player, dig_at }
 
 with test_tabs
 
@@ -52,4 +52,15 @@ test "the help lists the keys, which do nothing behind it" {
   expect player.text("dl.shortcuts").contains("Quarter turn")
   press_all(player, "3 escape")
   expect player.tab.count(css("dialog")) == 0 and player.text(".tool[aria-pressed=true]") == "Dig"
+}
+
+// hand.stet's claim about trials is checked at each stop.
+test "each kind of trial can be walked over a floor that already has a mark" {
+  set_time_limit(120s)
+  tool = each("3", "4", "5", "6", "7", "8", "9")
+  player = Player.resume(dig_at("doorstep", [], [:mirror(:upright(25))]))
+  press_all(player, "{tool} up shift+left shift+left")
+  if tool == "9" { player.tab.press("enter") }
+  for _ in 0..4 { press_all(player, "shift+right down down right") }
+  expect player.text(".caption").contains("% drawn with") and player.figures() == "5|33%|0"
 }
