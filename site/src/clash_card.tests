@@ -170,5 +170,7 @@ test "a trial that only clashes by way of another mark crosses the cells where i
   player.point(19.5, 13.5)
   wait(200ms)
   expect player.text(".caption").starts_with("Repeat 19 right, 3 down. It pairs up no dug tiles")
-  expect player.paint_at(0.5, 3.5) == "!" and player.paint_at(1.5, 3.5) == "_"
+
+  // Column 1 is tied to the tiles of column 6 that are three rows up and three rows down.
+  expect player.paint_at(0.5, 4.5) == "!" and player.paint_at(0.5, 3.5) == "_"
 }

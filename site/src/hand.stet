@@ -44,7 +44,16 @@ live tried: Survey = match @trial {
 // any other.
 live does_trial_fit = @tried.clash_count() == game.clashes.size
 pub live shown: Survey = if @does_trial_fit { @tried } else { game.survey }
-pub live misfits: List<Cell> = @trial.map(symmetry => game.survey.misfits(symmetry)) else []
+
+live direct_misfits: List<Cell> = @trial.map(symmetry => game.survey.misfits(symmetry)) else []
+
+// A trial may pair up no two colors by itself, and still clash further along a chain.
+pub live misfits: List<Cell> = if @direct_misfits.is_empty() {
+  cells = @tried.clashes().map(clash => clash.cell)
+  cells.filter(cell => not read(game.survey.spread, cell).is_clash())
+} else {
+  @direct_misfits
+}
 
 // A trial is never passed over in silence: it's either previewed or crossed.
 tested claim @shown == @tried or not @misfits.is_empty()
