@@ -1,6 +1,6 @@
 import json
 import test_tabs { css, open_tab, wait }
-import ./helpers { Player }
+import ./helpers { Player, dig_at, saved_text }
 import ./journal { Entry }
 
 with test_tabs
@@ -129,6 +129,20 @@ test "no kind of move is lost because the tab missed a save at another floor" {
 
   player.tab.click("Floors")
   expect player.text(".rescue a") == "Lot 7|Lot 6|Lot 5|Lot 4|Lot 3|Lot 2"
+}
+
+// Another tab restores the floor, and this one doesn't hear of it. Returns the text that it saved.
+fn miss_a_win(player: Player) -> Text {
+  won = dig_at("doorstep", [(0, 0), (0, 1), (2, 0)], [:mirror(:upright(25)), :mirror(:level(15))])
+  player.tab.store(:local, "journal", saved_text(won), is_heard: false)
+  saved_text(won)
+}
+
+test "a tab that missed a win lifts no slab on the restored floor" {
+  player = Player()
+  _ = miss_a_win(player)
+  player.dig(0, 2)
+  expect player.figures() == "2|100%|0" and player.tab.count(css(".earned")) == 3
 }
 
 test "the game goes on when nothing can be saved" {
