@@ -145,6 +145,20 @@ test "a tab that missed a win lifts no slab on the restored floor" {
   expect player.figures() == "2|100%|0" and player.tab.count(css(".earned")) == 3
 }
 
+test "no move but starting over changes a floor that another tab has restored" {
+  set_time_limit(120s)
+  button = each("Dig", "Half turn", "Undo", "Redo", "Remove mark 1", "Hint (−1 ★)")
+  player = Player()
+  player.mark("Upright mirror", 12.5, 7.5)
+  player.mark("Level mirror", 12.5, 7.5)
+  player.tab.click("Undo")
+
+  won = miss_a_win(player)
+  player.tab.click(button)
+  if button is "Dig" | "Half turn" { player.click(2.5, 12.5) }
+  expect player.tab.is_visible("Floor restored") and player.tab.stored(:local, "journal") == won
+}
+
 test "the game goes on when nothing can be saved" {
   player = Player()
   player.tab.set_storage_full(true)
