@@ -86,8 +86,11 @@ fn take_up(take dig: Dig) {
 
 // Every move begins with this. A tab can miss another's save, as it does while it's frozen, and
 // would otherwise write its stale dig over that one, or hear of it halfway through and drop the
-// move.
-fn begin_move() { @saved.read_again() }
+// move. Returns false if the floor is restored, perhaps by that save, and so takes no more moves.
+fn begin_move() -> Bool {
+  @saved.read_again()
+  not @is_won
+}
 
 // Every move ends with this.
 fn save() {
@@ -97,7 +100,8 @@ fn save() {
 }
 
 pub fn start_over() {
-  begin_move()
+  // This alone is allowed on a restored floor.
+  _ = begin_move()
   take_up(Dig(@dig.site))
   save()
 }
@@ -105,7 +109,7 @@ pub fn start_over() {
 pub fn clear_news() { @news = "" }
 
 pub fn lift(slab: Slab) {
-  begin_move()
+  if not begin_move() { return }
   before = @survey
   @dig.lift(slab) catch refusal {
     @news = words.refusal(refusal)
@@ -118,7 +122,7 @@ pub fn lift(slab: Slab) {
 }
 
 pub fn add_mark(mark: Mark) {
-  begin_move()
+  if not begin_move() { return }
   if @dig.is_marked(mark.symmetry) {
     @news = "That's already marked."
     return
@@ -130,18 +134,18 @@ pub fn add_mark(mark: Mark) {
 }
 
 pub fn remove_mark(mark: Mark) {
-  begin_move()
+  if not begin_move() { return }
   @history.change(edit @dig.marks, marks => marks.retain(other => other != mark))
   save_quietly()
 }
 
 pub fn undo() {
-  begin_move()
+  if not begin_move() { return }
   if @history.undo(edit @dig.marks) { save_quietly() }
 }
 
 pub fn redo() {
-  begin_move()
+  if not begin_move() { return }
   if @history.redo(edit @dig.marks) { save_quietly() }
 }
 
@@ -151,8 +155,7 @@ fn save_quietly() {
 }
 
 pub fn take_hint() {
-  begin_move()
-  if @is_won { return }
+  if not begin_move() { return }
   given = hint_for(@dig)
   @dig.had_hint = true
   if given is :symmetry(symmetry) {
