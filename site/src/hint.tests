@@ -1,13 +1,15 @@
 import ./dig { Mark }
+import ./helpers { dig_at }
 import ./site { Site }
 import ./villa { rooms }
 
 // Whether doing as each hint says restores the floor, with marks that a reload would keep.
-pub fn is_won_by_hints(site: Site) -> Bool {
-  var dig = Dig(site)
+pub fn is_won_by_hints(site: Site) -> Bool { is_finished_by_hints(Dig(site)) }
+
+fn is_finished_by_hints(take dig: Dig) -> Bool {
   while not dig.is_won() {
     match hint_for(dig) {
-      :symmetry(symmetry) => dig.marks.push(Mark.centered(symmetry, site.floor.grid))
+      :symmetry(symmetry) => dig.marks.push(Mark.centered(symmetry, dig.site.floor.grid))
       :slab(slab) => dig.lift(slab)
       :false_mark(_) | :dead_end => return false
     }
@@ -32,4 +34,9 @@ test "a wasted permit is called a dead end" {
   var dig = doorstep_with(rooms[0].symmetries)
   for (column, row) in [(3, 0), (3, 1), (3, 2), (1, 2), (0, 0)] { dig.lift(Slab { column, row }) }
   expect hint_for(dig) == :dead_end
+}
+
+test "the hints don't waste the last two slabs, when two will do" {
+  slabs = [(1, 3), (6, 2), (5, 1), (4, 4), (5, 3), (1, 0)]
+  expect is_finished_by_hints(dig_at("baths", slabs, rooms[5].symmetries))
 }
