@@ -1,6 +1,8 @@
+import random
 import ./dig { Mark }
 import ./helpers { dig_at }
 import ./site { Site }
+import ./spread { Tile }
 import ./villa { rooms }
 
 // Whether doing as each hint says restores the floor, with marks that a reload would keep.
@@ -39,4 +41,41 @@ test "a wasted permit is called a dead end" {
 test "the hints don't waste the last two slabs, when two will do" {
   slabs = [(1, 3), (6, 2), (5, 1), (4, 4), (5, 3), (1, 0)]
   expect is_finished_by_hints(dig_at("baths", slabs, rooms[5].symmetries))
+}
+
+// A slow model: whether some choice of the slabs that are left, with the marks, draws every cell.
+fn can_be_finished(dig: Dig) -> Bool {
+  drawn = dig.spread().leads
+  gaps = families(dig.site.floor.grid, dig.symmetries()).filter(family => not drawn.has(Tile {
+    cell: family[0],
+    color: dig.site.floor.tiles[family[0]],
+  }))
+
+  choices = dig.site.floor.grid.slabs().filter(slab => dig.refusal(slab) is none)
+  can_fill(gaps.map(family => family.map(cell => cell.slab())), choices, dig.slabs_left())
+}
+
+// Each gap is given as the slabs that would fill it.
+fn can_fill(gaps: [List<Slab>], choices: [Slab], slabs_left: Int) -> Bool {
+  if gaps.is_empty() or slabs_left == 0 { return gaps.is_empty() }
+  for i, slab in choices {
+    if can_fill(gaps.filter(gap => not gap.has(slab)), choices[i + 1..], slabs_left - 1) {
+      return true
+    }
+  }
+
+  false
+}
+
+test "late in a dig, the hints win whenever some slabs would, and otherwise name none" {
+  set_time_limit(5m)
+  room = rooms[each(0..10)]
+  fresh = dig_at(room.id, [], room.symmetries)
+  choices = room.grid.slabs().filter(slab => fresh.refusal(slab) is none)
+  var rng = random.new(1)
+  for _ in 0..300 {
+    var dig = fresh
+    for slab in rng.sample(choices, room.permit - rng.between(1, 3)) { dig.lift(slab) }
+    expect if can_be_finished(dig) { is_finished_by_hints(dig) } else { hint_for(dig) == :dead_end }
+  }
 }
