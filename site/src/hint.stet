@@ -1,7 +1,7 @@
 // Help from someone who has seen the whole floor.
 import ./dig { Dig }
 import ./grid { Slab }
-import ./planner { families, plan }
+import ./planner { families, plan_within }
 import ./spread { Spread }
 import ./survey { Survey }
 import ./symmetry { Symmetry }
@@ -30,8 +30,8 @@ pub fn hint_for(dig: Dig) -> Hint {
 
   grid = dig.site.floor.grid
   choices = grid.slabs().filter(slab => dig.refusal(slab) is none)
-  symmetries = dig.symmetries() + dig.site.symmetries
-  slabs = plan(families(grid, symmetries), dig.trenches(), choices) else return :dead_end
+  tied = families(grid, dig.symmetries() + dig.site.symmetries)
+  slabs = plan_within(tied, dig.trenches(), choices, dig.slabs_left()) else return :dead_end
   :slab(slabs.first() else return :dead_end)
 }
 

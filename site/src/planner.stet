@@ -37,3 +37,31 @@ pub fn plan(families: [List<Cell>], open: [Slab], choices: [Slab]) -> List<Slab>
 
   slabs
 }
+
+// A plan of at most `limit` slabs. It's none only if there's no such plan.
+pub fn plan_within(
+  families: [List<Cell>],
+  open: [Slab],
+  choices: [Slab],
+  limit: Int,
+) -> List<Slab>? {
+  require limit >= 0
+  decreases limit
+  claim if result is some(slabs) {
+    slabs.size <= limit and every slab in slabs { choices.has(slab) }
+  }
+
+  quick = try plan(families, open, choices)
+  if quick.size <= limit { return quick }
+  if limit == 0 { return none }
+
+  // Some slab has to uncover the smallest family that's unseen, so each of those is tried.
+  unseen = families.filter(family => not family.any(cell => open.has(cell.slab())))
+  smallest = unseen.min_by(family => family.size) else panic("the quick plan has work to do")
+  for slab in choices {
+    if not smallest.any(cell => cell.slab() == slab) { continue }
+    if plan_within(unseen, [slab], choices, limit - 1) is some(rest) { return [slab] + rest }
+  }
+
+  none
+}
