@@ -27,4 +27,9 @@ pub fn Car.stands_on(self, slab: Slab) -> Bool {
   slab.column == @front.column and (slab.row == @front.row or slab.row - 1 == @front.row)
 }
 
-pub fn Site.has_car_on(self, slab: Slab) -> Bool { @cars.any(car => car.stands_on(slab)) }
+pub fn Site.has_car_on(self, slab: Slab) -> Bool {
+  claim every car in @cars { result or not car.stands_on(slab) }
+  claim if result { any car in @cars { car.stands_on(slab) } }
+
+  @cars.any(car => car.stands_on(slab))
+}
