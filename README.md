@@ -14,6 +14,28 @@ address to share. Progress is kept in the browser.
 
 It's written in Stet, whose pages are experimental. It has only been tried in Chromium.
 
+## Questions for the owner
+
+The brief doesn't settle these, so each is left as it was built.
+
+1. **Should starting over wipe the slate?** It renews the permit and forgets any hint, so a player can
+   look under any slab or take every hint, start over, and earn three stars. The stars could count
+   earlier tries, but then one hint would cost a star for good.
+2. **Is a faint thread enough to mark a clash's sources?** Each clash has its disc or flag. But when
+   there are more than 16, their threads fade and run under the tiles, and the sources are only plain
+   for the one that's picked out by Look or the notebook. Bolder threads would hide the pattern.
+3. **May a hint say "Best start over" when a fluke could still win?** It goes by the mosaicist's
+   symmetries. A mark that happens to be true of a corner can sometimes fill the last gap. The hint
+   could search for those, though a player has no way to infer them.
+4. **Should a chain of marks be allowed to leave the floor and come back?** It isn't, so near an edge
+   a quarter turn may predict less than its half turn would, and the player has to mark that too.
+5. **Should every lot that's been begun be listed?** The gallery has the last six. An older one is
+   kept, but only its address leads to it, and "Dig a new lot" may happen to pick it.
+6. **Should each floor be saved by itself?** They share one text. If it's damaged, they all seem to be
+   lost, with no notice, though the text is kept under `journal.unread`. And if two tabs save within
+   a few milliseconds, one move may be lost, since a browser has no lock on this storage. Only a
+   player's own move saves, so that takes two at once. Changing it means moving players' saves.
+
 ## How to play
 
 - **Dig** lifts a slab, to fill a gap or test a prediction. That can't be undone, and cars are in the way.
@@ -34,16 +56,16 @@ pixels.
 
 | Rule | Proved | Only tested |
 |-|-|-|
-| Symmetries map whole cells onto cells. | Every symmetry that can be written down moves a cell's square exactly onto another's, one to one. | Snapping the pointer to the nearest one, and that every mirror and turn through a floor can be marked. |
+| Symmetries map whole cells onto cells. | Every symmetry that can be written down moves a cell's square exactly onto another's, one to one. | Snapping the pointer to the nearest one, and that every mirror and turn through a floor can be marked, by the pointer or the keys. |
 | Excavated tiles are never overwritten. | The excavated tiles are the floor's own, in just the cells that the open slabs cover. Such a cell's color is the one that was dug up, whatever is predicted. | Painting them. |
-| A cell predicted in two colors is marked with both sources. | A cell lists a color, once, exactly when a chain of marks leads to it from an excavated tile of that color. It's a clash exactly when there are two or more, and the list of clashes has each such cell once and no other. | The discs, flags and threads, and the order of the list. |
+| A cell predicted in two colors is marked with both sources. | A cell lists a color, once, exactly when a chain of marks leads to it from an excavated tile of that color. It's a clash exactly when there are two or more, and the list of clashes has each such cell once and no other. | The discs, flags and threads, that no mark or restored floor hides a disc or a flag, and the order of the list. |
 | A color's source is the nearest one. | A chain runs from the source to the cell, and no chain from a tile of that color is shorter. The marks that are named are enough for each step of that chain, and each of them takes one. | The words that name the source, its trench and the marks. |
 | Any symmetries that restore the right floor win. | A dig is won exactly when each cell is dug up, or is predicted in its true color and no other. Symmetries that are true of the floor never predict a wrong color, and restore it once they reach every cell. A mark is only a duplicate if an earlier one ties the same cells. | That the page takes each mark and shows the win. Its verdict is compared with its readings of the cells after every event of every page test. |
-| Only a few slabs may be lifted. | A dig never exceeds its permit, lifts a slab twice or lifts one of the two under a car. Any other slab on the site can be lifted while the permit lasts, and that changes nothing else. | The gestures, and the reason that's given for a refusal. |
+| Only a few slabs may be lifted. | A dig never exceeds its permit, lifts a slab twice or lifts one of the two under a car. Any other slab on the site can be lifted while the permit lasts, and that changes nothing else. | The gestures, and the reason that's given for a refusal. That a pinch lifts nothing, and nor does a double click on a dialog. |
 | Stars are earned, and kept. | There are none without a win. A win has three, less one for going over par and one for a hint. Saving keeps the better of those and the floor's best so far. | That the page records a hint, and shows the stars. |
-| A saved dig comes back as it was left. | A dig that's put in the journal is resumed with the same slabs, marks and hint, and no other floor's entry changes. That leaves out marks with numbers over 1,000, which a tool can't make on the floor. | The journal's text, including the first release's, and the browser's storage. That a hint's marks are kept. That every move is saved, which is checked after every event of every page test. That a tab catches up with the others before it moves. |
-| The figures are true. | There's one reading for each cell, taken from the spread that was given. The counts of drawn, blank and clashing cells follow from those, and the share that's drawn is 100% only if every cell is. | A mark's evidence, the misfits, and what a slab would test or did. |
-| A hint is sound. | It calls a mark false only if it is, and does so before anything else. A symmetry that it offers is one of the site's that isn't marked yet, and a slab is one that can be lifted. | That following the hints wins, on all ten floors and all 9,999 lots. That a dead end is one. |
+| A saved dig comes back as it was left. | A dig that's put in the journal is resumed with the same slabs, marks and hint, and no other floor's entry changes. That leaves out marks with numbers over 1,000, which a tool can't make on the floor. | The journal's text, including the first release's, and the browser's storage. That a hint's marks are kept. That every move is saved, which is checked after every event of every page test. That a tab catches up with the others before it moves, and leaves a floor alone if they've restored it. |
+| The figures are true. | There's one reading for each cell, taken from the spread that was given. The counts of drawn, blank and clashing cells follow from those, and the share that's drawn is 100% only if every cell is. A new trench's tally covers each cell that wasn't blank, and has a mistake exactly when a wrong color was predicted there. | A mark's evidence, the misfits, how many of a slab's cells are blank, and how many mistakes a tally has. That a trial is either previewed or crossed, which is checked after every event of every page test. |
+| A hint is sound. | It calls a mark false only if it is, and does so before anything else. A symmetry that it offers is one of the site's that isn't marked yet, and a slab is one that can be lifted. | That the site's symmetries are true, and that following the hints wins, on all ten floors and all 9,999 lots. That late in a dig at the ten floors, they win if any slabs would with the mosaicist's symmetries, and otherwise call a dead end. |
 | An address always leads to the same floor. | Nothing. | The tiles, trenches, cars, permit and par of all ten floors and all 9,999 lots are compared with fingerprints of the first release. |
 | Every floor can be restored within par. | Nothing. | All ten floors, and all 9,999 lots. |
 
@@ -53,15 +75,14 @@ are lifted again by the rules each time that a dig is resumed.
 The tests of all the lots run as native code. `slow/sites_in_javascript.sh` checks their fingerprints
 in JavaScript, as players get them, and the gate reads just one lot back from the page.
 
-A browser has no lock on its storage, so if two tabs save within a few milliseconds of each other, one
-move may be lost.
-
 ## Where the brief was silent
 
 - Predictions follow any chain of marks, in either direction, as long as each step stays on the floor.
 - If several excavated tiles predict the same color in a cell, the one that's fewest steps away is
   named as its source.
 - A buried cell with a clash has no color, so it blocks a win even if one of its colors is right.
+- A floor can be won with a clash among tiles that are all dug up. Their flags stay on the restored
+  floor.
 - A generated floor comes from its number alone. So a change to rescue.stet, ornament.stet or
   planner.stet could change the floors behind shared addresses and saved digs, and sites.tests fails
   if it does. New floors need new addresses.

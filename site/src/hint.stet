@@ -6,6 +6,8 @@ import ./spread { Spread }
 import ./survey { Survey }
 import ./symmetry { Symmetry }
 
+// A dead end is one by the mosaicist's symmetries and the player's marks. Some other mark might
+// still win.
 pub type Hint = false_mark(index: Int) | symmetry(Symmetry) | slab(Slab) | dead_end
 
 pub fn hint_for(dig: Dig) -> Hint {
