@@ -29,7 +29,9 @@ pub fn Car.stands_on(self, slab: Slab) -> Bool {
 
 pub fn Site.has_car_on(self, slab: Slab) -> Bool {
   claim every car in @cars { result or not car.stands_on(slab) }
-  claim if result { any car in @cars { car.stands_on(slab) } }
+  claim if result {
+    any car in @cars { car.stands_on(slab) }
+  }
 
   @cars.any(car => car.stands_on(slab))
 }

@@ -67,7 +67,8 @@ pub fn hint(given: Hint) -> Text {
       corner = slab.corner()
       "Lift the slab that's outlined in gold, whose top left is at {place(corner)}."
     }
-    :dead_end => "Even the mosaicist's symmetries would leave gaps, on this permit. Best start over."
+    :dead_end =>
+      "Even the mosaicist's symmetries would leave gaps, on this permit. Best start over."
   }
 }
 
