@@ -3,6 +3,7 @@ import ./dig { Mark }
 import ./helpers { dig_at }
 import ./site { Site }
 import ./spread { Tile }
+import ./symmetry { Pivot }
 import ./villa { rooms }
 
 // Whether doing as each hint says restores the floor, with marks that a reload would keep.
@@ -78,4 +79,25 @@ test "late in a dig, the hints win whenever some slabs would, and otherwise name
     for slab in rng.sample(choices, room.permit - rng.between(1, 3)) { dig.lift(slab) }
     expect if can_be_finished(dig) { is_finished_by_hints(dig) } else { hint_for(dig) == :dead_end }
   }
+}
+
+// Both lots are laid by a quarter turn and two repeats, and happen to have mirrors as well.
+pub fn lot_125_with_no_slabs_left() -> Dig {
+  dig_at(
+    "lot-125",
+    [(2, 4), (2, 1), (1, 2), (4, 2), (1, 4), (0, 4), (0, 3), (3, 1), (1, 1)],
+    [:quarter_turn(Pivot { x: 35, y: 27 }), :repeat(16, 0), :repeat(0, 16)],
+  )
+}
+
+pub fn lot_45_with_one_slab_left() -> Dig {
+  dig_at(
+    "lot-45",
+    [(3, 3), (1, 2), (6, 0), (5, 1), (6, 3), (0, 3), (1, 4)],
+    [:quarter_turn(Pivot { x: 29, y: 23 }), :repeat(14, 0), :repeat(0, 14)],
+  )
+}
+
+test "the hints finish a dig that needs a symmetry which the mosaicist didn't use" {
+  expect is_finished_by_hints(each(lot_125_with_no_slabs_left(), lot_45_with_one_slab_left()))
 }
