@@ -1,9 +1,11 @@
 import random
 import ./dig { Mark }
+import ./floor { Floor }
+import ./grid { Cell, Grid }
 import ./helpers { dig_at }
 import ./site { Site }
-import ./spread { Tile }
 import ./symmetry { Pivot }
+import ./tool { Spot, Tool }
 import ./villa { rooms }
 
 // Whether doing as each hint says restores the floor, with marks that a reload would keep.
@@ -44,14 +46,39 @@ test "the hints don't waste the last two slabs, when two will do" {
   expect is_finished_by_hints(dig_at("baths", slabs, rooms[5].symmetries))
 }
 
-// A slow model: whether some choice of the slabs that are left, with the marks, draws every cell.
-fn can_be_finished(dig: Dig) -> Bool {
-  drawn = dig.spread().leads
-  gaps = families(dig.site.floor.grid, dig.symmetries()).filter(family => not drawn.has(Tile {
-    cell: family[0],
-    color: dig.site.floor.tiles[family[0]],
-  }))
+// Whatever a tool marks when it's aimed at some quarter of a tile, or dragged from a corner.
+fn markable(grid: Grid) -> Set<Symmetry> {
+  var marks = Set<Symmetry>()
+  for x in 0..4 * grid.width() {
+    for y in 0..4 * grid.height() {
+      spot = Spot { x: F64(x) / 4.0, y: F64(y) / 4.0 }
+      for anchor in [Cell { x: 0, y: 0 }, Cell { x: grid.width() - 1, y: 0 }] {
+        for tool in Tool.all {
+          if tool.aim(spot, grid, anchor) is some(:mark(mark)) { marks.add(mark.symmetry) }
+        }
+      }
+    }
+  }
 
+  marks
+}
+
+fn is_true_of(floor: Floor, symmetry: Symmetry) -> Bool {
+  floor.tiles.all((cell, color) => (floor.tiles.get(symmetry.image(cell)) else color) == color)
+}
+
+fn true_marks(floor: Floor) -> List<Symmetry> {
+  var marks = List<Symmetry>()
+  for symmetry in markable(floor.grid) {
+    if is_true_of(floor, symmetry) { marks.push(symmetry) }
+  }
+
+  marks
+}
+
+// A slow model: whether some choice of the slabs that are left uncovers a cell of every family.
+fn can_be_finished(dig: Dig, tied: [List<Cell>]) -> Bool {
+  gaps = tied.filter(family => not family.any(cell => dig.is_open(cell.slab())))
   choices = dig.site.floor.grid.slabs().filter(slab => dig.refusal(slab) is none)
   can_fill(gaps.map(family => family.map(cell => cell.slab())), choices, dig.slabs_left())
 }
@@ -68,17 +95,34 @@ fn can_fill(gaps: [List<Slab>], choices: [Slab], slabs_left: Int) -> Bool {
   false
 }
 
-test "late in a dig, the hints win whenever some slabs would, and otherwise name none" {
-  set_time_limit(5m)
-  room = rooms[each(0..10)]
-  fresh = dig_at(room.id, [], room.symmetries)
-  choices = room.grid.slabs().filter(slab => fresh.refusal(slab) is none)
+// Draws digs that have up to three slabs left, and the mosaicist's symmetries marked.
+fn expect_hints_to_match_the_model(id: Str, digs: Int) {
+  site = dig_at(id, [], []).site
+  fresh = dig_at(id, [], site.symmetries)
+  tied = families(site.floor.grid, true_marks(site.floor))
+  choices = site.floor.grid.slabs().filter(slab => fresh.refusal(slab) is none)
   var rng = random.new(1)
-  for _ in 0..300 {
+  for _ in 0..digs {
     var dig = fresh
-    for slab in rng.sample(choices, room.permit - rng.between(1, 3)) { dig.lift(slab) }
-    expect if can_be_finished(dig) { is_finished_by_hints(dig) } else { hint_for(dig) == :dead_end }
+    for slab in rng.sample(choices, site.permit - rng.between(0, 3)) { dig.lift(slab) }
+    if can_be_finished(dig, tied) {
+      expect is_finished_by_hints(dig)
+    } else {
+      expect hint_for(dig) == :dead_end
+    }
   }
+}
+
+test "late in a room's dig, the hints win if any true marks and slabs would, or call a dead end" {
+  set_time_limit(5m)
+  expect_hints_to_match_the_model(rooms[each(0..10)].id, 400)
+}
+
+test "late in a lot's dig, the hints win if any true marks and slabs would, or call a dead end" {
+  set_time_limit(5m)
+
+  // These have each of the eight patterns three times.
+  expect_hints_to_match_the_model("lot-{each(1..=24)}", 60)
 }
 
 // Both lots are laid by a quarter turn and two repeats, and happen to have mirrors as well.
