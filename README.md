@@ -24,17 +24,21 @@ The brief doesn't settle these, so each is left as it was built.
 2. **Is a faint thread enough to mark a clash's sources?** Each clash has its disc or flag. But when
    there are more than 16, their threads fade and run under the tiles, and the sources are only plain
    for the one that's picked out by Look or the notebook. Bolder threads would hide the pattern.
-3. **May a hint say "Best start over" when a fluke could still win?** It goes by the mosaicist's
-   symmetries. A mark that happens to be true of a corner can sometimes fill the last gap. The hint
-   could search for those, though a player has no way to infer them.
-4. **Should a chain of marks be allowed to leave the floor and come back?** It isn't, so near an edge
+3. **Should a chain of marks be allowed to leave the floor and come back?** It isn't, so near an edge
    a quarter turn may predict less than its half turn would, and the player has to mark that too.
-5. **Should every lot that's been begun be listed?** The gallery has the last six. An older one is
+4. **Should every lot that's been begun be listed?** The gallery has the last six. An older one is
    kept, but only its address leads to it, and "Dig a new lot" may happen to pick it.
-6. **Should each floor be saved by itself?** They share one text. If it's damaged, they all seem to be
+5. **Should each floor be saved by itself?** They share one text. If it's damaged, they all seem to be
    lost, with no notice, though the text is kept under `journal.unread`. And if two tabs save within
    a few milliseconds, one move may be lost, since a browser has no lock on this storage. Only a
    player's own move saves, so that takes two at once. Changing it means moving players' saves.
+
+## What a player can rely on
+
+- **A hint** never marks a false symmetry. It goes by the mosaicist's symmetries while those can win,
+  and then by any other mirror, turn or repeat that can be marked and is true of the whole floor,
+  however few tiles it pairs. It says to start over only if none of those could win with the slabs
+  that are left. Hints don't look for wins by false marks.
 
 ## How to play
 
@@ -65,7 +69,7 @@ pixels.
 | Stars are earned, and kept. | There are none without a win. A win has three, less one for going over par and one for a hint. Saving keeps the better of those and the floor's best so far. | That the page records a hint, and shows the stars. |
 | A saved dig comes back as it was left. | A dig that's put in the journal is resumed with the same slabs, marks and hint, and no other floor's entry changes. That leaves out marks with numbers over 1,000, which a tool can't make on the floor. | The journal's text, including the first release's, and the browser's storage. That a hint's marks are kept. That every move is saved, which is checked after every event of every page test. That a tab catches up with the others before it moves, and leaves a floor alone if they've restored it. |
 | The figures are true. | There's one reading for each cell, taken from the spread that was given. The counts of drawn, blank and clashing cells follow from those, and the share that's drawn is 100% only if every cell is. A new trench's tally covers each cell that wasn't blank, and has a mistake exactly when a wrong color was predicted there. | A mark's evidence, the misfits, how many of a slab's cells are blank, and how many mistakes a tally has. That a trial is either previewed or crossed, which is checked after every event of every page test. |
-| A hint is sound. | It calls a mark false only if it is, and does so before anything else. A symmetry that it offers is one of the site's that isn't marked yet, and a slab is one that can be lifted. | That the site's symmetries are true, and that following the hints wins, on all ten floors and all 9,999 lots. That late in a dig at the ten floors, they win if any slabs would with the mosaicist's symmetries, and otherwise call a dead end. |
+| A hint is sound. | It calls a mark false only if it is, and does so before anything else. A symmetry that it offers is one of the site's that isn't marked yet, or else is true of the floor, and a slab is one that can be lifted. | That the site's symmetries are true, and that following the hints wins, on all ten floors and all 9,999 lots. That late in a dig at the ten floors and 24 lots, they win if any true marks and slabs would, and otherwise call a dead end. |
 | An address always leads to the same floor. | Nothing. | The tiles, trenches, cars, permit and par of all ten floors and all 9,999 lots are compared with fingerprints of the first release. |
 | Every floor can be restored within par. | Nothing. | All ten floors, and all 9,999 lots. |
 

@@ -3,7 +3,7 @@ import ./color { Color }
 import ./grid { Cell, Grid }
 import ./reading { read }
 import ./spread { Spread, Tile, true_symmetries_predict_truly }
-import ./symmetry { Symmetry }
+import ./symmetry { Symmetry, keeps_rectangles }
 
 pub type Floor { pub readonly grid: Grid, pub readonly tiles: Map<Cell, Color> }
   claim every cell: Cell { @tiles.has(cell) == @grid.has(cell) }
@@ -40,7 +40,31 @@ pub fn Floor.obeys(self, symmetry: Symmetry) -> Bool {
     every to, other in @tiles { not symmetry.ties(from, to) or color == other }
   })
 
-  @tiles.all((cell, color) => (@tiles.get(symmetry.image(cell)) else color) == color)
+  // A hint asks this of thousands, so it looks only where the floor overlaps its own image.
+  last = Cell { x: @grid.width() - 1, y: @grid.height() - 1 }
+  (a, b) = (symmetry.image(Cell { x: 0, y: 0 }), symmetry.image(last))
+  (left, right) = (max(0, min(a.x, b.x)), min(last.x, max(a.x, b.x)))
+  (top, bottom) = (max(0, min(a.y, b.y)), min(last.y, max(a.y, b.y)))
+  proof keeps_rectangles(symmetry, last, a, b)
+
+  for y in top..bottom + 1 {
+    invariant every from, color in @tiles {
+      every to, other in @tiles { not symmetry.carries(from, to) or to.y >= y or color == other }
+    }
+
+    for x in left..right + 1 {
+      invariant every from, color in @tiles {
+        every to, other in @tiles {
+          not symmetry.carries(from, to) or to.y != y or to.x >= x or color == other
+        }
+      }
+
+      cell = Cell { x, y }
+      if @tiles[cell] != @tiles[symmetry.preimage(cell)] { return false }
+    }
+  }
+
+  true
 }
 
 // Whether the spread draws this very floor. Only the picture counts, so it doesn't matter which

@@ -158,7 +158,7 @@ pub fn take_hint() {
   if not begin_move() { return }
   given = hint_for(@dig)
   @dig.had_hint = true
-  if given is :symmetry(symmetry) {
+  if given is :symmetry(symmetry) | :also_true(symmetry) {
     add_mark(Mark.centered(symmetry, @grid))
   } else {
     save_quietly()

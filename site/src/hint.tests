@@ -8,13 +8,17 @@ import ./symmetry { Pivot }
 import ./tool { Spot, Tool }
 import ./villa { rooms }
 
-// Whether doing as each hint says restores the floor, with marks that a reload would keep.
+// Whether doing as each hint says restores the floor, with new, true marks that a reload would
+// keep.
 pub fn is_won_by_hints(site: Site) -> Bool { is_finished_by_hints(Dig(site)) }
 
 fn is_finished_by_hints(take dig: Dig) -> Bool {
   while not dig.is_won() {
     match hint_for(dig) {
-      :symmetry(symmetry) => dig.marks.push(Mark.centered(symmetry, dig.site.floor.grid))
+      :symmetry(symmetry) | :also_true(symmetry) => {
+        if dig.is_marked(symmetry) or not is_true_of(dig.site.floor, symmetry) { return false }
+        dig.marks.push(Mark.centered(symmetry, dig.site.floor.grid))
+      }
       :slab(slab) => dig.lift(slab)
       :false_mark(_) | :dead_end => return false
     }
@@ -48,11 +52,14 @@ test "the hints don't waste the last two slabs, when two will do" {
 
 // Whatever a tool marks when it's aimed at some quarter of a tile, or dragged from a corner.
 fn markable(grid: Grid) -> Set<Symmetry> {
+  corners = grid.cells()
+    .filter(cell => [0, grid.width() - 1].has(cell.x) and [0, grid.height() - 1].has(cell.y))
+
   var marks = Set<Symmetry>()
   for x in 0..4 * grid.width() {
     for y in 0..4 * grid.height() {
       spot = Spot { x: F64(x) / 4.0, y: F64(y) / 4.0 }
-      for anchor in [Cell { x: 0, y: 0 }, Cell { x: grid.width() - 1, y: 0 }] {
+      for anchor in corners {
         for tool in Tool.all {
           if tool.aim(spot, grid, anchor) is some(:mark(mark)) { marks.add(mark.symmetry) }
         }
@@ -61,6 +68,12 @@ fn markable(grid: Grid) -> Set<Symmetry> {
   }
 
   marks
+}
+
+test "the hints consider just the marks that the tools can make" {
+  grid =
+    each(Grid { columns: 5, rows: 3 }, Grid { columns: 5, rows: 5 }, Grid { columns: 7, rows: 5 })
+  expect Set.of(markable_on(grid)) == markable(grid)
 }
 
 fn is_true_of(floor: Floor, symmetry: Symmetry) -> Bool {

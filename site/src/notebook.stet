@@ -22,14 +22,13 @@ pub view Notebook() {
         <dt>"Clashes"</dt><dd class.alarm={game.clashes.size > 0}>"{game.clashes.size}"</dd>
       </div>
     </dl>
-    if game.is_won {
-      <Verdict/>
-    } else {
+    // A hint's mark may be the one that wins, and it's still announced.
+    if not game.is_won or game.hint is not none {
       <p class="advice" aria-live="polite">
         {game.hint.map(words.hint) else advice.next_step(game.dig, game.survey)}
       </p>
-      <MarkList/>
     }
+    if game.is_won { <Verdict/> } else { <MarkList/> }
     <ClashCard/>
     <footer>
       if not game.is_won {

@@ -1,5 +1,6 @@
-import test_tabs { wait }
-import ./helpers { Player }
+import test_tabs { css, wait }
+import ./helpers { Player, dig_at }
+import ./hint { lot_125_with_no_slabs_left, lot_45_with_one_slab_left }
 
 with test_tabs
 
@@ -91,4 +92,40 @@ test "a slab that a hint suggests is outlined, and the workings can be shown ove
   player.tab.click("Show my trenches and marks")
   wait(1s)
   expect player.paint_at(12.5, 0.5) == "_"
+}
+
+test "a hint says when its symmetry is the mosaicist's" {
+  player = Player()
+  player.tab.click("Hint (−1 ★)")
+  expect player.text(".advice")
+    == "The mosaicist used this one, so it's now marked: Upright mirror on column 13."
+}
+
+test "with no slabs left, a hint marks a mirror that the mosaicist didn't use, and that wins" {
+  player = Player.resume(lot_125_with_no_slabs_left())
+  expect player.figures() == "0|98%|0"
+  player.tab.click("Hint (−1 ★)")
+  expect player.text(".advice")
+    == "This one is true of the floor too, so it's now marked: Upright mirror on column 18."
+  expect player.tab.is_visible("Floor restored") and player.tab.count(css(".earned")) == 1
+}
+
+test "the hints save a dig that needs both another symmetry and its last slab" {
+  player = Player.resume(lot_45_with_one_slab_left())
+  expect player.figures() == "1|97%|0"
+  player.tab.click("Hint (−1 ★)")
+  expect player.text(".advice").starts_with("This one is true of the floor too, so it's now marked")
+  player.tab.click("Hint")
+  expect player.text(".advice").ends_with("whose top left is at column 6, row 1.")
+  player.dig(1, 0)
+  expect player.tab.is_visible("Floor restored")
+}
+
+test "a real dead end is called one, and nothing is marked" {
+  slabs = [(3, 0), (3, 1), (3, 2), (1, 2)]
+  player = Player.resume(dig_at("doorstep", slabs, [:mirror(:upright(25)), :mirror(:level(15))]))
+  player.tab.click("Hint (−1 ★)")
+  expect player.text(".advice")
+    == "No true symmetry can finish this floor, on this permit. Best start over."
+  expect player.tab.count(css(".marks li")) == 2
 }

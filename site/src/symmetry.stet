@@ -1,7 +1,7 @@
 // The mirrors, turns and repeats that can be marked on a floor. One that would lay a tile across
 // two cells can't be written down: there's no such value of these types.
 import json { Json }
-import ./grid { Cell, Point }
+import ./grid { Cell, Grid, Point }
 
 // Only a cell's middle or its corner will do as the center of a quarter turn.
 pub data Pivot { x: Int, y: Int } where x.floor_mod(2) == y.floor_mod(2)
@@ -78,6 +78,31 @@ pub fn Symmetry.says_the_same_as(self, other: Symmetry) -> Bool {
   self == other or (self is :repeat(right, down) and other == :repeat(-right, -down))
 }
 
+// Every mirror and turn that touches a floor, and every repeat from one of its cells to another.
+// These are the ones that the tools can mark.
+pub fn markable_on(grid: Grid) -> List<Symmetry> {
+  (width, height) = (grid.width(), grid.height())
+  var all = List<Symmetry>()
+  for x in 0..=2 * width { all.push(:mirror(:upright(x))) }
+  for y in 0..=2 * height { all.push(:mirror(:level(y))) }
+  for drop in -width..=height { all.push(:mirror(:falling(drop))) }
+  for sum in 0..=width + height { all.push(:mirror(:rising(sum))) }
+  for y in 0..=2 * height {
+    for x in 0..=2 * width {
+      all.push(:half_turn(Point { x, y }))
+      if x % 2 == y % 2 { all.push(:quarter_turn(Pivot { x, y })) }
+    }
+  }
+
+  for down in reverse 1 - height..height {
+    for right in reverse 1 - width..width {
+      if down != 0 or right != 0 { all.push(:repeat(right, down)) }
+    }
+  }
+
+  all
+}
+
 // What a symmetry does to any point of the plane, in half tiles, as a geometry book would put it.
 spec fn moved(symmetry: Symmetry, x: Int, y: Int) -> (Int, Int) {
   match symmetry {
@@ -113,4 +138,16 @@ pub proof fn maps_whole_cells(symmetry: Symmetry, cell: Cell, x: Int, y: Int) {
 pub proof fn is_one_to_one(symmetry: Symmetry, cell: Cell) {
   claim symmetry.preimage(symmetry.image(cell)) == cell
   claim symmetry.image(symmetry.preimage(cell)) == cell
+}
+
+// The cells from the top left to `last` land in the rectangle between those two corners' images.
+pub proof fn keeps_rectangles(symmetry: Symmetry, last: Cell, a: Cell, b: Cell) {
+  require symmetry.carries(Cell { x: 0, y: 0 }, a) and symmetry.carries(last, b)
+  claim every from: Cell {
+    every to: Cell {
+      if symmetry.carries(from, to) and 0 <= from.x <= last.x and 0 <= from.y <= last.y {
+        min(a.x, b.x) <= to.x <= max(a.x, b.x) and min(a.y, b.y) <= to.y <= max(a.y, b.y)
+      }
+    }
+  }
 }
