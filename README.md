@@ -69,7 +69,7 @@ pixels.
 | Stars are earned, and kept. | There are none without a win. A win has three, less one for going over par and one for a hint. Saving keeps the better of those and the floor's best so far. | That the page records a hint, and shows the stars. |
 | A saved dig comes back as it was left. | A dig that's put in the journal is resumed with the same slabs, marks and hint, and no other floor's entry changes. That leaves out marks with numbers over 1,000, which a tool can't make on the floor. | The journal's text, including the first release's, and the browser's storage. That a hint's marks are kept. That every move is saved, which is checked after every event of every page test. That a tab catches up with the others before it moves, and leaves a floor alone if they've restored it. |
 | The figures are true. | There's one reading for each cell, taken from the spread that was given. The counts of drawn, blank and clashing cells follow from those, and the share that's drawn is 100% only if every cell is. A new trench's tally covers each cell that wasn't blank, and has a mistake exactly when a wrong color was predicted there. | A mark's evidence, the misfits, how many of a slab's cells are blank, and how many mistakes a tally has. That a trial is either previewed or crossed, which is checked after every event of every page test. |
-| A hint is sound. | It calls a mark false only if it is, and does so before anything else. A symmetry that it offers is one of the site's that isn't marked yet, or else is true of the floor, and a slab is one that can be lifted. | That the site's symmetries are true, and that following the hints wins, on all ten floors and all 9,999 lots. That late in a dig at the ten floors and 24 lots, they win if any true marks and slabs would, and otherwise call a dead end. |
+| A hint is sound. | It calls a mark false only if it is, and does so before anything else. A symmetry that it offers is one of the site's that isn't marked yet, or else is true of the floor, and a slab is one that can be lifted. It calls a dead end only if no dig that goes on from this one is won by true marks from the list of those that can be marked. | That the list has just what the tools can mark. That the site's symmetries are true, and that following the hints wins, on all ten floors and all 9,999 lots. That late in a dig at the ten floors and 24 lots, they win if any true marks and slabs would, and otherwise call a dead end. |
 | An address always leads to the same floor. | Nothing. | The tiles, trenches, cars, permit and par of all ten floors and all 9,999 lots are compared with fingerprints of the first release. |
 | Every floor can be restored within par. | Nothing. | All ten floors, and all 9,999 lots. |
 

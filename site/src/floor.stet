@@ -49,7 +49,9 @@ pub fn Floor.obeys(self, symmetry: Symmetry) -> Bool {
 
   for y in top..bottom + 1 {
     invariant every from, color in @tiles {
-      every to, other in @tiles { not symmetry.carries(from, to) or to.y >= y or color == other }
+      every to, other in @tiles {
+        not symmetry.carries(from, to) or to.y >= y or color == other
+      }
     }
 
     for x in left..right + 1 {

@@ -64,7 +64,14 @@ pub fn Grid.cells(self) -> List<Cell> {
 }
 
 pub fn Grid.slabs(self) -> List<Slab> {
-  block(Cell { x: 0, y: 0 }, @columns, @rows).map(place => Slab { column: place.x, row: place.y })
+  claim every slab: Slab { result.has(slab) == @has_slab(slab) }
+
+  places = block(Cell { x: 0, y: 0 }, @columns, @rows)
+  prove every slab: Slab {
+    places.has(Cell { x: slab.column, y: slab.row }) == @has_slab(slab)
+  }
+
+  places.map(place => Slab { column: place.x, row: place.y })
 }
 
 // No cell of such a list is there twice.

@@ -1,8 +1,8 @@
 // Help from someone who has seen the whole floor.
 import ./dig { Dig }
 import ./grid { Cell, Slab }
-import ./planner { families, plan_within }
-import ./spread { Spread }
+import ./planner { families, is_closed, plan_within, stays_buried }
+import ./spread { Spread, Tile }
 import ./survey { Survey }
 import ./symmetry { Symmetry, markable_on }
 
@@ -28,6 +28,11 @@ pub fn hint_for(dig: Dig) -> Hint {
   claim if result is :also_true(symmetry) { dig.site.floor.obeys(symmetry) }
   claim if result is :slab(slab) { dig.refusal(slab) is none }
 
+  // The player is never told to give up a dig that true marks could win.
+  claim if result is :dead_end {
+    every later: Dig { not (could_become(dig, later) and later.is_won()) }
+  }
+
   if dig.marks.find_where(mark => not dig.site.floor.obeys(mark.symmetry)) is some(index) {
     return :false_mark(index)
   }
@@ -40,15 +45,86 @@ pub fn hint_for(dig: Dig) -> Hint {
 
   floor = dig.site.floor
   truths = markable_on(floor.grid).filter(symmetry => floor.obeys(symmetry))
-  slabs = plan_with(dig, truths) else return :dead_end
+  slabs = plan_with(dig, truths) else {
+    prove every later: Dig {
+      if could_become(dig, later) { is_continued_with(dig, later, dig.symmetries() + truths) }
+    }
+
+    return :dead_end
+  }
+
   :also_true(best_bridge(dig, slabs, truths))
+}
+
+// The player has lifted any more slabs that the rules allow, and made or removed any true marks.
+spec fn could_become(dig: Dig, later: Dig) -> Bool {
+  identical(later.site, dig.site)
+    and later.lifted.starts_with(dig.lifted)
+    and every mark in later.marks {
+      dig.site.floor.obeys(mark.symmetry) and markable_on(dig.site.floor.grid).has(mark.symmetry)
+    }
+}
+
+spec fn is_continued_with(dig: Dig, later: Dig, symmetries: [Symmetry]) -> Bool {
+  identical(later.site, dig.site)
+    and later.lifted.starts_with(dig.lifted)
+    and every mark in later.marks { symmetries.has(mark.symmetry) }
 }
 
 // Slabs that the permit allows, and that would restore the floor with these symmetries marked too.
 fn plan_with(dig: Dig, more: [Symmetry]) -> List<Slab>? {
+  claim if result is none {
+    every later: Dig {
+      if is_continued_with(dig, later, dig.symmetries() + more) { not later.is_won() }
+    }
+  }
+
   grid = dig.site.floor.grid
   choices = grid.slabs().filter(slab => dig.refusal(slab) is none)
-  plan_within(families(grid, dig.symmetries() + more), dig.trenches(), choices, dig.slabs_left())
+  symmetries = dig.symmetries() + more
+  tied = families(grid, symmetries)
+  slabs = plan_within(tied, dig.trenches(), choices, dig.slabs_left())
+  prove every later: Dig {
+    if slabs is none and is_continued_with(dig, later, symmetries) { not later.is_won() }
+  } by {
+    spec rest = later.lifted[dig.lifted.size..]
+    prove rest.size <= dig.slabs_left()
+    prove every i in dig.lifted.size..later.lifted.size { dig.refusal(later.lifted[i]) is none }
+    prove rest.all(slab => choices.has(slab))
+    prove any family in tied { stays_buried(family, dig.trenches(), rest) }
+    prove every family in tied {
+      if stays_buried(family, dig.trenches(), rest) { not later.is_won() }
+    } by {
+      a_buried_family_loses(later, family, symmetries)
+    }
+  }
+
+  slabs
+}
+
+proof fn a_buried_family_loses(dig: Dig, family: [Cell], symmetries: [Symmetry]) {
+  require is_closed(family, dig.site.floor.grid, symmetries)
+  require every mark in dig.marks { symmetries.has(mark.symmetry) }
+  require stays_buried(family, dig.site.opened, dig.lifted)
+  claim not dig.is_won()
+
+  cell = family[0]
+  nothing_reaches(dig.spread(), family, symmetries, Tile {
+    cell,
+    color: dig.site.floor.tiles[cell],
+  })
+}
+
+proof fn nothing_reaches(spread: Spread, family: [Cell], symmetries: [Symmetry], tile: Tile) {
+  require is_closed(family, spread.grid, symmetries)
+  require every symmetry in spread.symmetries { symmetries.has(symmetry) }
+  require every cell, _ in spread.dug { spread.grid.has(cell) and not family.has(cell) }
+  decreases spread.leads.get(tile)?.steps else 0
+  claim not (spread.leads.has(tile) and family.has(tile.cell))
+
+  if spread.leads.get(tile) is some(lead) and lead.steps > 0 {
+    nothing_reaches(spread, family, symmetries, Tile { cell: lead.previous, color: tile.color })
+  }
 }
 
 // Even with these slabs up, the marks and the mosaicist's symmetries would leave gaps. This is the

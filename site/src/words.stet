@@ -63,13 +63,13 @@ pub fn hint(given: Hint) -> Text {
   match given {
     :false_mark(index) => "Mark {index + 1} isn't true of the whole floor. Take it away."
     :symmetry(symmetry) => "The mosaicist used this one, so it's now marked: {name(symmetry)}."
-    :also_true(symmetry) => "This one is true of the floor too, so it's now marked: {name(symmetry)}."
+    :also_true(symmetry) =>
+      "This one is true of the floor too, so it's now marked: {name(symmetry)}."
     :slab(slab) => {
       corner = slab.corner()
       "Lift the slab that's outlined in gold, whose top left is at {place(corner)}."
     }
-    :dead_end =>
-      "No true symmetry can finish this floor, on this permit. Best start over."
+    :dead_end => "No true symmetry can finish this floor, on this permit. Best start over."
   }
 }
 
