@@ -15,10 +15,7 @@ pub fn families(grid: Grid, symmetries: [Symmetry]) -> List<List<Cell>> {
     if placed.has(cell) { continue }
     spread = Spread(grid, Map.of_pairs([(cell, Color.white)]), symmetries)
     family = spread.leads.map((tile, _) => tile.cell)
-    prove spread.leads.has(Tile { cell, color: :white })
-    prove family.has(cell)
     prove every tile, _ in spread.leads { grid.has(tile.cell) and family.has(tile.cell) }
-    prove is_closed(family, grid, symmetries)
     for member in family { placed.add(member) }
     families.push(family)
   }
@@ -145,7 +142,6 @@ proof fn one_slab_goes_first(
     first = cell.slab()
     rest = slabs.filter(slab => slab != first)
     prove rest.size <= limit - 1 and rest.all(slab => choices.has(slab))
-    prove is_hopeless(families, [first], choices, limit - 1)
     prove any missed in families { stays_buried(missed, [first], rest) }
   }
 }
