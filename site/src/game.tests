@@ -197,3 +197,29 @@ test "going Back while asked about starting over doesn't wipe the floor that it 
   if player.tab.is_visible("Put the slabs back") { player.tab.click("Put the slabs back") }
   expect player.figures() == "4|26%|0"
 }
+
+// Three rooms are restored and Lot 9 is half dug, but the third room has an impossible score.
+fn text_with_a_bad_score() -> Text {
+  var played = Journal {}
+  played.entries["doorstep"] = Entry { best: 3 }
+  played.entries["atrium"] = Entry { best: 2 }
+  played.entries["pond"] = Entry { best: 1 }
+
+  var lot = dig_at("lot-9", [(0, 2), (1, 2)], [:repeat(30, 20)])
+  lot.had_hint = true
+  played.record(lot)
+  json.encode(played).replace(`"best":1`, `"best":7`)
+}
+
+fn player_with_save(text: Str, address: Str = "/?site=doorstep", columns: Int = 25) -> Player {
+  player = Player(address, columns)
+  player.tab.store(:local, "journal", text, is_heard: false)
+  player.tab.reload()
+  player
+}
+
+test "one floor's bad score doesn't hide the floors that have been restored" {
+  player = player_with_save(text_with_a_bad_score())
+  player.tab.click("Floors")
+  expect player.text(".gallery > header p") == "2 of 10 floors restored"
+}
