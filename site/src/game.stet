@@ -9,11 +9,12 @@ import ./journal { Journal }
 import ./motion
 import ./reading { Reading }
 import ./rescue
+import ./salvage { read_journal }
 import ./sites
 import ./survey { Survey }
 import ./words
 
-live saved = storage.slot("journal", Journal {}, on.outside_change: catch_up())
+live saved = storage.slot("journal", Journal {}, from_text: read_journal, on.outside_change: catch_up())
 pub live journal = @saved.value
 
 pub var dig = @journal.resume(sites.find_or_next(router.query("site"), @journal))

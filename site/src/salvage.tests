@@ -1,0 +1,64 @@
+import ./grid { Point }
+import ./helpers { dig_at }
+import ./journal { Entry }
+import ./symmetry { Pivot }
+
+fn three_floors() -> Journal {
+  var lot = dig_at("lot-9", [(0, 2)], [:repeat(-7, 4), :quarter_turn(Pivot { x: 41, y: 25 })])
+  lot.had_hint = true
+
+  var journal = Journal {}
+  journal.record(
+    dig_at("doorstep", [(0, 0), (0, 1), (2, 0)], [:mirror(:upright(25)), :mirror(:level(15))])
+  )
+  journal.record(lot)
+  journal.record(dig_at("pond", [(2, 1)], [:half_turn(Point { x: 9, y: 4 })]))
+  journal
+}
+
+// Where a floor's id and entry are in the text.
+fn span_of(id: Str, journal: Journal) -> (Int, Int) {
+  own = "{json.quote(id)}:{json.encode(journal.entry(id))}"
+  start = json.encode(journal).find_bytes(own) else panic("it's in the text")
+  (start, start + own.size)
+}
+
+fn keeps_all_but(id: Str, journal: Journal, text: Str) -> Bool {
+  found = read_journal(text) else return false
+  journal.entries.all((other, entry) => other == id or found.entries.get(other) == entry)
+}
+
+test "a slip at any byte of one floor's entry costs the other floors nothing" {
+  journal = three_floors()
+  text = json.encode(journal)
+  id = each("doorstep", "lot-9", "pond")
+  slip = each("", "7", "x", " ", "é", `"`, `\`, `{`, `}`, "[", "]", ",", ":", `}}}`, "1e999")
+  (start, end) = span_of(id, journal)
+  for at in start..end {
+    expect keeps_all_but(id, journal, text[..at] + slip + text[at..])
+    expect keeps_all_but(id, journal, text[..at] + slip + text[at + 1..])
+  }
+}
+
+test "any text in place of any part of an entry costs the other floors nothing" (
+  floor: u8,
+  from: u8,
+  size: u8,
+  junk: Text,
+) {
+  journal = three_floors()
+  text = json.encode(journal)
+  id = journal.entries.keys()[Int(floor) % 3]
+  (start, end) = span_of(id, journal)
+  at = start + Int(from) % (end - start)
+  expect keeps_all_but(id, journal, text[..at] + junk + text[min(at + size, end)..])
+}
+
+test "a text that's cut off keeps just the entries that are whole" {
+  journal = three_floors()
+  text = json.encode(journal)
+  for size in 0..text.size {
+    whole = journal.entries.filter((id, _) => span_of(id, journal).1 <= size)
+    expect (read_journal(text[..size]) else Journal {}).entries == whole
+  }
+}
