@@ -28,10 +28,6 @@ The brief doesn't settle these, so each is left as it was built.
    a quarter turn may predict less than its half turn would, and the player has to mark that too.
 4. **Should every lot that's been begun be listed?** The gallery has the last six. An older one is
    kept, but only its address leads to it, and "Dig a new lot" may happen to pick it.
-5. **Should each floor be saved by itself?** They share one text. If it's damaged, they all seem to be
-   lost, with no notice, though the text is kept under `journal.unread`. And if two tabs save within
-   a few milliseconds, one move may be lost, since a browser has no lock on this storage. Only a
-   player's own move saves, so that takes two at once. Changing it means moving players' saves.
 
 ## What a player can rely on
 
@@ -39,6 +35,12 @@ The brief doesn't settle these, so each is left as it was built.
   and then by any other mirror, turn or repeat that can be marked and is true of the whole floor,
   however few tiles it pairs. It says to start over only if none of those could win with the slabs
   that are left. Hints don't look for wins by false marks.
+- **A damaged save** costs only the floors whose entries can't be read, and those begin afresh. The
+  page says so until the player dismisses that or makes a move, and then keeps the damaged text under
+  `journal.unread`, if the browser has room. If damage turns one floor's id into another's, there's no
+  telling which entry is which, and the one with more stars is kept, or else the older.
+- **Two tabs** that move within a few milliseconds may lose one move, since a browser has no lock on
+  this storage.
 
 ## How to play
 
@@ -68,6 +70,7 @@ pixels.
 | Only a few slabs may be lifted. | A dig never exceeds its permit, lifts a slab twice or lifts one of the two under a car. Any other slab on the site can be lifted while the permit lasts, and that changes nothing else. | The gestures, and the reason that's given for a refusal. That a pinch lifts nothing, and nor does a double click on a dialog. |
 | Stars are earned, and kept. | There are none without a win. A win has three, less one for going over par and one for a hint. Saving keeps the better of those and the floor's best so far. | That the page records a hint, and shows the stars. |
 | A saved dig comes back as it was left. | A dig that's put in the journal is resumed with the same slabs, marks and hint, and no other floor's entry changes. That leaves out marks with numbers over 1,000, which a tool can't make on the floor. | The journal's text, including the first release's, and the browser's storage. That a hint's marks are kept. That every move is saved, which is checked after every event of every page test. That a tab catches up with the others before it moves, and leaves a floor alone if they've restored it. |
+| Damage to one floor's save costs no other floor anything. | Nothing. | A slip at each byte of a save of three floors, longer damage that's drawn at random, and the text cut off at each length. The notice, and the text that's kept aside. |
 | The figures are true. | There's one reading for each cell, taken from the spread that was given. The counts of drawn, blank and clashing cells follow from those, and the share that's drawn is 100% only if every cell is. A new trench's tally covers each cell that wasn't blank, and has a mistake exactly when a wrong color was predicted there. | A mark's evidence, the misfits, how many of a slab's cells are blank, and how many mistakes a tally has. That a trial is either previewed or crossed, which is checked after every event of every page test. |
 | A hint is sound. | It calls a mark false only if it is, and does so before anything else. A symmetry that it offers is one of the site's that isn't marked yet, or else is true of the floor, and a slab is one that can be lifted. It calls a dead end only if no dig that goes on from this one is won by true marks from the list of those that can be marked. | That the list has just what the tools can mark. That the site's symmetries are true, and that following the hints wins, on all ten floors and all 9,999 lots. That late in a dig at the ten floors and 24 lots, they win if any true marks and slabs would, and otherwise call a dead end. |
 | An address always leads to the same floor. | Nothing. | The tiles, trenches, cars, permit and par of all ten floors and all 9,999 lots are compared with fingerprints of the first release. |
@@ -98,13 +101,13 @@ text in golden/.
 
 | | |
 |-|-|
-| Rules | grid, color, symmetry, spread, reading, floor, site, dig, survey, tool, journal |
+| Rules | grid, color, symmetry, spread, reading, floor, site, dig, survey, tool, journal, salvage |
 | Floors and help | villa, rescue, ornament, sites, planner, hint, advice, words |
 | State | game, hand, keys, motion |
 | Views | app, board, toolbar, notebook, mark_list, clash_card, verdict, gallery, help |
 | The canvas | paint/ |
 
-It uses Stet's look, icons, dialogs, tooltips, shortcuts and undo. It leaves extra/zoomable, which
-pans on a drag, since a drag here places a mark. A phone's own pinch zoom is left on instead. It also
-leaves toasts, since the news of a move belongs in the caption that previewed it, and tabs, since the
-tools have no panels.
+It uses Stet's look, icons, dialogs, tooltips, shortcuts and undo, and a toast for a damaged save. The
+news of a move isn't a toast, since it belongs in the caption that previewed it. It leaves
+extra/zoomable, which pans on a drag, since a drag here places a mark. A phone's own pinch zoom is
+left on instead. It also leaves tabs, since the tools have no panels.

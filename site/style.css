@@ -176,6 +176,11 @@ dialog.help { width: 38rem; max-width: calc(100vw - 1.5rem) }
 .help li p { margin: 0 }
 .help b { color: var(--gold) }
 
+/* A notice keeps clear of the notebook's buttons, which are in its usual corner. */
+@media (width > 56rem) {
+  .toasts { --toasts-inset: auto 1.5rem 4.5rem auto }
+}
+
 @media (max-width: 56rem) {
   .game { grid-template: "header" "main" "aside" / minmax(0, 1fr); height: auto; padding: 0.6rem }
   .stage { flex: none; container-type: normal }

@@ -2,6 +2,7 @@
 import router
 import storage
 import extra/undo { History }
+import widgets/toasts
 import ./dig { Dig, Mark }
 import ./grid { Cell, Slab }
 import ./hint { Hint, hint_for }
@@ -9,12 +10,19 @@ import ./journal { Journal }
 import ./motion
 import ./reading { Reading }
 import ./rescue
-import ./salvage { read_journal }
+import ./salvage { read_journal, write_journal }
 import ./sites
 import ./survey { Survey }
 import ./words
 
-live saved = storage.slot("journal", Journal {}, from_text: read_journal, on.outside_change: catch_up())
+live saved = storage.slot(
+  "journal",
+  Journal {},
+  from_text: read_journal,
+  to_text: write_journal,
+  on.outside_change: catch_up(),
+)
+
 pub live journal = @saved.value
 
 pub var dig = @journal.resume(sites.find_or_next(router.query("site"), @journal))
@@ -96,8 +104,25 @@ fn begin_move() -> Bool {
 // Every move ends with this.
 fn save() {
   @hint = none
+  set_damage_aside()
   played = @dig
   @saved.change(journal => journal.record(played))
+}
+
+// Keeps a damaged text under another key, and saves what was rescued from it in its place.
+fn set_damage_aside() {
+  _ = Storage.set(:local, "journal.unread", @journal.damaged_text else return)
+  @saved.change(journal => journal.damaged_text = none)
+}
+
+// A move takes the notice down too, since that ends this task.
+task report_damage {
+  run while @journal.damaged_text is not none
+
+  notice = "Some of your saved progress couldn't be read."
+  _ = await toasts.show_with_button(notice, "OK", kind: :warning, duration: 0s)
+  @saved.read_again()
+  set_damage_aside()
 }
 
 pub fn start_over() {

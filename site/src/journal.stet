@@ -13,8 +13,13 @@ pub data Entry {
 
 Entry is Json
 
-pub data Journal { entries: Map<Text, Entry> = Map() }
-Journal is Json
+pub data Journal {
+  entries: Map<Text, Entry> = Map(),
+  // The text that the entries were rescued from, if it couldn't all be read.
+  damaged_text: Text? = none,
+}
+
+Journal is Json { skip damaged_text }
 
 pub fn Journal.entry(self, id: Str) -> Entry { @entries.get(id) else Entry {} }
 

@@ -1,5 +1,6 @@
 import json
 import ./grid { Cell, Point }
+import ./salvage { read_journal }
 import ./symmetry { Pivot, Symmetry }
 import ./tool { Spot, Tool }
 import ./villa { rooms }
@@ -48,7 +49,8 @@ test "a dig that's played with the tools comes back from its saved text" (
 const first_release_text: [u8] = embed "golden/journal.json"
 
 test "the text that the first release saved is still read" {
-  journal = json.decode<Journal>(first_release_text)
+  journal = read_journal(first_release_text.utf8_lossy()) else Journal {}
+  expect journal.damaged_text is none
   dig = journal.resume(rooms[0].site())
   expect dig.lifted == [Slab { column: 0, row: 2 }, Slab { column: 3, row: 1 }]
   expect dig.had_hint and journal.entry("doorstep").best == 2

@@ -62,3 +62,27 @@ test "a text that's cut off keeps just the entries that are whole" {
     expect (read_journal(text[..size]) else Journal {}).entries == whole
   }
 }
+
+test "a sound text is read whole, and isn't called damaged" {
+  journal = each(three_floors(), Journal {})
+  expect read_journal(json.encode(journal)) == journal
+}
+
+test "a damaged text is kept with what was rescued, in the order that it was saved" {
+  (sound, damage) = each((`"entries"`, `"entrees"`), (`true`, `tru`), (`"best":0`, `"best":7`))
+  text = json.pretty(json.encode(three_floors())).replace(sound.replace(":", ": "), damage)
+  found = read_journal(text) else panic("something is always read")
+  expect found.damaged_text == text
+  expect found.entries.keys().join(" ") == match sound {
+    `"entries"` => "doorstep lot-9 pond"
+    `true` => "doorstep pond"
+    else => "doorstep"
+  }
+}
+
+test "a floor keeps its stars if another's id is turned into its own" {
+  (from, to) = each((`"doorstep"`, `"pond"`), (`"pond"`, `"doorstep"`))
+  found = read_journal(json.encode(three_floors()).replace(from, to)) else Journal {}
+  expect found.entries.values().map(entry => entry.best) == [3, 0]
+    and found.damaged_text is not none
+}

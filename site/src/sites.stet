@@ -9,6 +9,12 @@ pub fn find(id: Str) -> Site? {
   rooms.first_where(room => room.id == id).map(room => room.site())
 }
 
+// Whether a site goes by just this id. An address can also spell a lot's number in other ways.
+pub fn is_id(id: Str) -> Bool {
+  if rescue.number_in(id) is some(number) { return rescue.id_of(number) == id }
+  rooms.any(room => room.id == id)
+}
+
 // The first room that hasn't been restored, if there is one.
 pub fn next_room(journal: Journal) -> Text? {
   rooms.first_where(room => journal.entry(room.id).best == 0).map(room => room.id)
