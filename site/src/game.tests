@@ -211,15 +211,8 @@ fn text_with_a_bad_score() -> Text {
   json.encode(played).replace(`"best":1`, `"best":7`)
 }
 
-fn player_with_save(text: Str, address: Str = "/?site=doorstep", columns: Int = 25) -> Player {
-  player = Player(address, columns)
-  player.tab.store(:local, "journal", text, is_heard: false)
-  player.tab.reload()
-  player
-}
-
 test "one floor's bad score doesn't hide the floors that have been restored" {
-  player = player_with_save(text_with_a_bad_score())
+  player = Player.with_save(text_with_a_bad_score())
   player.tab.click("Floors")
   expect player.text(".gallery > header p") == "2 of 10 floors restored"
 }
@@ -228,7 +221,7 @@ const notice = "Some of your saved progress couldn't be read."
 
 test "a damaged floor begins afresh with a notice, and the rest last through a move and a reload" {
   set_time_limit(120s)
-  player = player_with_save(text_with_a_bad_score(), "/?site=lot-9", 35)
+  player = Player.with_save(text_with_a_bad_score(), "/?site=lot-9", 35)
   expect player.tab.is_visible(notice) and player.tab.is_visible("Hint")
   expect player.text("#slabs-left") == "6"
   expect player.text(".marks li span") == "Repeat 30 right, 20 down"
@@ -247,7 +240,7 @@ test "a damaged floor begins afresh with a notice, and the rest last through a m
 
 test "if nothing can be read, there's a notice, and the first floor can be played and saved" {
   text = each(`{"entries":{"doorst`, "", `{"entries":{"doorstep":{"best":99999999999999999999}}}`)
-  player = player_with_save(text)
+  player = Player.with_save(text)
   expect player.tab.is_visible(notice) and player.figures() == "5|20%|0"
   player.dig(0, 0)
   player.tab.reload()
@@ -264,7 +257,7 @@ test "there's no notice on a first visit, or for a sound save" {
 }
 
 test "the notice outlasts time, a refused move and a reload, but not being dismissed" {
-  player = player_with_save(text_with_a_bad_score())
+  player = Player.with_save(text_with_a_bad_score())
   player.dig(4, 1)
   player.tab.reload()
   wait(30s)
@@ -280,7 +273,7 @@ test "the notice outlasts time, a refused move and a reload, but not being dismi
 }
 
 test "two tabs both give the notice, and both keep the rescued floors as they move" {
-  first = player_with_save(text_with_a_bad_score())
+  first = Player.with_save(text_with_a_bad_score())
   second = Player("/?site=atrium")
   expect first.tab.is_visible(notice) and second.tab.is_visible(notice)
   first.dig(0, 0)
@@ -302,7 +295,7 @@ test "damage that a tab only finds as it moves is set aside, and costs no other 
 }
 
 test "a move takes the notice down even when nothing can be saved" {
-  player = player_with_save(text_with_a_bad_score())
+  player = Player.with_save(text_with_a_bad_score())
   player.tab.set_storage_full(true)
   player.dig(0, 0)
   player.dig(0, 1)
@@ -311,7 +304,7 @@ test "a move takes the notice down even when nothing can be saved" {
 }
 
 test "dismissing the notice in a tab that missed a save doesn't undo that save" {
-  player = player_with_save(text_with_a_bad_score())
+  player = Player.with_save(text_with_a_bad_score())
   won = miss_a_win(player)
   player.tab.click("OK")
   expect player.tab.stored(:local, "journal") == won and not player.tab.is_visible(notice)

@@ -39,6 +39,14 @@ pub fn Player.resume(dig: Dig) -> Player {
   player
 }
 
+// A player who opens the page with this text saved.
+pub fn Player.with_save(text: Str, address: Str = "/?site=doorstep", columns: Int = 25) -> Player {
+  player = Player(address, columns)
+  player.tab.store(:local, "journal", text, is_heard: false)
+  player.tab.reload()
+  player
+}
+
 fn Player.pixel(self, tiles: F64) -> F64 {
   (tiles + 1.5) * @tab.bounding_box(css("#board")).width / F64(@columns + 3)
 }
