@@ -47,7 +47,7 @@ view RescueDigs(on.follow) {
         <Icon name={icons.dices}/>
         "Dig a new lot"
       </button>
-      for number in sites.recent_lots(game.journal) {
+      for number in sites.begun_lots(game.journal) {
         id = rescue.id_of(number)
         <a href="?site={id}" on.click={on.follow()}>
           "Lot {number} {"★".repeat(game.journal.entry(id).best)}"

@@ -194,5 +194,6 @@ pub fn take_hint() {
 }
 
 pub fn go_to_random_lot() {
-  router.push("?site={rescue.id_of(1 + Random.below(rescue.lot_count))}")
+  lots = sites.new_lots(@journal, @dig.site.id)
+  router.push("?site={rescue.id_of(lots[Random.below(lots.size)])}")
 }

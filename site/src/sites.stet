@@ -1,6 +1,6 @@
 // Finds the site that an address names, and the one to offer next.
 import ./journal { Journal }
-import ./rescue
+import ./rescue { LotNumber }
 import ./site { Site }
 import ./villa { rooms }
 
@@ -25,9 +25,27 @@ pub fn find_or_next(id: Str?, journal: Journal) -> Site {
   find(id else "") else find(next_room(journal) else rooms[0].id) else panic("every room is found")
 }
 
-// The rescue digs that were begun most lately, newest first.
-pub fn recent_lots(journal: Journal) -> List<rescue.LotNumber> {
+// The rescue digs that have been begun, newest first.
+pub fn begun_lots(journal: Journal) -> List<LotNumber> {
+  claim every number: LotNumber { result.has(number) == is_begun(number, journal) }
+
   var numbers = journal.entries.filter_map((id, _) => rescue.number_in(id)).reversed()
   numbers.truncate(6)
   numbers
+}
+
+// The lots that a new one is drawn from, while the site with the id `open` is being played.
+pub fn new_lots(journal: Journal, open: Str) -> List<LotNumber> {
+  claim every number in result { rescue.id_of(number) != open }
+  claim every number: LotNumber {
+    if rescue.id_of(number) != open and not is_begun(number, journal) {
+      result.has(number) and result.all(other => not is_begun(other, journal))
+    }
+  }
+
+  List.filled_by(rescue.lot_count, i => i + 1)
+}
+
+fn is_begun(number: LotNumber, journal: Journal) -> Bool {
+  journal.entries.has(rescue.id_of(number))
 }
