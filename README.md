@@ -26,8 +26,6 @@ The brief doesn't settle these, so each is left as it was built.
    for the one that's picked out by Look or the notebook. Bolder threads would hide the pattern.
 3. **Should a chain of marks be allowed to leave the floor and come back?** It isn't, so near an edge
    a quarter turn may predict less than its half turn would, and the player has to mark that too.
-4. **Should every lot that's been begun be listed?** The gallery has the last six. An older one is
-   kept, but only its address leads to it, and "Dig a new lot" may happen to pick it.
 
 ## What a player can rely on
 
@@ -39,6 +37,8 @@ The brief doesn't settle these, so each is left as it was built.
   page says so until the player dismisses that or makes a move, and then keeps the damaged text under
   `journal.unread`, if the browser has room. If damage turns one floor's id into another's, there's no
   telling which entry is which, and the one with more stars is kept, or else the older.
+- **The gallery** lists every lot that's been begun, newest first. "Dig a new lot" never picks the lot
+  that's open, and picks one that's been begun only when no other remains.
 - **Two tabs** that move within a few milliseconds may lose one move, since a browser has no lock on
   this storage.
 
@@ -73,6 +73,7 @@ pixels.
 | Damage to one floor's save costs no other floor anything. | Nothing. | A slip at each byte of a save of three floors, longer damage that's drawn at random, and the text cut off at each length. The notice, and the text that's kept aside. |
 | The figures are true. | There's one reading for each cell, taken from the spread that was given. The counts of drawn, blank and clashing cells follow from those, and the share that's drawn is 100% only if every cell is. A new trench's tally covers each cell that wasn't blank, and has a mistake exactly when a wrong color was predicted there. | A mark's evidence, the misfits, how many of a slab's cells are blank, and how many mistakes a tally has. That a trial is either previewed or crossed, which is checked after every event of every page test. |
 | A hint is sound. | It calls a mark false only if it is, and does so before anything else. A symmetry that it offers is one of the site's that isn't marked yet, or else is true of the floor, and a slab is one that can be lifted. It calls a dead end only if no dig that goes on from this one is won by true marks from the list of those that can be marked. | That the list has just what the tools can mark. That the site's symmetries are true, and that following the hints wins, on all ten floors and all 9,999 lots. That late in a dig at the ten floors and 24 lots, they win if any true marks and slabs would, and otherwise call a dead end. |
+| No lot that's been begun is lost. | The list of begun lots has just those that are in the journal. A new lot is drawn from a list that never has the open one, and has no begun one while another remains. | Their order, the gallery's links, and its layout on a phone. |
 | An address always leads to the same floor. | Nothing. | The tiles, trenches, cars, permit and par of all ten floors and all 9,999 lots are compared with fingerprints of the first release. |
 | Every floor can be restored within par. | Nothing. | All ten floors, and all 9,999 lots. |
 
@@ -110,4 +111,5 @@ text in golden/.
 It uses Stet's look, icons, dialogs, tooltips, shortcuts and undo, and a toast for a damaged save. The
 news of a move isn't a toast, since it belongs in the caption that previewed it. It leaves
 extra/zoomable, which pans on a drag, since a drag here places a mark. A phone's own pinch zoom is
-left on instead. It also leaves tabs, since the tools have no panels.
+left on instead. It also leaves tabs, since the tools have no panels, and extra/data_table, since the
+lots in the gallery are only links, with no columns.

@@ -168,6 +168,16 @@ dialog > header { display: flex; align-items: start; justify-content: space-betw
 
 .rescue { display: grid; gap: 0.75rem; padding-top: 1rem; border-top: 1px solid var(--rule) }
 
+/* There may be thousands, so they scroll in a box of their own. */
+.lots {
+  display: grid;
+  grid-template-columns: repeat(auto-fill, minmax(8rem, 1fr));
+  max-height: 7.75rem;
+  overflow-y: auto;
+}
+
+.lots a { padding: 0.5rem 0.4rem; white-space: nowrap }
+
 /* The help */
 dialog.help { width: 38rem; max-width: calc(100vw - 1.5rem) }
 .help ul { padding: 0; list-style: none }

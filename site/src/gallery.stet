@@ -32,6 +32,8 @@ pub view Gallery(on.close) {
 }
 
 view RescueDigs(on.follow) {
+  live begun = sites.begun_lots(game.journal)
+
   <section class="rescue">
     <hgroup>
       <h2>"Rescue digs"</h2>
@@ -47,13 +49,17 @@ view RescueDigs(on.follow) {
         <Icon name={icons.dices}/>
         "Dig a new lot"
       </button>
-      for number in sites.begun_lots(game.journal) {
-        id = rescue.id_of(number)
-        <a href="?site={id}" on.click={on.follow()}>
-          "Lot {number} {"★".repeat(game.journal.entry(id).best)}"
-        </a>
-      }
     </div>
+    if not @begun.is_empty() {
+      <nav class="lots" aria-label="Lots that you've begun">
+        for number in @begun {
+          id = rescue.id_of(number)
+          <a href="?site={id}" on.click={on.follow()}>
+            "Lot {number} {"★".repeat(game.journal.entry(id).best)}"
+          </a>
+        }
+      </nav>
+    }
   </section>
 }
 

@@ -37,3 +37,27 @@ test "a new lot is the one that hasn't been begun, when all the others have" {
   player.tab.click("Dig a new lot")
   expect player.text("aside h2") == "Lot 77"
 }
+
+test "a new lot isn't the open one, nor one that another tab has just begun" {
+  set_time_limit(120s)
+  player = Player("/?site=lot-9999")
+  player.tab.click("Floors")
+  player.tab.store(:local, "journal", lots_begun(9_998, but: 77), is_heard: false)
+  player.tab.click("Dig a new lot")
+  expect player.text("aside h2") == "Lot 77"
+}
+
+test "each of 200 lots can be reached on a phone, and they don't crowd out the rest" {
+  set_time_limit(120s)
+  player = Player.with_save(lots_begun(200))
+  tab = player.tab
+  tab.resize(360, 740)
+  tab.click("Floors")
+  expect tab.texts(css(".lots a")) == List.filled_by(200, i => "Lot {200 - i} ★★★")
+  for part in ["html", ".gallery", ".lots"] { expect not tab.overflows_horizontally(css(part)) }
+
+  (lots, button) = (tab.bounding_box(css(".lots")), tab.bounding_box("Dig a new lot"))
+  expect lots.height < 150.0 and button.y + button.height <= lots.y
+  tab.click("Lot 1 ★★★")
+  expect player.text("aside h2") == "Lot 1"
+}

@@ -194,6 +194,8 @@ pub fn take_hint() {
 }
 
 pub fn go_to_random_lot() {
+  // Another tab may have begun a lot, unheard.
+  @saved.read_again()
   lots = sites.new_lots(@journal, @dig.site.id)
   router.push("?site={rescue.id_of(lots[Random.below(lots.size)])}")
 }

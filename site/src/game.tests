@@ -128,7 +128,7 @@ test "no kind of move is lost because the tab missed a save at another floor" {
   }
 
   player.tab.click("Floors")
-  expect player.text(".rescue a") == "Lot 7|Lot 6|Lot 5|Lot 4|Lot 3|Lot 2"
+  expect player.text(".rescue a") == "Lot 7|Lot 6|Lot 5|Lot 4|Lot 3|Lot 2|Lot 1"
 }
 
 // Another tab restores the floor, and this one doesn't hear of it. Returns the text that it saved.

@@ -9,10 +9,16 @@ pub fn find(id: Str) -> Site? {
   rooms.first_where(room => room.id == id).map(room => room.site())
 }
 
-// Whether a site goes by just this id. An address can also spell a lot's number in other ways.
 pub fn is_id(id: Str) -> Bool {
-  if rescue.number_in(id) is some(number) { return rescue.id_of(number) == id }
-  rooms.any(room => room.id == id)
+  lot_with_id(id) is not none or rooms.any(room => room.id == id)
+}
+
+// An address can spell a lot's number in other ways, such as 007, but the journal can't.
+fn lot_with_id(id: Str) -> LotNumber? {
+  claim every number: LotNumber { (result == number) == (rescue.id_of(number) == id) }
+
+  number = try rescue.number_in(id)
+  if rescue.id_of(number) == id { number } else { none }
 }
 
 // The first room that hasn't been restored, if there is one.
@@ -29,9 +35,7 @@ pub fn find_or_next(id: Str?, journal: Journal) -> Site {
 pub fn begun_lots(journal: Journal) -> List<LotNumber> {
   claim every number: LotNumber { result.has(number) == is_begun(number, journal) }
 
-  var numbers = journal.entries.filter_map((id, _) => rescue.number_in(id)).reversed()
-  numbers.truncate(6)
-  numbers
+  journal.entries.keys().filter_map(id => lot_with_id(id)).reversed()
 }
 
 // The lots that a new one is drawn from, while the site with the id `open` is being played.
@@ -43,7 +47,11 @@ pub fn new_lots(journal: Journal, open: Str) -> List<LotNumber> {
     }
   }
 
-  List.filled_by(rescue.lot_count, i => i + 1)
+  all: List<LotNumber> = List.filled_by(rescue.lot_count, i => i + 1)
+  prove every number: LotNumber { all[number - 1] == number }
+  others = all.filter(number => rescue.id_of(number) != open)
+  untouched = others.filter(number => not is_begun(number, journal))
+  if untouched.is_empty() { others } else { untouched }
 }
 
 fn is_begun(number: LotNumber, journal: Journal) -> Bool {

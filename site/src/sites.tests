@@ -1,6 +1,7 @@
 import codec
 import sha256
 import ./grid { Slab }
+import ./journal { Entry }
 
 // Shared addresses and saved digs name a site by its id alone, so each id has to go on leading to
 // the site that it led to in the first release. If one of these tests fails, undo the change, or
@@ -43,3 +44,12 @@ test "each of the 9,999 lots' addresses leads to the floor that was released" {
 }
 
 expect find("lot-0") is none and find("lot-10000") is none and find("cellar") is none
+
+fn journal_of(ids: [Text]) -> Journal { Journal { entries: Map.of(ids, id => (id, Entry {})) } }
+
+expect begun_lots(journal_of(["lot-7", "atrium", "lot-007", "lot-12", "lot-3"])) == [3, 12, 7]
+
+test "once every lot has been begun, a new one is any but the one that's open" {
+  everything = journal_of(List.filled_by(9_999, i => "lot-{i + 1}"))
+  expect new_lots(everything, "lot-5").size == 9_998 and new_lots(everything, "pond").size == 9_999
+}
