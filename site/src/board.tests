@@ -1,6 +1,6 @@
-import test_tabs { wait }
+import test_tabs { TestColor, wait }
 import ./clash_card { atrium_won_with_clashes }
-import ./grid { Point }
+import ./grid { Point, Slab }
 import ./helpers { Player, dig_at }
 import ./survey { Survey }
 import ./symmetry { Pivot }
@@ -62,4 +62,29 @@ test "every clash shows its pink, whatever else is drawn on the board" {
   })
 
   expect clashes.size > 0 and unmarked.map(clash => (clash.cell.x, clash.cell.y)) == []
+}
+
+// What's painted at sixteen places across a trench's letter.
+fn letter_of(player: Player, trench: Slab) -> List<TestColor> {
+  (x, y) = (F64(trench.corner().x), F64(trench.corner().y))
+  List.filled_by(
+    16,
+    i => player.color_at(x + 0.08 * F64(i % 4) + 0.03, y + 0.08 * F64(i / 4) + 0.03),
+  )
+}
+
+fn letters_of(player: Player, trenches: [Slab]) -> List<List<TestColor>> {
+  wait(700ms)
+  trenches.map(trench => letter_of(player, trench))
+}
+
+test "a falling mirror through two trenches' corners leaves their letters as they were" {
+  dig = dig_at("hall", [(1, 1)], [])
+  player = Player.resume(dig)
+  plain = letters_of(player, dig.trenches())
+  expect plain[0] != plain[1] and plain.all(letter => letter.any(seen => seen.b > 180))
+
+  player.mark("Falling mirror", 0.5, 0.5)
+  expect player.text(".marks li span") == "Falling mirror from column 1, row 1"
+  expect letters_of(player, dig.trenches()) == plain
 }
