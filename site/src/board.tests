@@ -88,3 +88,32 @@ test "a falling mirror through two trenches' corners leaves their letters as the
   expect player.text(".marks li span") == "Falling mirror from column 1, row 1"
   expect letters_of(player, dig.trenches()) == plain
 }
+
+test "no tool changes a letter, whether it's being tried there or has been used" {
+  set_time_limit(120s)
+
+  // Trench A's letter is at (10, 5). Between them, these lay each sign's line, dot and number on
+  // it, and a slab's frame and a source's ring.
+  (tool, x, y) = each(
+    (Tool.upright, 10.0, 8.0),
+    (Tool.level, 12.0, 5.0),
+    (Tool.falling, 12.5, 7.5),
+    (Tool.rising, 12.5, 2.5),
+    (Tool.half_turn, 10.0, 5.0),
+    (Tool.half_turn, 9.0, 6.0),
+    (Tool.quarter_turn, 10.5, 5.5),
+    (Tool.quarter_turn, 9.0, 6.0),
+    (Tool.repeat, 12.5, 7.5),
+    (Tool.dig, 12.5, 2.5),
+    (Tool.look, 10.5, 5.5),
+  )
+  trench = Slab { column: 2, row: 1 }
+  player = Player()
+  plain = letters_of(player, [trench])
+  player.tab.click(tool.label)
+  if tool == :repeat { player.click(8.5, 3.5) }
+  player.point(x, y)
+  expect letters_of(player, [trench]) == plain
+  player.click(x, y)
+  expect letters_of(player, [trench]) == plain
+}
