@@ -39,6 +39,7 @@ The brief doesn't settle these, so each is left as it was built.
   telling which entry is which, and the one with more stars is kept, or else the older.
 - **The gallery** lists every lot that's been begun, newest first. "Dig a new lot" never picks the lot
   that's open, and picks one that's been begun only when no other remains.
+- **A trench's letter** is painted over every mark, and under every clash.
 - **Two tabs** that move within a few milliseconds may lose one move, since a browser has no lock on
   this storage.
 
@@ -64,8 +65,8 @@ pixels.
 |-|-|-|
 | Symmetries map whole cells onto cells. | Every symmetry that can be written down moves a cell's square exactly onto another's, one to one. | Snapping the pointer to the nearest one, and that every mirror and turn through a floor can be marked, by the pointer or the keys. |
 | Excavated tiles are never overwritten. | The excavated tiles are the floor's own, in just the cells that the open slabs cover. Such a cell's color is the one that was dug up, whatever is predicted. | Painting them. |
-| A cell predicted in two colors is marked with both sources. | A cell lists a color, once, exactly when a chain of marks leads to it from an excavated tile of that color. It's a clash exactly when there are two or more, and the list of clashes has each such cell once and no other. | The discs, flags and threads, that no mark or restored floor hides a disc or a flag, and the order of the list. |
-| A color's source is the nearest one. | A chain runs from the source to the cell, and no chain from a tile of that color is shorter. The marks that are named are enough for each step of that chain, and each of them takes one. | The words that name the source, its trench and the marks. |
+| A cell predicted in two colors is marked with both sources. | A cell lists a color, once, exactly when a chain of marks leads to it from an excavated tile of that color. It's a clash exactly when there are two or more, and the list of clashes has each such cell once and no other. | The discs, flags and threads, that no mark, letter or restored floor hides a disc or a flag, and the order of the list. |
+| A color's source is the nearest one. | A chain runs from the source to the cell, and no chain from a tile of that color is shorter. The marks that are named are enough for each step of that chain, and each of them takes one. | The words that name the source, its trench and the marks. That no mark or tool paints over a trench's letter. |
 | Any symmetries that restore the right floor win. | A dig is won exactly when each cell is dug up, or is predicted in its true color and no other. Symmetries that are true of the floor never predict a wrong color, and restore it once they reach every cell. A mark is only a duplicate if an earlier one ties the same cells. | That the page takes each mark and shows the win. Its verdict is compared with its readings of the cells after every event of every page test. |
 | Only a few slabs may be lifted. | A dig never exceeds its permit, lifts a slab twice or lifts one of the two under a car. Any other slab on the site can be lifted while the permit lasts, and that changes nothing else. | The gestures, and the reason that's given for a refusal. That a pinch lifts nothing, and nor does a double click on a dialog. |
 | Stars are earned, and kept. | There are none without a win. A win has three, less one for going over par and one for a hint. Saving keeps the better of those and the floor's best so far. | That the page records a hint, and shows the stars. |

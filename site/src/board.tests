@@ -117,3 +117,15 @@ test "no tool changes a letter, whether it's being tried there or has been used"
   player.click(x, y)
   expect letters_of(player, [trench]) == plain
 }
+
+test "a mark's number moves over, rather than lie under a letter" {
+  player = Player()
+  player.mark("Half turn", 9.0, 6.0)
+  wait(200ms)
+  expect player.has_mark_at(11.0, 4.7) and not player.has_mark_at(10.0, 4.7)
+}
+
+test "a clash keeps its flag beside a letter, where the two overlap" {
+  player = Player.resume(dig_at("doorstep", [], [:repeat(4, 0)]))
+  expect player.paint_at(9.89, 5.13) == "!" and player.paint_at(10.87, 5.13) == "!"
+}

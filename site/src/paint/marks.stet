@@ -1,7 +1,7 @@
 // The signs for the marked symmetries: a line, a lens or a diamond, and an arrow.
 import browser
 import ../dig { Mark }
-import ../grid { Grid }
+import ../grid { Grid, slab_side }
 import ../symmetry { Mirror }
 import ./pen { Pen, circle, ink, stroke_edged, write }
 
@@ -21,7 +21,7 @@ pub fn paint_mark(pen: Pen, mark: Mark, label: Str, grid: Grid) {
       (x, y) = (F64(mark.at.x) + 0.5, F64(mark.at.y) + 0.5)
       paint_arrow(pen, x, y, F64(right), F64(down))
       (middle_x, middle_y) = (x + F64(right) / 2.0, y + F64(down) / 2.0)
-      paint_label(pen, label, middle_x.floor(), middle_y.floor(), repeat_color)
+      paint_label_at_joint(pen, label, middle_x.floor(), middle_y.floor(), repeat_color)
     }
   }
 }
@@ -67,7 +67,7 @@ fn paint_turn(pen: Pen, x: F64, y: F64, label: Str, turns: Int) {
   pen.close_path()
   stroke_edged(pen, turn_color, 0.12)
   paint_dot(pen, x, y, turn_color)
-  paint_label(pen, label, x.ceil() + 1.0, y.ceil() - 1.0, turn_color)
+  paint_label_at_joint(pen, label, x.ceil() + 1.0, y.ceil() - 1.0, turn_color)
 }
 
 fn paint_arrow(pen: Pen, x: F64, y: F64, right: F64, down: F64) {
@@ -91,6 +91,12 @@ pub fn paint_repeat_start(pen: Pen, x: F64, y: F64) { paint_dot(pen, x, y, repea
 fn paint_dot(pen: Pen, x: F64, y: F64, color: Str) {
   circle(pen, x, y, 0.07)
   stroke_edged(pen, color, 0.14)
+}
+
+// A slab's corner is kept for a trench's letter, which would hide the label.
+fn paint_label_at_joint(pen: Pen, label: Str, x: F64, y: F64, color: Str) {
+  is_taken = [x, y].all(it => it % F64(slab_side) == 0.0)
+  paint_label(pen, label, if is_taken { x + 1.0 } else { x }, y, color)
 }
 
 fn paint_label(pen: Pen, label: Str, x: F64, y: F64, color: Str) {

@@ -31,21 +31,31 @@ pub fn paint_scene(canvas: HTMLCanvasElement, ground: HTMLCanvasElement, scene: 
   (width, height) = board_size(grid)
   pen.draw_image(ground, -margin, -margin, width, height)
   if scene.unveiled > 0.0 { tiles.paint_floor(pen, scene.dig.site.floor, scene.unveiled) }
-  if scene.unveiled == 0.0 or scene.shows_workings { paint_workings(pen, scene.dig) }
+  shows_workings = scene.unveiled == 0.0 or scene.shows_workings
+  if shows_workings { paint_workings(pen, scene.dig) }
   if scene.traced is some(reading) { clashes.paint_sources(pen, reading) }
   if scene.suggested is some(slab) { paint_frame(pen, slab, "#ffc94d", 0.26) }
+
+  // The notebook names a source by its trench, so a letter goes over everything but a clash.
+  lettered = if shows_workings { scene.dig.trenches() } else { [] }
+  for i, slab in lettered { tiles.paint_trench_tag(pen, slab, words.trench_letter(i)) }
 
   // A clash is always marked, so nothing that stays on the board is painted after it.
   for clash in scene.clashes { clashes.paint_clash(pen, clash) }
   for cell in scene.misfits { clashes.paint_misfit(pen, cell) }
-  if scene.aim is some(aim) { paint_aim(pen, aim, scene.dig) }
+  if scene.aim is some(aim) {
+    pen.save()
+    tiles.keep_off_tags(pen, lettered, grid)
+    paint_aim(pen, aim, scene.dig)
+    pen.restore()
+  }
+
   if scene.rising is some((slab, risen)) { lot.paint_rising_slab(pen, slab, risen) }
 }
 
 fn paint_workings(pen: Pen, dig: Dig) {
   trenches = dig.trenches()
   for slab in trenches { tiles.paint_trench_edge(pen, slab, trenches) }
-  for i, slab in trenches { tiles.paint_trench_tag(pen, slab, words.trench_letter(i)) }
   for i, mark in dig.marks { marks.paint_mark(pen, mark, "{i + 1}", dig.site.floor.grid) }
 }
 

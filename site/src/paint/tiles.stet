@@ -2,8 +2,8 @@
 import browser
 import ../color { Color }
 import ../floor { Floor }
-import ../grid { Cell, Slab, slab_side }
-import ./pen { Pen, chalk, css_color, fill_rounded, ink, wobble, write }
+import ../grid { Cell, Grid, Slab, slab_side }
+import ./pen { Pen, board_size, chalk, css_color, fill_rounded, ink, margin, wobble, write }
 
 const side = F64(slab_side)
 
@@ -59,8 +59,22 @@ pub fn paint_trench_edge(pen: Pen, slab: Slab, trenches: [Slab]) {
 }
 
 pub fn paint_trench_tag(pen: Pen, slab: Slab, letter: Str) {
-  (x, y) = (F64(slab.corner().x), F64(slab.corner().y))
+  pen.begin_path()
+  trace_tag(pen, slab)
   pen.fill_style = ink
-  fill_rounded(pen, x - 0.14, y - 0.14, 0.58, 0.58, 0.1)
-  write(pen, letter, x + 0.15, y + 0.15, 0.45, chalk)
+  pen.fill()
+  write(pen, letter, F64(slab.corner().x) + 0.15, F64(slab.corner().y) + 0.15, 0.45, chalk)
+}
+
+// Until the pen is restored, it paints everywhere but on these trenches' tags.
+pub fn keep_off_tags(pen: Pen, trenches: [Slab], grid: Grid) {
+  (width, height) = board_size(grid)
+  pen.begin_path()
+  pen.rect(-margin, -margin, width, height)
+  for slab in trenches { trace_tag(pen, slab) }
+  pen.clip(:evenodd)
+}
+
+fn trace_tag(pen: Pen, slab: Slab) {
+  pen.round_rect(F64(slab.corner().x) - 0.14, F64(slab.corner().y) - 0.14, 0.58, 0.58, 0.1)
 }
