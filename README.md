@@ -14,21 +14,13 @@ address to share. Progress is kept in the browser.
 
 It's written in Stet, whose pages are experimental. It has only been tried in Chromium.
 
-## Questions for the owner
-
-The brief doesn't settle these, so each is left as it was built.
-
-1. **Should starting over wipe the slate?** It renews the permit and forgets any hint, so a player can
-   look under any slab or take every hint, start over, and earn three stars. The stars could count
-   earlier tries, but then one hint would cost a star for good.
-2. **Is a faint thread enough to mark a clash's sources?** Each clash has its disc or flag. But when
-   there are more than 16, their threads fade and run under the tiles, and the sources are only plain
-   for the one that's picked out by Look or the notebook. Bolder threads would hide the pattern.
-3. **Should a chain of marks be allowed to leave the floor and come back?** It isn't, so near an edge
-   a quarter turn may predict less than its half turn would, and the player has to mark that too.
-
 ## What a player can rely on
 
+- **Stars** are for one dig. Starting over begins a new one, with a fresh permit and no hint counted.
+- **A clash** always has its disc or flag. When there are more than 16, their threads are faint, and
+  Look and the notebook give both sources of any of them.
+- **A chain of marks** stays on the floor, and may follow each mark in either direction. So near an
+  edge, a quarter turn may need its half turn marked too.
 - **A hint** never marks a false symmetry. It goes by the mosaicist's symmetries while those can win,
   and then by any other mirror, turn or repeat that can be marked and is true of the whole floor,
   however few tiles it pairs. It says to start over only if none of those could win with the slabs
@@ -86,20 +78,20 @@ in JavaScript, as players get them, and the gate reads just one lot back from th
 
 ## Where the brief was silent
 
-- Predictions follow any chain of marks, in either direction, as long as each step stays on the floor.
 - If several excavated tiles predict the same color in a cell, the one that's fewest steps away is
   named as its source.
 - A buried cell with a clash has no color, so it blocks a win even if one of its colors is right.
 - A floor can be won with a clash among tiles that are all dug up. Their flags stay on the restored
   floor.
+- A hint whose mark restores the floor is still announced, above the result.
 - A generated floor comes from its number alone. So a change to rescue.stet, ornament.stet or
   planner.stet could change the floors behind shared addresses and saved digs, and sites.tests fails
   if it does. New floors need new addresses.
 
 ## The code
 
-It's all in site/src, with each file's tests beside it, and the first release's fingerprints and saved
-text in golden/.
+It's all in site/src, with each file's tests beside it, the first release's fingerprints and saved
+text in golden/, and the hints' lemmas in proofs/.
 
 | | |
 |-|-|

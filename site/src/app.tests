@@ -43,4 +43,12 @@ test "the page fits a phone, with the tools, the board and the figures on one sc
   expect figures.y + figures.height < 740.0
 }
 
+test "the help says that a chain of marks stays on the floor, and what that means for a turn" {
+  player = Player()
+  player.tab.click("How to play")
+  expect player.text(".help > p").ends_with(
+    "a chain of marks stays on the floor. So near an edge, a quarter turn may need its half turn marked too."
+  )
+}
+
 test "random use never panics" { Player().tab.run_random_steps(60) }

@@ -37,6 +37,10 @@ pub view Help(on.close) {
         "cell that's predicted in several colors, and a pink corner is a dug tile that's contradicted."
       </Lesson>
     </ul>
+    <p>
+      "Marks work together, carrying a tile from one to the next, but a chain of marks stays on the "
+      "floor. So near an edge, a quarter turn may need its half turn marked too."
+    </p>
     <details>
       <summary>"Playing by keyboard"</summary>
       <p>
