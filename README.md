@@ -28,7 +28,8 @@ It's written in Stet, whose pages are experimental. It has only been tried in Ch
 - **A damaged save** costs only the floors whose entries can't be read, and those begin afresh. The
   page says so until the player dismisses that or makes a move, and then keeps the damaged text under
   `journal.unread`, if the browser has room. If damage turns one floor's id into another's, there's no
-  telling which entry is which, and the one with more stars is kept, or else the older.
+  telling which entry is which, and the one with more stars is kept, or else the older. Damage
+  that can still be read, such as a changed digit or a misspelled id, brings no notice.
 - **The gallery** lists every lot that's been begun, newest first. "Dig a new lot" never picks the lot
   that's open, and picks one that's been begun only when no other remains.
 - **A trench's letter** is painted over every mark, and under every clash.
@@ -66,7 +67,7 @@ pixels.
 | Damage to one floor's save costs no other floor anything. | Nothing. | A slip at each byte of a save of three floors, longer damage that's drawn at random, and the text cut off at each length. The notice, and the text that's kept aside. |
 | The figures are true. | There's one reading for each cell, taken from the spread that was given. The counts of drawn, blank and clashing cells follow from those, and the share that's drawn is 100% only if every cell is. A new trench's tally covers each cell that wasn't blank, and has a mistake exactly when a wrong color was predicted there. | A mark's evidence, the misfits, how many of a slab's cells are blank, and how many mistakes a tally has. That a trial is either previewed or crossed, which is checked after every event of every page test. |
 | A hint is sound. | It calls a mark false only if it is, and does so before anything else. A symmetry that it offers is one of the site's that isn't marked yet, or else is true of the floor, and a slab is one that can be lifted. It calls a dead end only if no dig that goes on from this one is won by true marks from the list of those that can be marked. | That the list has just what the tools can mark. That the site's symmetries are true, and that following the hints wins, on all ten floors and all 9,999 lots. That late in a dig at the ten floors and 24 lots, they win if any true marks and slabs would, and otherwise call a dead end. |
-| No lot that's been begun is lost. | The list of begun lots has just those that are in the journal. A new lot is drawn from a list that never has the open one, and has no begun one while another remains. | Their order, the gallery's links, and its layout on a phone. |
+| No lot that's been begun is lost. | The list of begun lots has every lot that's in the journal, and no other. A new lot is drawn from a list that never has the open one, and has no begun one while another remains. | The order of the list, the gallery's links, and its layout on a phone. |
 | An address always leads to the same floor. | Nothing. | The tiles, trenches, cars, permit and par of all ten floors and all 9,999 lots are compared with fingerprints of the first release. |
 | Every floor can be restored within par. | Nothing. | All ten floors, and all 9,999 lots. |
 

@@ -23,7 +23,7 @@ pub fn families(grid: Grid, symmetries: [Symmetry]) -> List<List<Cell>> {
   families
 }
 
-// These are cells of the floor, and no symmetry ties one of them to any other.
+// These are cells of the floor, and no symmetry ties one of them to a cell outside the family.
 pub spec fn is_closed(family: [Cell], grid: Grid, symmetries: [Symmetry]) -> Bool {
   family.size > 0 and every cell in family {
     grid.has(cell) and every symmetry in symmetries {
