@@ -20,12 +20,12 @@ proof fn a_hopeless_plan_loses(
     }
   } by {
     spec rest = later.lifted[dig.lifted.size..]
-    prove later.lifted == dig.lifted + rest
+
+    // Any slab that's lifted later is one of the choices that the plan had.
     prove every i in dig.lifted.size..later.lifted.size { dig.refusal(later.lifted[i]) is none }
     prove every family in tied {
       if stays_buried(family, dig.site.opened + dig.lifted, rest) { not later.is_won() }
     } by {
-      prove stays_buried(family, later.site.opened, later.lifted)
       a_buried_family_loses(later, family, symmetries)
     }
   }
