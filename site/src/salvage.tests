@@ -86,3 +86,9 @@ test "a floor keeps its stars if another's id is turned into its own" {
   expect found.entries.values().map(entry => entry.best) == [3, 0]
     and found.damaged_text is not none
 }
+
+test "another floor's id in the middle of a damaged entry isn't taken for that floor's entry" {
+  journal = three_floors()
+  text = json.encode(journal).replace(`"had_hint":true`, `"pond":{"x":1},"had_hint":tru`)
+  expect keeps_all_but("lot-9", journal, text)
+}
