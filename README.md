@@ -28,7 +28,7 @@ It's written in Stet, whose pages are experimental. It has only been tried in Ch
 - **A damaged save** costs only the floors whose entries can't be read, and those begin afresh. The
   page says so until the player dismisses that or makes a move, and then keeps the damaged text under
   `journal.unread`, if the browser has room. If damage turns one floor's id into another's, there's no
-  telling which entry is which, and the one with more stars is kept, or else the older. Damage
+  telling which entry is which, and the one with more stars is kept, or else more moves. Damage
   that can still be read, such as a changed digit or a misspelled id, brings no notice.
 - **The gallery** lists every lot that's been begun, newest first. "Dig a new lot" never picks the lot
   that's open, and picks one that's been begun only when no other remains.

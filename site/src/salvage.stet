@@ -32,11 +32,16 @@ fn sound_entries(text: Str) -> Map<Text, Entry> {
   for (id, rest) in sections {
     entry = entry_after_id(rest) else continue
 
-    // If one id has been turned into another, there's no telling which entry is that floor's own.
-    if entry.best > (entries.get(id)?.best else -1) { entries[id] = entry }
+    // Damage may spell a floor's id, and then there's no telling which entry is that floor's own.
+    if entries.get(id) is some(earlier) and progress(earlier) >= progress(entry) { continue }
+    entries[id] = entry
   }
 
   entries
+}
+
+fn progress(entry: Entry) -> (Int, Int, Bool) {
+  (entry.best, entry.lifted.size + entry.marks.size, entry.had_hint)
 }
 
 // `text` starts at the quote that closes the id. No string in an entry has a brace in it.

@@ -51,7 +51,15 @@ test "any text in place of any part of an entry costs the other floors nothing" 
   id = journal.entries.keys()[Int(floor) % 3]
   (start, end) = span_of(id, journal)
   at = start + Int(from) % (end - start)
-  expect keeps_all_but(id, journal, text[..at] + junk + text[min(at + size, end)..])
+  damaged = text[..at] + junk + text[min(at + size, end)..]
+
+  // No reader could tell a whole entry that's given another floor's id from that floor's own.
+  for other, _ in journal.entries {
+    renamed = "{json.quote(other)}:{json.encode(journal.entry(id))}"
+    if other != id and damaged.contains(renamed) { return }
+  }
+
+  expect keeps_all_but(id, journal, damaged)
 }
 
 test "a text that's cut off keeps just the entries that are whole" {
