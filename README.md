@@ -21,6 +21,18 @@ It's written in Stet, whose pages are experimental. It has only been tried in Ch
   Look and the notebook give both sources of any of them.
 - **A chain of marks** stays on the floor, and may follow each mark in either direction. So near an
   edge, a quarter turn may need its half turn marked too.
+- **A mark that's off** keeps its row, number and evidence, and is drawn faintly until the floor is
+  restored. Every cell, figure, hint and win is as if it had been removed, and switching it on brings
+  back exactly what was there. Switching is a move, and so is marking it again, which switches it on.
+- **A suspect** is a mark that's on, and without which there would be no clashes. When there are
+  clashes and just one mark that's on is false, it's among the suspects.
+- **A test** of a mark picks out the buried cells that would lose a predicted color without it, and
+  outlines the slab that has most of them, of those that can be lifted. Ties go to the top row, and
+  then to the left. It ends with a move, a hint, Escape, its own button or a change of floor.
+- **Suspects and tests** never give away a buried tile, and cost no star. They'd be the same on any
+  floor with the same open trenches, cars, permit and marks.
+- **The last blank cells** stand out, once there are 25 or fewer.
+- **A mark's number** hides no other's, with up to a dozen marks at least.
 - **A hint** never marks a false symmetry. It goes by the mosaicist's symmetries while those can win,
   and then by any other mirror, turn or repeat that can be marked and is true of the whole floor,
   however few tiles it pairs. It says to start over only if none of those could win with the slabs
