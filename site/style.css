@@ -115,6 +115,8 @@ aside ul { margin: 0; padding: 0; list-style: none }
 .marks li { display: flex; align-items: center; gap: 0.5rem; padding: 0.3rem 0 }
 .marks li > div { flex: 1; line-height: 1.3 }
 .marks li > svg { flex: none; width: 1.3rem }
+.marks li > input { flex: none; margin: 0 }
+.marks .off > :is(b, svg), .marks .off > div > span { opacity: 0.55 }
 .marks small { display: block }
 .marks small:not(.alarm) { color: var(--muted-foreground) }
 

@@ -8,7 +8,7 @@ pub fn next_step(dig: Dig, survey: Survey) -> Text {
   }
 
   if dig.site.id == "doorstep" and first_lesson(dig) is some(lesson) { return lesson }
-  if dig.marks.is_empty() and dig.slabs_left() > 0 {
+  if dig.symmetries().is_empty() and dig.slabs_left() > 0 {
     return "Look for a symmetry in the open trenches, or lift a slab to see more of the pattern."
   }
 

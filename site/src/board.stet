@@ -48,6 +48,7 @@ pub view Board() {
   live clashes = hand.shown.clashes()
   live scene = Scene {
     dig: game.dig,
+    is_won: game.is_won,
     aim: hand.aim,
     clashes: @clashes,
     misfits: hand.misfits,

@@ -11,8 +11,9 @@ pub type Refusal = off_site | already_open | under_car | permit_spent
 pub type Stars = Int where 0 <= it <= 3
 
 // A symmetry that the player suspects. `at` only says where a repeat's arrow is drawn from.
-pub data Mark { symmetry: Symmetry, at: Cell }
-Mark is Json
+// One that's off keeps its row in the notebook, and counts for nothing.
+pub data Mark { symmetry: Symmetry, at: Cell, is_on: Bool = true }
+Mark is Json { omits_defaults = true }
 
 // Marks a symmetry with no pointer to say where, so a repeat's arrow is centered on the floor.
 pub fn Mark.centered(symmetry: Symmetry, grid: Grid) -> Mark {
@@ -30,6 +31,61 @@ pub fn Mark.is_near_the_floor(self) -> Bool {
   }
 
   [first, second, @at.x, @at.y].all(number => -1000 <= number <= 1000)
+}
+
+// The symmetries that count, in the order of their rows.
+pub fn symmetries_on(marks: [Mark]) -> List<Symmetry> {
+  marks.filter(mark => mark.is_on).map(mark => mark.symmetry)
+}
+
+// Which row each of those is in, counted from 0.
+pub fn rows_on(marks: [Mark]) -> List<Int> {
+  claim result.size == symmetries_on(marks).size
+  claim every place, row in result {
+    0 <= row < marks.size and marks[row].is_on and marks[row].symmetry == symmetries_on(marks)[place]
+  }
+
+  var rows = List<Int>()
+  for row, mark in marks {
+    if mark.is_on { rows.push(row) }
+  }
+
+  rows
+}
+
+// Whether it's the same mark, which may have been switched since.
+pub fn Mark.is_same_as(self, other: Mark) -> Bool { @symmetry == other.symmetry and @at == other.at }
+
+pub fn switch_mark(edit marks: List<Mark>, mark: Mark, is_on: Bool) {
+  claim marks.size == old marks.size
+  claim every row, before in old marks {
+    marks[row] == if before.is_same_as(mark) { Mark { ..before, is_on } } else { before }
+  }
+
+  for edit other in marks {
+    if other.is_same_as(mark) { other.is_on = is_on }
+  }
+}
+
+// A symmetry that has a row is switched on there, and any other gets a new row.
+pub fn put_mark(edit marks: List<Mark>, mark: Mark) {
+  claim if (old marks).any(it => it.symmetry.says_the_same_as(mark.symmetry)) {
+    marks.size == old marks.size
+      and marks.any(it => it.is_on and it.symmetry.says_the_same_as(mark.symmetry))
+  } else {
+    marks == old marks + [mark]
+  }
+
+  claim every row, before in old marks {
+    marks[row] == before
+      or (before.symmetry.says_the_same_as(mark.symmetry)
+        and marks[row] == Mark { ..before, is_on: true })
+  }
+
+  match marks.find_where(it => it.symmetry.says_the_same_as(mark.symmetry)) {
+    some(row) => marks[row].is_on = true
+    none => marks.push(mark)
+  }
 }
 
 pub type Dig {
@@ -96,24 +152,25 @@ pub fn Dig.excavated(self) -> Map<Cell, Color> {
   @site.floor.tiles.filter((cell, _) => @is_open(cell.slab()))
 }
 
-pub fn Dig.symmetries(self) -> List<Symmetry> { @marks.map(mark => mark.symmetry) }
+pub fn Dig.symmetries(self) -> List<Symmetry> { symmetries_on(@marks) }
 
+// A mark that's off doesn't count.
 pub fn Dig.is_marked(self, symmetry: Symmetry) -> Bool {
   claim if @symmetries().has(symmetry) { result }
   claim if result {
     any mark in @marks {
-      every a: Cell {
+      mark.is_on and every a: Cell {
         every b: Cell { mark.symmetry.ties(a, b) == symmetry.ties(a, b) }
       }
     }
   }
 
-  @marks.any(mark => mark.symmetry.says_the_same_as(symmetry))
+  @marks.any(mark => mark.is_on and mark.symmetry.says_the_same_as(symmetry))
 }
 
 pub fn Dig.spread(self) -> Spread {
   claim result.grid == @site.floor.grid and result.dug == @excavated()
-  claim result.symmetries == @marks.map(mark => mark.symmetry)
+  claim result.symmetries == @marks.filter(mark => mark.is_on).map(mark => mark.symmetry)
 
   Spread(@site.floor.grid, @excavated(), @symmetries())
 }
@@ -140,4 +197,13 @@ pub fn Dig.stars(self) -> Stars {
 
   if not @is_won() { return 0 }
   1 + [@is_within_par(), not @had_hint].count(is_earned => is_earned)
+}
+
+// A dig is spread, and so drawn and counted, as if the marks that are off had been removed. It's
+// won and scored that way too.
+pub proof fn off_is_as_good_as_gone(dig: Dig, without: Dig) {
+  require identical(without.site, dig.site) and without.lifted == dig.lifted
+  require without.had_hint == dig.had_hint and without.marks == dig.marks.filter(it => it.is_on)
+  claim identical(without.spread(), dig.spread())
+  claim without.is_won() == dig.is_won() and without.stars() == dig.stars()
 }

@@ -3,7 +3,7 @@ import router
 import storage
 import extra/undo { History }
 import widgets/toasts
-import ./dig { Dig, Mark }
+import ./dig { Dig, Mark, put_mark, switch_mark }
 import ./grid { Cell, Slab }
 import ./hint { Hint, hint_for }
 import ./journal { Journal }
@@ -154,14 +154,20 @@ pub fn add_mark(mark: Mark) {
     return
   }
 
-  @history.change(edit @dig.marks, marks => marks.push(mark))
+  @history.change(edit @dig.marks, marks => put_mark(edit marks, mark))
   save()
   @news = "Marked. That leaves {words.progress(@survey)}."
 }
 
 pub fn remove_mark(mark: Mark) {
   if not begin_move() { return }
-  @history.change(edit @dig.marks, marks => marks.retain(other => other != mark))
+  @history.change(edit @dig.marks, marks => marks.retain(other => not other.is_same_as(mark)))
+  save_quietly()
+}
+
+pub fn switch(mark: Mark, is_on: Bool) {
+  if not begin_move() { return }
+  @history.change(edit @dig.marks, marks => switch_mark(edit marks, mark, is_on))
   save_quietly()
 }
 

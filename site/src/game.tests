@@ -109,6 +109,8 @@ test "no kind of move is lost because the tab missed a save at another floor" {
     ("Upright mirror", "4|46%|0"),
     ("Undo", "4|26%|0"),
     ("Redo", "4|46%|0"),
+    ("Switch mark 1", "4|26%|0"),
+    ("Switch mark 1", "4|46%|0"),
     ("Remove mark 1", "4|26%|0"),
     ("Hint (−1 ★)", "4|46%|0"),
     ("Start over", "5|20%|0"),
@@ -128,7 +130,25 @@ test "no kind of move is lost because the tab missed a save at another floor" {
   }
 
   player.tab.click("Floors")
-  expect player.text(".rescue a") == "Lot 7|Lot 6|Lot 5|Lot 4|Lot 3|Lot 2|Lot 1"
+  expect player.text(".rescue a") == "Lot 9|Lot 8|Lot 7|Lot 6|Lot 5|Lot 4|Lot 3|Lot 2|Lot 1"
+}
+
+test "a row's switch and its Remove do as they say after another tab has switched that mark" {
+  var played = dig_at("doorstep", [], [:mirror(:level(15)), :mirror(:upright(25))])
+  player = Player.resume(played)
+  played.marks = [Mark { ..played.marks[1], is_on: false }]
+  player.tab.store(:local, "journal", saved_text(played), is_heard: false)
+  (button, rows) = each(("Switch mark 2", 1), ("Remove mark 2", 0))
+  player.tab.click(button)
+  expect player.figures() == "5|20%|0" and player.tab.count(css(".marks li")) == rows
+}
+
+test "a switch whose mark another tab has removed leaves the mark that takes its row on" {
+  player = Player.resume(dig_at("doorstep", [], [:mirror(:level(15)), :mirror(:upright(25))]))
+  latest = saved_text(dig_at("doorstep", [], [:mirror(:upright(25))]))
+  player.tab.store(:local, "journal", latest, is_heard: false)
+  player.tab.click("Switch mark 1")
+  expect player.figures() == "5|33%|0" and player.tab.is_checked("Switch mark 1")
 }
 
 // Another tab restores the floor, and this one doesn't hear of it. Returns the text that it saved.
@@ -147,7 +167,7 @@ test "a tab that missed a win lifts no slab on the restored floor" {
 
 test "no move but starting over changes a floor that another tab has restored" {
   set_time_limit(120s)
-  button = each("Dig", "Half turn", "Undo", "Redo", "Remove mark 1", "Hint (−1 ★)")
+  button = each("Dig", "Half turn", "Undo", "Redo", "Switch mark 1", "Remove mark 1", "Hint (−1 ★)")
   player = Player()
   player.mark("Upright mirror", 12.5, 7.5)
   player.mark("Level mirror", 12.5, 7.5)

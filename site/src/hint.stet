@@ -16,11 +16,13 @@ pub type Hint =
   | dead_end
 
 pub fn hint_for(dig: Dig) -> Hint {
-  // A true mark is never called false, and no other hint is given while there's a false one.
+  // Only a false mark that's on is called false, and no other hint is given while there's one.
   claim if result is :false_mark(index) {
-    0 <= index < dig.marks.size and not dig.site.floor.obeys(dig.marks[index].symmetry)
+    0 <= index < dig.marks.size
+      and dig.marks[index].is_on
+      and not dig.site.floor.obeys(dig.marks[index].symmetry)
   } else {
-    every mark in dig.marks { dig.site.floor.obeys(mark.symmetry) }
+    every mark in dig.marks { not mark.is_on or dig.site.floor.obeys(mark.symmetry) }
   }
 
   claim if result is :symmetry(symmetry) {
@@ -35,7 +37,8 @@ pub fn hint_for(dig: Dig) -> Hint {
     is_lost_with(dig, markable_on(dig.site.floor.grid).filter(it => dig.site.floor.obeys(it)))
   }
 
-  if dig.marks.find_where(mark => not dig.site.floor.obeys(mark.symmetry)) is some(index) {
+  if dig.marks.find_where(mark => mark.is_on and not dig.site.floor.obeys(mark.symmetry))
+      is some(index) {
     return :false_mark(index)
   }
 
@@ -54,7 +57,7 @@ pub fn hint_for(dig: Dig) -> Hint {
 // Whichever other slabs the player lifts, no choice of these symmetries wins.
 spec fn is_lost_with(dig: Dig, symmetries: [Symmetry]) -> Bool {
   every later: Dig {
-    if goes_on_from(later, dig) and later.marks.all(mark => symmetries.has(mark.symmetry)) {
+    if goes_on_from(later, dig) and later.symmetries().all(it => symmetries.has(it)) {
       not later.is_won()
     }
   }

@@ -1,5 +1,5 @@
 import random
-import ./dig { Mark }
+import ./dig { Mark, put_mark }
 import ./floor { Floor }
 import ./grid { Cell, Grid }
 import ./helpers { dig_at }
@@ -17,7 +17,7 @@ fn is_finished_by_hints(take dig: Dig) -> Bool {
     match hint_for(dig) {
       :symmetry(symmetry) | :also_true(symmetry) => {
         if dig.is_marked(symmetry) or not is_true_of(dig.site.floor, symmetry) { return false }
-        dig.marks.push(Mark.centered(symmetry, dig.site.floor.grid))
+        put_mark(edit dig.marks, Mark.centered(symmetry, dig.site.floor.grid))
       }
       :slab(slab) => dig.lift(slab)
       :false_mark(_) | :dead_end => return false
@@ -37,6 +37,13 @@ test "the hints alone restore every room" { expect is_won_by_hints(rooms[each(0.
 
 test "a false mark is pointed out, even if nothing that's dug up clashes with it" {
   expect hint_for(doorstep_with([:mirror(:level(15)), :repeat(20, 0)])) == :false_mark(1)
+}
+
+test "the hints restore a room whose true marks and a false one are all off" {
+  room = rooms[each(0..10)]
+  var dig = dig_at(room.id, [], [Symmetry.repeat(1, 0)] + room.symmetries)
+  for edit mark in dig.marks { mark.is_on = false }
+  expect is_finished_by_hints(dig)
 }
 
 test "a wasted permit is called a dead end" {

@@ -24,7 +24,7 @@ test "saved moves that break the rules are left out" {
 // The Doorstep is 25 tiles by 15, and these count in quarters of a tile.
 type Across = Int where 0 <= it < 100
 type Down = Int where 0 <= it < 60
-data Use { tool: Tool, x: Across, y: Down }
+data Use { tool: Tool, x: Across, y: Down, is_on: Bool }
 
 test "a dig that's played with the tools comes back from its saved text" (
   uses: List<Use>,
@@ -32,10 +32,10 @@ test "a dig that's played with the tools comes back from its saved text" (
 ) {
   var dig = Dig(rooms[0].site())
   dig.had_hint = had_hint
-  for Use { tool, x, y } in uses {
+  for Use { tool, x, y, is_on } in uses {
     match tool.aim(Spot { x: F64(x) / 4.0, y: F64(y) / 4.0 }, rooms[0].grid, Cell { x: 9, y: 9 }) {
       some(:slab(slab)) => dig.lift(slab) catch _ { continue }
-      some(:mark(mark)) => dig.marks.push(mark)
+      some(:mark(mark)) => dig.marks.push(Mark { ..mark, is_on })
       else => {}
     }
   }

@@ -44,13 +44,20 @@ pub view MarkList() {
 view MarkRow(number: Int, mark: Mark) {
   live pairs = evidence(mark.symmetry, game.survey.spread.dug)
 
-  <li>
+  <li class.off={not mark.is_on}>
     <b>"{number}"</b>
     <ToolIcon tool={Tool.for_symmetry(mark.symmetry)}/>
     <div>
       <span>{words.name(mark.symmetry)}</span>
       <small class.alarm={@pairs.wrong > 0}>{words.evidence(@pairs)}</small>
     </div>
+    <input
+      type="checkbox"
+      role="switch"
+      aria-label="Switch mark {number}"
+      checked={mark.is_on}
+      on.change={game.switch(mark, checked)}
+    />
     <button
       class="ghost icon small"
       aria-label="Remove mark {number}"

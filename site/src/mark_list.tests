@@ -1,5 +1,6 @@
-import test_tabs
-import ./helpers { Player }
+import test_tabs { css, wait }
+import ./dig { Dig }
+import ./helpers { Player, dig_at }
 
 with test_tabs
 
@@ -67,4 +68,113 @@ test "a repeat isn't marked again from its other end" {
   player.click(2.5, 3.5)
   expect player.text(".marks li span") == "Repeat 20 right"
   expect player.text(".caption") == "That's already marked."
+}
+
+fn switches(player: Player) -> List<Bool> {
+  List.filled_by(
+    player.tab.count(css(".marks li")),
+    row => player.tab.is_checked("Switch mark {row + 1}"),
+  )
+}
+
+test "a mark that's off counts for nothing, and sources and hints go by the rows' numbers" {
+  player = Player()
+  player.mark("Upright mirror", 7.5, 1.0)
+  player.mark("Level mirror", 1.0, 7.5)
+  evidence = player.text(".marks li:first-child small")
+  player.tab.click("Switch mark 1")
+  expect player.figures() == "5|26%|0" and switches(player) == [false, true]
+  expect player.text(".marks li:first-child small") == evidence
+  player.click(7.5, 12.5)
+  expect player.text(".caption")
+    == "At column 8, row 13: white, from trench C (column 8, row 3) by mark 2."
+
+  player.tab.click("Hint (−1 ★)")
+  expect player.text(".marks li:nth-child(3) span") == "Upright mirror on column 13"
+  player.mark("Upright mirror", 2.5, 1.0)
+  player.tab.click("Hint")
+  expect player.text(".advice") == "Mark 4 isn't true of the whole floor. Take it away."
+}
+
+test "switching is a move, and a tool or a hint switches a mark on instead of adding a row" {
+  player = Player()
+  player.mark("Upright mirror", 12.5, 1.0)
+  player.tab.click("Switch mark 1")
+  expect player.figures() == "5|20%|0" and player.text(".advice").starts_with("Trench A is the")
+  player.tab.click("Upright mirror")
+  player.point(12.5, 9.0)
+  expect player.text(".caption").ends_with("leaves 33% drawn with 0 clashes.")
+  player.click(12.5, 9.0)
+  expect player.figures() == "5|33%|0" and switches(player) == [true]
+
+  for (button, is_on) in [("Undo", false), ("Undo", true), ("Redo", false)] {
+    player.tab.click(button)
+    expect switches(player) == [is_on]
+  }
+
+  player.tab.reload()
+  expect player.figures() == "5|20%|0" and switches(player) == [false]
+  player.tab.click("Hint (−1 ★)")
+  expect player.text(".advice")
+    == "The mosaicist used this one, so it's now marked: Upright mirror on column 13."
+  expect switches(player) == [true]
+}
+
+test "a repeat that's off is switched on from its other end" {
+  player = Player.resume(dig_at("doorstep", [], [:repeat(20, 0)]))
+  player.tab.click("Switch mark 1")
+  player.mark("Repeat", 22.5, 3.5)
+  player.click(2.5, 3.5)
+  expect player.text(".marks li span") == "Repeat 20 right" and switches(player) == [true]
+}
+
+test "a dig that was saved before there were switches opens with its marks on, and no notice" {
+  mark = `{"symmetry":{"mirror":{"upright":25}},"at":{"x":12,"y":1}}`
+  text = `{"entries":{"doorstep":{"lifted":[],"marks":[` + mark + `],"had_hint":false,"best":0}}}`
+  player = Player.with_save(text)
+  expect switches(player) == [true] and player.figures() == "5|33%|0"
+  expect player.tab.count(css(".toast")) == 0
+
+  player.tab.click("Switch mark 1")
+  expect player.tab.stored(:local, "journal") == text.replace(`"y":1}`, `"y":1},"is_on":false`)
+  player.tab.click("Switch mark 1")
+  expect player.tab.stored(:local, "journal") == text
+}
+
+// The third mark is false, and the other two would restore the floor.
+pub fn doorstep_with_a_false_mark() -> Dig {
+  dig_at(
+    "doorstep",
+    [(0, 0), (0, 1), (2, 0)],
+    [:mirror(:upright(25)), :mirror(:level(15)), :mirror(:upright(5))],
+  )
+}
+
+test "a switch can restore the floor, which then shows only the marks that are on" {
+  player = Player.resume(doorstep_with_a_false_mark())
+  expect player.figures() == "2|86%|72"
+  player.tab.click("Switch mark 3")
+  expect player.tab.is_visible("Floor restored") and player.tab.count(css(".earned")) == 3
+  player.tab.reload()
+  expect player.tab.is_visible("Floor restored") and player.tab.count(css(".earned")) == 3
+
+  wait(3s)
+  bare = [player.color_at(2.5, 12.5), player.color_at(2.5, 16.0)]
+  player.tab.click("Show my trenches and marks")
+  wait(200ms)
+  expect [player.color_at(2.5, 12.5), player.color_at(2.5, 16.0)] == bare
+  expect player.has_mark_at(12.5, 12.5)
+}
+
+test "a mark that's off is drawn faintly, with its number" {
+  (x, y) = each((2.5, 12.5), (2.5, 16.0))
+  player = Player()
+  wait(200ms)
+  bare = player.color_at(x, y)
+  player.mark("Upright mirror", 2.5, 1.0)
+  wait(200ms)
+  bright = player.color_at(x, y)
+  player.tab.click("Switch mark 1")
+  wait(200ms)
+  expect bare.b + 15 < player.color_at(x, y).b < bright.b - 40
 }

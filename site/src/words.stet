@@ -1,5 +1,5 @@
 // How the page names things. Rows and columns are counted from 1, as they are on the curb.
-import ./dig { Dig, Refusal }
+import ./dig { Dig, Refusal, rows_on }
 import ./grid { Cell, Slab, slab_side }
 import ./hint { Hint }
 import ./reading { Prediction, Reading, read }
@@ -118,7 +118,8 @@ pub fn origin(prediction: Prediction, cell: Cell, dig: Dig, spread: Spread) -> T
   Prediction { color, source, .. } = prediction
   if source == cell { return "{color.name}, dug up here" }
   trench = dig.trenches().find(source.slab()) else panic("a source is in a trench")
-  numbers = spread.carriers(Tile { cell, color }).map(index => "{index + 1}")
+  rows = rows_on(dig.marks)
+  numbers = spread.carriers(Tile { cell, color }).map(index => "{rows[index] + 1}")
   marks = "{if numbers.size == 1 { "mark" } else { "marks" }} {numbers.join(", ")}"
   "{color.name}, from trench {trench_letter(trench)} ({place(source)}) by {marks}"
 }

@@ -13,6 +13,7 @@ import ./tiles
 
 pub data Scene {
   dig: Dig,
+  is_won: Bool,
   aim: Aim?,
   clashes: List<Reading>,
   misfits: List<Cell>,
@@ -32,7 +33,7 @@ pub fn paint_scene(canvas: HTMLCanvasElement, ground: HTMLCanvasElement, scene: 
   pen.draw_image(ground, -margin, -margin, width, height)
   if scene.unveiled > 0.0 { tiles.paint_floor(pen, scene.dig.site.floor, scene.unveiled) }
   shows_workings = scene.unveiled == 0.0 or scene.shows_workings
-  if shows_workings { paint_workings(pen, scene.dig) }
+  if shows_workings { paint_workings(pen, scene.dig, scene.is_won) }
   if scene.traced is some(reading) { clashes.paint_sources(pen, reading) }
   if scene.suggested is some(slab) { paint_frame(pen, slab, "#ffc94d", 0.26) }
 
@@ -53,10 +54,16 @@ pub fn paint_scene(canvas: HTMLCanvasElement, ground: HTMLCanvasElement, scene: 
   if scene.rising is some((slab, risen)) { lot.paint_rising_slab(pen, slab, risen) }
 }
 
-fn paint_workings(pen: Pen, dig: Dig) {
+fn paint_workings(pen: Pen, dig: Dig, is_won: Bool) {
   trenches = dig.trenches()
   for slab in trenches { tiles.paint_trench_edge(pen, slab, trenches) }
-  for i, mark in dig.marks { marks.paint_mark(pen, mark, "{i + 1}", dig.site.floor.grid) }
+  for i, mark in dig.marks {
+    if is_won and not mark.is_on { continue }
+    pen.global_alpha = if mark.is_on { 1.0 } else { 0.35 }
+    marks.paint_mark(pen, mark, "{i + 1}", dig.site.floor.grid)
+  }
+
+  pen.global_alpha = 1
 }
 
 fn paint_aim(pen: Pen, aim: Aim, dig: Dig) {

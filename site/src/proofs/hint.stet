@@ -15,7 +15,7 @@ proof fn a_hopeless_plan_loses(
 
   if not is_hopeless(tied, dig.site.opened + dig.lifted, choices, dig.slabs_left()) { return }
   prove every later: Dig {
-    if goes_on_from(later, dig) and later.marks.all(mark => symmetries.has(mark.symmetry)) {
+    if goes_on_from(later, dig) and later.symmetries().all(it => symmetries.has(it)) {
       not later.is_won()
     }
   } by {
@@ -33,7 +33,7 @@ proof fn a_hopeless_plan_loses(
 
 proof fn a_buried_family_loses(dig: Dig, family: [Cell], symmetries: [Symmetry]) {
   require is_closed(family, dig.site.floor.grid, symmetries)
-  require every mark in dig.marks { symmetries.has(mark.symmetry) }
+  require every symmetry in dig.symmetries() { symmetries.has(symmetry) }
   require stays_buried(family, dig.site.opened, dig.lifted)
   claim not dig.is_won()
 
