@@ -112,13 +112,15 @@ aside ul { margin: 0; padding: 0; list-style: none }
 .clash-card li { display: flex; align-items: center; gap: 0.5rem }
 .swatch { flex: none; width: 0.9rem; height: 0.9rem; border: 1px solid #8d857a; border-radius: 3px }
 
-.marks li { display: flex; align-items: center; gap: 0.5rem; padding: 0.3rem 0 }
+.marks li { display: flex; align-items: center; gap: 0.5rem; margin: 0 -0.6rem; padding: 0.3rem 0.6rem }
 .marks li > div { flex: 1; line-height: 1.3 }
 .marks li > svg { flex: none; width: 1.3rem }
 .marks li > input { flex: none; margin: 0 }
 .marks .off > :is(b, svg), .marks .off > div > span { opacity: 0.55 }
 .marks small { display: block }
 .marks small:not(.alarm) { color: var(--muted-foreground) }
+.marks .suspect { background: #ff4f9a24; box-shadow: inset 3px 0 var(--alarm) }
+.marks .suspect small.without { color: var(--chalk); font-weight: 600 }
 
 aside > footer { display: flex; align-items: center; gap: 0.4rem; margin-top: auto }
 aside > footer small { margin-left: auto }

@@ -2,11 +2,9 @@
 import ./dig { Dig }
 import ./survey { Survey }
 
-pub fn next_step(dig: Dig, survey: Survey) -> Text {
-  if survey.clash_count() > 0 {
-    return "Pink cells are given two colors at once, so one of your marks must be wrong."
-  }
-
+// `suspects` are the rows without which there would be no clashes.
+pub fn next_step(dig: Dig, survey: Survey, suspects: [Int]) -> Text {
+  if survey.clash_count() > 0 { return blame(suspects) }
   if dig.site.id == "doorstep" and first_lesson(dig) is some(lesson) { return lesson }
   if dig.symmetries().is_empty() and dig.slabs_left() > 0 {
     return "Look for a symmetry in the open trenches, or lift a slab to see more of the pattern."
@@ -21,6 +19,13 @@ pub fn next_step(dig: Dig, survey: Survey) -> Text {
         + "fails somewhere that you haven't dug."
     }
   }
+}
+
+fn blame(suspects: [Int]) -> Text {
+  var numbers = suspects.map(row => "{row + 1}")
+  last = numbers.pop() else return "No one mark explains every clash, so at least two are wrong."
+  listed = if numbers.is_empty() { last } else { "{numbers.join(", ")} or {last}" }
+  "Switching off mark {listed} would end the clashes."
 }
 
 // The lesson stops if the player goes their own way.

@@ -1,7 +1,10 @@
+import ./doubt { Sight, suspects }
 import ./helpers { dig_at }
 import ./villa { rooms }
 
-fn advice_for(dig: Dig) -> Text { next_step(dig, Survey(dig.spread())) }
+fn advice_for(dig: Dig) -> Text {
+  next_step(dig, Survey(dig.spread()), suspects(Sight(dig).clashes_without_each()))
+}
 
 test "a player who spends the permit before marking anything isn't told to lift a slab" {
   dig = dig_at("corridor", List.filled_by(6, column => (column, 2)), [])
@@ -18,4 +21,16 @@ test "the advice only speaks of digging while there's a slab left" {
   }
 
   expect dig.slabs_left() == 0
+}
+
+test blame {
+  [3]       => "Switching off mark 4 would end the clashes."
+  [2, 3]    => "Switching off mark 3 or 4 would end the clashes."
+  [0, 2, 3] => "Switching off mark 1, 3 or 4 would end the clashes."
+}
+
+test "a player whose marks are all off is advised as one who has none" {
+  var dig = dig_at("corridor", [], [:repeat(1, 0)])
+  dig.marks[0].is_on = false
+  expect advice_for(dig) == advice_for(dig_at("corridor", [], []))
 }

@@ -4,6 +4,7 @@ import storage
 import extra/undo { History }
 import widgets/toasts
 import ./dig { Dig, Mark, put_mark, switch_mark }
+import ./doubt { Sight }
 import ./grid { Cell, Slab }
 import ./hint { Hint, hint_for }
 import ./journal { Journal }
@@ -43,6 +44,9 @@ pub live grid = @dig.site.floor.grid
 pub live survey = Survey(@dig.spread())
 pub live is_won = @dig.is_won()
 pub live clashes = @survey.clashes()
+live sight = Sight(@dig)
+pub live clashes_without = @sight.clashes_without_each()
+pub live suspects = doubt.suspects(@clashes_without)
 
 // The page declares a win exactly when the picture that it draws is the floor.
 tested claim @is_won

@@ -36,20 +36,25 @@ pub view MarkList() {
       </p>
     }
     <ul>
-      for i, mark in game.dig.marks key i { <MarkRow number={i + 1} mark={mark}/> }
+      for i, mark in game.dig.marks key i {
+        <MarkRow number={i + 1} mark={mark} clashes_without={game.clashes_without[i]}/>
+      }
     </ul>
   </section>
 }
 
-view MarkRow(number: Int, mark: Mark) {
+view MarkRow(number: Int, mark: Mark, clashes_without: Int?) {
   live pairs = evidence(mark.symmetry, game.survey.spread.dug)
 
-  <li class.off={not mark.is_on}>
+  <li class.off={not mark.is_on} class.suspect={clashes_without == 0}>
     <b>"{number}"</b>
     <ToolIcon tool={Tool.for_symmetry(mark.symmetry)}/>
     <div>
       <span>{words.name(mark.symmetry)}</span>
       <small class.alarm={@pairs.wrong > 0}>{words.evidence(@pairs)}</small>
+      if clashes_without is some(clashes) {
+        <small class="without">{words.without(clashes)}</small>
+      }
     </div>
     <input
       type="checkbox"

@@ -1,6 +1,7 @@
 import test_tabs { css, wait }
 import ./dig { Dig }
 import ./helpers { Player, dig_at }
+import ./symmetry { Mirror, Symmetry }
 
 with test_tabs
 
@@ -81,10 +82,10 @@ test "a mark that's off counts for nothing, and sources and hints go by the rows
   player = Player()
   player.mark("Upright mirror", 7.5, 1.0)
   player.mark("Level mirror", 1.0, 7.5)
-  evidence = player.text(".marks li:first-child small")
+  evidence = player.text(".marks li:first-child span + small")
   player.tab.click("Switch mark 1")
   expect player.figures() == "5|26%|0" and switches(player) == [false, true]
-  expect player.text(".marks li:first-child small") == evidence
+  expect player.text(".marks li:first-child span + small") == evidence
   player.click(7.5, 12.5)
   expect player.text(".caption")
     == "At column 8, row 13: white, from trench C (column 8, row 3) by mark 2."
@@ -152,7 +153,7 @@ pub fn doorstep_with_a_false_mark() -> Dig {
 
 test "a switch can restore the floor, which then shows only the marks that are on" {
   player = Player.resume(doorstep_with_a_false_mark())
-  expect player.figures() == "2|86%|72"
+  expect player.figures() == "2|86%|72" and counts(player) == "36 clashes|44 clashes|no clashes"
   player.tab.click("Switch mark 3")
   expect player.tab.is_visible("Floor restored") and player.tab.count(css(".earned")) == 3
   player.tab.reload()
@@ -177,4 +178,40 @@ test "a mark that's off is drawn faintly, with its number" {
   player.tab.click("Switch mark 1")
   wait(200ms)
   expect bare.b + 15 < player.color_at(x, y).b < bright.b - 40
+}
+
+// The last mark is false, though it fits all that's dug up in the first few trenches.
+pub fn hall_with_four_marks(slabs: [(Int, Int)]) -> Dig {
+  mirrors: List<Mirror> = [:upright(25), :level(25), :falling(0), :upright(41)]
+  dig_at("hall", slabs, mirrors.map(mirror => Symmetry.mirror(mirror)))
+}
+
+fn counts(player: Player) -> Text { player.text(".without").replace("Without it, ", "") }
+
+test "while there are clashes, each row says what would be left without it, and suspects stand out" {
+  player = Player.resume(hall_with_four_marks([(2, 1), (1, 1)]))
+  expect player.figures() == "7|86%|0" and counts(player) == ""
+  player.dig(4, 2)
+  expect player.figures() == "6|71%|190"
+  expect player.text(".without")
+    == "Without it, 190 clashes|Without it, 190 clashes|Without it, no clashes|Without it, no clashes"
+  expect player.text(".suspect b") == "3|4"
+  expect player.text(".advice") == "Switching off mark 3 or 4 would end the clashes."
+
+  player.tab.click("Switch mark 4")
+  expect player.figures() == "6|37%|0" and switches(player) == [true, true, true, false]
+  expect counts(player) == "" and player.text(".suspect b") == ""
+}
+
+test "with two false marks there's no suspect, until one of them is switched off" {
+  player = Player.resume(hall_with_four_marks([(2, 1), (1, 1), (4, 2)]))
+  player.mark("Level mirror", 1.0, 8.5)
+  expect player.figures() == "6|13%|855" and player.text(".suspect b") == ""
+  expect counts(player) == "855 clashes|855 clashes|354 clashes|609 clashes|190 clashes"
+  expect player.text(".advice") == "No one mark explains every clash, so at least two are wrong."
+
+  player.tab.click("Switch mark 5")
+  expect player.figures() == "6|71%|190"
+  expect player.text(".advice") == "Switching off mark 3 or 4 would end the clashes."
+  expect player.text(".marks li:last-child small") == "It fails on 13 of 20 pairs of dug tiles"
 }

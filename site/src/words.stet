@@ -59,6 +59,10 @@ pub fn evidence(pairs: Tally) -> Text {
   if pairs.right > 0 { "It fits {total} of dug tiles" } else { "It pairs up no dug tiles yet" }
 }
 
+pub fn without(clashes: Int) -> Text {
+  "Without it, {if clashes == 0 { "no clashes" } else { clashes.with_noun("clash", "clashes") }}"
+}
+
 pub fn hint(given: Hint) -> Text {
   match given {
     :false_mark(index) => "Mark {index + 1} isn't true of the whole floor. Take it away."

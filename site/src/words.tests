@@ -1,0 +1,1 @@
+expect without(1) == "Without it, 1 clash"
