@@ -8,6 +8,7 @@
   --chalk: #fff8e7;
   --gold: #e4a83a;
   --alarm: #ff4f9a;
+  --test: #4aa8ff;
   --panel: #292523;
   --rule: #443e39;
 }
@@ -112,13 +113,26 @@ aside ul { margin: 0; padding: 0; list-style: none }
 .clash-card li { display: flex; align-items: center; gap: 0.5rem }
 .swatch { flex: none; width: 0.9rem; height: 0.9rem; border: 1px solid #8d857a; border-radius: 3px }
 
-.marks li { display: flex; align-items: center; gap: 0.5rem; margin: 0 -0.6rem; padding: 0.3rem 0.6rem }
-.marks li > div { flex: 1; line-height: 1.3 }
-.marks li > svg { flex: none; width: 1.3rem }
-.marks li > input { flex: none; margin: 0 }
+/* A mark's name and controls share a line, and what's known of it runs the whole way under them. */
+.marks li {
+  display: grid;
+  grid-template-columns: auto 1.3rem 1fr auto auto auto;
+  align-items: center;
+  column-gap: 0.5rem;
+  margin: 0 -0.6rem;
+  padding: 0.3rem 0.6rem;
+  line-height: 1.3;
+}
+
+.marks li > div { display: contents }
+.marks li > svg { width: 100% }
+.marks li > .test { grid-area: 1 / 4 }
+.marks li > input { grid-area: 1 / 5; margin: 0 }
+.marks li > .icon { grid-area: 1 / 6 }
 .marks .off > :is(b, svg), .marks .off > div > span { opacity: 0.55 }
-.marks small { display: block }
+.marks small { grid-column: 3 / -1 }
 .marks small:not(.alarm) { color: var(--muted-foreground) }
+.marks .test[aria-pressed="true"] { border-color: var(--test); background: var(--test); color: #1d1a19 }
 .marks .suspect { background: #ff4f9a24; box-shadow: inset 3px 0 var(--alarm) }
 .marks .suspect small.without { color: var(--chalk); font-weight: 600 }
 
@@ -126,6 +140,20 @@ aside > footer { display: flex; align-items: center; gap: 0.4rem; margin-top: au
 aside > footer small { margin-left: auto }
 
 .advice { padding-left: 0.75rem; border-left: 3px solid var(--gold); color: var(--chalk) }
+
+/* A change of advice seldom moves the rows, so a button can be pressed again where it was. */
+.advice:has(+ .marks li) { min-height: 3lh }
+
+/* A test's result stays in sight above a long list of marks. */
+.advice.testing {
+  position: sticky;
+  top: -1.1rem;
+  z-index: 1;
+  border-color: var(--test);
+  background: var(--panel);
+}
+
+aside:has(.testing) { scroll-padding-top: 4rem }
 
 .verdict { gap: 0.75rem; font-size: 0.95rem }
 .verdict h2 { color: var(--gold) }

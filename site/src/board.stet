@@ -46,6 +46,7 @@ pub view Board() {
   var pixels = 0.0
   var ground_paintings = 0
   live clashes = hand.shown.clashes()
+  live resting = game.probe?.cells else []
   live scene = Scene {
     dig: game.dig,
     is_won: game.is_won,
@@ -53,7 +54,9 @@ pub view Board() {
     clashes: @clashes,
     misfits: hand.misfits,
     traced: hand.traced,
-    suggested: if game.hint is some(:slab(slab)) { slab } else { none },
+    // A test takes the place of a hint, here as in the notebook.
+    suggested: if game.probe is none and game.hint is some(:slab(slab)) { slab } else { none },
+    testing: game.probe?.slab,
     rising: motion.rising_slab.map(slab => (slab, motion.risen)),
     unveiled: if game.is_won { motion.unveiled } else { 0.0 },
     shows_workings: game.shows_workings,
@@ -64,10 +67,10 @@ pub view Board() {
   }
 
   task repaint_ground {
-    restart on game.dig.site, hand.shown, @pixels
+    restart on game.dig.site, hand.shown, @resting, @pixels
 
     await next_draw()
-    paint_ground(document.element("canvas#ground"), @pixels, game.dig.site, hand.shown)
+    paint_ground(document.element("canvas#ground"), @pixels, game.dig.site, hand.shown, @resting)
     @ground_paintings += 1
   }
 

@@ -42,7 +42,9 @@ pub fn symmetries_on(marks: [Mark]) -> List<Symmetry> {
 pub fn rows_on(marks: [Mark]) -> List<Int> {
   claim result.size == symmetries_on(marks).size
   claim every place, row in result {
-    0 <= row < marks.size and marks[row].is_on and marks[row].symmetry == symmetries_on(marks)[place]
+    0 <= row < marks.size
+      and marks[row].is_on
+      and marks[row].symmetry == symmetries_on(marks)[place]
   }
 
   var rows = List<Int>()
@@ -54,7 +56,9 @@ pub fn rows_on(marks: [Mark]) -> List<Int> {
 }
 
 // Whether it's the same mark, which may have been switched since.
-pub fn Mark.is_same_as(self, other: Mark) -> Bool { @symmetry == other.symmetry and @at == other.at }
+pub fn Mark.is_same_as(self, other: Mark) -> Bool {
+  @symmetry == other.symmetry and @at == other.at
+}
 
 pub fn switch_mark(edit marks: List<Mark>, mark: Mark, is_on: Bool) {
   claim marks.size == old marks.size

@@ -2,17 +2,20 @@
 // floor in it, so none of it can give away a buried tile.
 import ./color { Color }
 import ./dig { Dig, Mark, symmetries_on }
-import ./grid { Cell, Grid }
+import ./grid { Cell, Grid, Slab, is_in_reading_order }
 import ./quick_count { count_clashes }
+import ./spread { Spread, Tile }
 import ./survey { Survey }
 import ./symmetry { Symmetry }
 
 // What the player can see of a dig.
-pub type Sight { grid: Grid, dug: Map<Cell, Color>, marks: List<Mark> }
+pub type Sight { grid: Grid, dug: Map<Cell, Color>, marks: List<Mark>, liftable: List<Slab> }
   claim every cell, _ in @dug { @grid.has(cell) }
 
 pub fn Sight.new(dig: Dig) -> Sight {
-  Sight { grid: dig.site.floor.grid, dug: dig.excavated(), marks: dig.marks }
+  grid = dig.site.floor.grid
+  liftable = grid.slabs().filter(slab => dig.refusal(slab) is none)
+  Sight { grid, dug: dig.excavated(), marks: dig.marks, liftable }
 }
 
 fn Sight.symmetries_without(self, row: Int) -> List<Symmetry> {
@@ -48,6 +51,30 @@ pub fn suspects(clashes_without: [Int?]) -> List<Int> {
   rows
 }
 
+// A test of one row's mark: the cells that rest on it, and the slab to lift for most of them.
+pub data Probe { row: Int, cells: List<Cell>, slab: Slab? }
+
+pub fn Sight.probe(self, row: Int) -> Probe {
+  whole = Spread(@grid, @dug, symmetries_on(@marks))
+  rest = Spread(@grid, @dug, @symmetries_without(row))
+  cells = @grid.cells().filter(cell => not @dug.has(cell) and loses_a_color(cell, whole, rest))
+  Probe { row, cells, slab: best_slab(cells, @liftable) }
+}
+
+fn loses_a_color(cell: Cell, whole: Spread, rest: Spread) -> Bool {
+  Color.all.any(
+    color => whole.leads.has(Tile { cell, color }) and not rest.leads.has(Tile { cell, color })
+  )
+}
+
+pub fn count_under(slab: Slab, cells: [Cell]) -> Int { cells.count(cell => cell.slab() == slab) }
+
+// Ties go to the top row, and then to the left.
+fn best_slab(cells: [Cell], choices: [Slab]) -> Slab? {
+  best = try choices.min_by(slab => (-count_under(slab, cells), slab.row, slab.column))
+  if count_under(best, cells) > 0 { best } else { none }
+}
+
 // `later` is the dig with just this row's mark switched off.
 spec fn is_without(later: Dig, dig: Dig, row: Int) -> Bool {
   identical(later.site, dig.site)
@@ -78,4 +105,44 @@ pub proof fn a_lone_false_mark_is_a_suspect(dig: Dig, row: Int) {
 
   require Survey(dig.spread()).clash_count() > 0
   claim suspects(Sight(dig).clashes_without_each()).has(row)
+}
+
+// A test picks out just the buried cells that would lose a predicted color without the mark.
+pub proof fn a_test_finds_what_rests_on_a_mark(dig: Dig, row: Int, later: Dig, cell: Cell) {
+  require 0 <= row < dig.marks.size and is_without(later, dig, row)
+  claim Sight(dig).probe(row).row == row and is_in_reading_order(Sight(dig).probe(row).cells)
+  claim Sight(dig).probe(row).cells.has(cell)
+    == (dig.site.floor.grid.has(cell) and not dig.is_open(cell.slab()) and any color: Color {
+      dig.spread().leads.has(Tile { cell, color })
+        and not later.spread().leads.has(Tile { cell, color })
+    })
+}
+
+// Its slab can be lifted and has some of those cells. No other that can be lifted has more, nor as
+// many and comes first. There's no slab only if none that can be lifted has any.
+pub proof fn a_test_outlines_the_best_slab(dig: Dig, row: Int, probe: Probe, other: Slab) {
+  require 0 <= row < dig.marks.size and probe == Sight(dig).probe(row)
+  claim if probe.slab is some(slab) {
+    dig.refusal(slab) is none and probe.cells.any(cell => cell.slab() == slab)
+  }
+
+  claim if dig.refusal(other) is none {
+    theirs = probe.cells.count(cell => cell.slab() == other)
+    if probe.slab is some(slab) {
+      ours = probe.cells.count(cell => cell.slab() == slab)
+      theirs < ours or (theirs == ours and (slab.row, slab.column) <= (other.row, other.column))
+    } else {
+      theirs == 0
+    }
+  }
+}
+
+// Whatever is still buried, two digs that look alike have the same counts, suspects and tests.
+pub proof fn nothing_is_given_away(one: Dig, other: Dig, row: Int) {
+  require one.site.floor.grid == other.site.floor.grid and one.excavated() == other.excavated()
+  require one.site.opened == other.site.opened and one.lifted == other.lifted
+  require one.site.cars == other.site.cars and one.site.permit == other.site.permit
+  require one.marks == other.marks
+  claim Sight(one).clashes_without_each() == Sight(other).clashes_without_each()
+  claim if 0 <= row < one.marks.size { Sight(one).probe(row) == Sight(other).probe(row) }
 }

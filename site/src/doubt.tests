@@ -1,5 +1,8 @@
 import random
+import ./floor { Floor }
 import ./helpers { dig_at }
+import ./reading { read }
+import ./site { Site }
 import ./symmetry { markable_on }
 import ./villa { rooms }
 
@@ -45,4 +48,44 @@ test "each count is what removing that mark would leave, and a lone false mark i
   if has_clashes and false_marks is [only] {
     expect suspects(counts).any(row => dig.marks[row] == only)
   }
+}
+
+test "a test finds the buried cells that would lose a color, and the first slab with most of them" {
+  set_time_limit(120s)
+  dig = drawn_dig(each(0..150))
+  for row, mark in dig.marks {
+    if not mark.is_on { continue }
+    rest = survey_without(dig, row).spread
+    losers = Survey(dig.spread()).readings
+      .filter(it => it.dug is none and read(rest, it.cell).predictions.size < it.predictions.size)
+
+    var slab: Slab? = none, most = 0
+    for down in 0..8 {
+      for right in 0..8 {
+        found = losers.count(it => it.cell.x / 5 == right and it.cell.y / 5 == down)
+        if found > most and dig.refusal(Slab { column: right, row: down }) is none {
+          slab = Slab { column: right, row: down }
+          most = found
+        }
+      }
+    }
+
+    expect Sight(dig).probe(row) == Probe { row, cells: losers.map(it => it.cell), slab }
+  }
+}
+
+test "a floor whose buried tiles are all different has the same counts and tests" {
+  set_time_limit(120s)
+  dig = drawn_dig(each(0..50))
+  tiles = Map.of(dig.site.floor.grid.cells(), cell => {
+    shift = if dig.is_open(cell.slab()) { 0 } else { 1 + (cell.x * cell.y) % 5 }
+    (cell, Color.all[(Int(dig.site.floor.tiles[cell]) + shift) % 6])
+  })
+
+  floor = Floor.lay(dig.site.floor.grid, tiles, []) else panic("every cell has a tile")
+  var other = Dig(Site { ..dig.site, floor, symmetries: [] })
+  for slab in dig.lifted { other.lift(slab) }
+  other.marks = dig.marks
+  expect Sight(other).clashes_without_each() == Sight(dig).clashes_without_each()
+  for row in 0..dig.marks.size { expect Sight(other).probe(row) == Sight(dig).probe(row) }
 }

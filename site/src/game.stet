@@ -4,7 +4,7 @@ import storage
 import extra/undo { History }
 import widgets/toasts
 import ./dig { Dig, Mark, put_mark, switch_mark }
-import ./doubt { Sight }
+import ./doubt { Probe, Sight }
 import ./grid { Cell, Slab }
 import ./hint { Hint, hint_for }
 import ./journal { Journal }
@@ -40,6 +40,9 @@ pub var news = ""
 // The latest hint, which stands until the next move.
 pub var hint: Hint? = none
 
+// The test of a mark that's on show, which stands until the next move too.
+pub var probe: Probe? = none
+
 pub live grid = @dig.site.floor.grid
 pub live survey = Survey(@dig.spread())
 pub live is_won = @dig.is_won()
@@ -47,6 +50,9 @@ pub live clashes = @survey.clashes()
 live sight = Sight(@dig)
 pub live clashes_without = @sight.clashes_without_each()
 pub live suspects = doubt.suspects(@clashes_without)
+
+// A test is never left over from another state of the dig.
+tested claim if @probe is some(probe) { probe == @sight.probe(probe.row) }
 
 // The page declares a win exactly when the picture that it draws is the floor.
 tested claim @is_won
@@ -93,6 +99,7 @@ fn catch_up() {
 fn take_up(take dig: Dig) {
   @dig = dig
   @hint = none
+  end_test()
   @history.clear()
   clear_news()
 }
@@ -108,6 +115,7 @@ fn begin_move() -> Bool {
 // Every move ends with this.
 fn save() {
   @hint = none
+  end_test()
   set_damage_aside()
   played = @dig
   @saved.change(journal => journal.record(played))
@@ -202,6 +210,13 @@ pub fn take_hint() {
 
   @hint = given
 }
+
+// A second press ends the test.
+pub fn toggle_test(row: Int) {
+  @probe = if @probe?.row == row { none } else { @sight.probe(row) }
+}
+
+pub fn end_test() { @probe = none }
 
 pub fn go_to_random_lot() {
   // Another tab may have begun a lot, unheard.

@@ -14,7 +14,11 @@ pub const commands: List<Command<Shortcut>> = Tool.all.map(tool => Command {
   + [
     Command { id: Shortcut.undo, label: "Undo", keys: "mod+z" },
     Command { id: Shortcut.redo, label: "Redo", keys: "mod+shift+z" },
-    Command { id: Shortcut.cancel, label: "Drop a half-made repeat", keys: "escape" },
+    Command {
+      id: Shortcut.cancel,
+      label: "End a test, or drop a half-made repeat",
+      keys: "escape",
+    },
   ]
 
 var listener = shortcuts.Listener()
@@ -30,7 +34,10 @@ pub fn press_anywhere(event: KeyEvent) {
     }
     :undo => game.undo()
     :redo => game.redo()
-    :cancel => hand.cancel()
+    :cancel => {
+      hand.cancel()
+      game.end_test()
+    }
   }
 }
 

@@ -43,6 +43,13 @@ pub view MarkList() {
   </section>
 }
 
+fn toggle_test(row: Int) {
+  game.toggle_test(row)
+
+  // On a phone the rows are below the board, which may have scrolled out of sight.
+  if game.probe is not none { Window.scroll_into_view("board") }
+}
+
 view MarkRow(number: Int, mark: Mark, clashes_without: Int?) {
   live pairs = evidence(mark.symmetry, game.survey.spread.dug)
 
@@ -56,6 +63,16 @@ view MarkRow(number: Int, mark: Mark, clashes_without: Int?) {
         <small class="without">{words.without(clashes)}</small>
       }
     </div>
+    if mark.is_on {
+      <button
+        class="small test"
+        aria-label="Test mark {number}"
+        aria-pressed={game.probe?.row == number - 1}
+        on.click={toggle_test(number - 1)}
+      >
+        "Test"
+      </button>
+    }
     <input
       type="checkbox"
       role="switch"

@@ -201,6 +201,7 @@ test "while there are clashes, each row says what would be left without it, and 
   player.tab.click("Switch mark 4")
   expect player.figures() == "6|37%|0" and switches(player) == [true, true, true, false]
   expect counts(player) == "" and player.text(".suspect b") == ""
+  expect player.tab.is_visible("Test mark 3") and not player.tab.is_visible("Test mark 4")
 }
 
 test "with two false marks there's no suspect, until one of them is switched off" {
@@ -214,4 +215,157 @@ test "with two false marks there's no suspect, until one of them is switched off
   expect player.figures() == "6|71%|190"
   expect player.text(".advice") == "Switching off mark 3 or 4 would end the clashes."
   expect player.text(".marks li:last-child small") == "It fails on 13 of 20 pairs of dug tiles"
+}
+
+// Whether a cell has the blue of a test round it.
+fn is_picked_out(player: Player, x: Int, y: Int) -> Bool {
+  wait(200ms)
+  seen = player.color_at(F64(x) + 0.11, F64(y) + 0.11)
+  seen.r < 120 and seen.b > 220
+}
+
+// Whether a slab's bottom edge is dashed in black and white.
+fn is_outlined(player: Player, column: Int, row: Int) -> Bool {
+  wait(200ms)
+  edge = List.filled_by(
+    8,
+    i => player.color_at(5.0 * F64(column) + 0.5 + F64(i) / 8.0, 5.0 * F64(row + 1)),
+  )
+  edge.any(seen => min(seen.r, seen.b) > 240) and edge.any(seen => max(seen.r, seen.b) < 60)
+}
+
+test "a test picks out what rests on a mark, and stays until its slab is lifted" {
+  player = Player.resume(hall_with_four_marks([(2, 1), (1, 1)]))
+  saved = player.tab.stored(:local, "journal")
+  player.tab.click("Test mark 1")
+  expect player.text(".advice") == "No cell rests on mark 1 alone."
+  expect not is_picked_out(player, 27, 7) and not is_outlined(player, 0, 0)
+
+  player.tab.click("Test mark 4")
+  found = "534 cells rest on mark 4. The outlined slab, whose top left is at column 26, row 6, "
+    + "would test 25 of them."
+  for tool in ["Half turn", "Look", "Dig"] {
+    player.tab.click(tool)
+    player.point(2.5, 22.5)
+    expect player.text(".advice") == found
+      and player.tab.count(css(".test[aria-pressed=true]")) == 1
+    expect is_picked_out(player, 27, 7) and not is_picked_out(player, 17, 17)
+    expect is_outlined(player, 5, 1) and not is_outlined(player, 5, 2)
+  }
+
+  expect player.figures() == "7|86%|0" and player.tab.stored(:local, "journal") == saved
+  player.dig(5, 1)
+  expect player.figures() == "6|57%|300"
+  expect player.text(".advice") == "Switching off mark 4 would end the clashes."
+  expect not is_picked_out(player, 32, 22) and not is_outlined(player, 5, 1)
+}
+
+test "a test hides no color and no clash" {
+  set_time_limit(120s)
+  player = Player.resume(hall_with_four_marks([(2, 1), (1, 1), (4, 2)]))
+  rims = List.filled_by(35, x => player.paint_at(F64(x) + 0.5, 0.13) == "!")
+  colors = List.filled_by(35, x => player.paint_at(F64(x) + 0.3, 0.4))
+  player.tab.click("Test mark 3")
+  expect player.text(".advice")
+    == "404 cells rest on mark 3. The outlined slab, whose top left is at column 11, row 1, would test 25 of them."
+  expect is_picked_out(player, 7, 0) and is_outlined(player, 2, 0) and rims.has(true)
+  expect List.filled_by(35, x => player.paint_at(F64(x) + 0.5, 0.13) == "!") == rims
+  expect List.filled_by(35, x => player.paint_at(F64(x) + 0.3, 0.4)) == colors
+}
+
+test "a test says so when no slab can be lifted for it, and Escape brings the advice back" {
+  slabs = [(3, 0), (3, 1), (3, 2), (1, 2), (4, 2)]
+  player = Player.resume(dig_at("doorstep", slabs, [:mirror(:upright(25)), :mirror(:level(15))]))
+  advice = player.text(".advice")
+  player.tab.click("Test mark 1")
+  expect player.text(".advice")
+    == "50 cells rest on mark 1, but no slab that you can lift has any of them."
+  expect is_picked_out(player, 2, 2) and not is_outlined(player, 0, 0)
+  player.tab.press("escape")
+  expect player.text(".advice") == advice and not is_picked_out(player, 2, 2)
+}
+
+test "a test ends with any move, a hint, its own button, a reload or a change of floor" {
+  set_time_limit(120s)
+  player = Player.resume(doorstep_with_a_false_mark())
+  player.tab.click("Test mark 3")
+  expect player.text(".advice")
+    == "50 cells rest on mark 3. The outlined slab, whose top left is at column 1, row 11, would test 14 of them."
+
+  // A slab that's refused is no move.
+  player.dig(4, 1)
+  expect player.text(".advice").starts_with("50 cells rest on mark 3.")
+  player.tab.click("Test mark 3")
+  expect player.text(".advice") == "Switching off mark 3 would end the clashes."
+
+  endings = "Switch mark 2,Undo,Redo,Remove mark 2,Half turn,Hint (−1 ★),reload,Floors,Start over"
+  for ending in endings.split(',') {
+    player.tab.click("Test mark 1")
+    expect player.text(".advice").contains(" on mark 1")
+    if ending == "reload" { player.tab.reload() } else { player.tab.click(ending) }
+    match ending {
+      "Half turn" => {
+        wait(1s)
+        player.click(3.0, 0.1)
+      }
+      "Floors" => {
+        player.tab.click(css("a", showing: "The Atrium"))
+        player.tab.back()
+      }
+      "Start over" => player.tab.click("Put the slabs back")
+      else => {}
+    }
+
+    expect not player.text(".advice").contains(" on mark 1")
+  }
+}
+
+test "a test ends when another tab moves" {
+  player = Player.resume(doorstep_with_a_false_mark())
+  player.tab.click("Test mark 3")
+  Player().tab.click("Remove mark 1")
+  wait(1s)
+  expect player.text(".advice").starts_with("Switching off mark 2")
+}
+
+test "a test takes the place of a hint and its outline, which come back afterward" {
+  symmetries: List<Symmetry> = [:mirror(:upright(25)), :mirror(:level(15))]
+  player = Player.resume(dig_at("doorstep", [(0, 0), (0, 1)], symmetries))
+  player.tab.click("Hint (−1 ★)")
+  hint = player.text(".advice")
+  player.tab.click("Test mark 1")
+  expect is_outlined(player, 3, 0) and not player.is_tinted_at(10.0, 2.0, :gold)
+  player.tab.click("Test mark 1")
+  expect not is_outlined(player, 3, 0) and player.is_tinted_at(10.0, 2.0, :gold)
+  expect player.text(".advice") == hint and not is_outlined(player, 2, 0)
+}
+
+test "a mark can be tested and switched by keyboard, and its switch leaves the shortcuts working" {
+  player = Player.resume(hall_with_four_marks([(2, 1), (1, 1), (4, 2)]))
+  player.tab.press_in("Test mark 3", "enter")
+  expect player.text(".advice").starts_with("404 cells rest on mark 3.")
+  player.tab.press("tab")
+  player.tab.press("escape")
+  expect player.text(".advice").starts_with("Switching off")
+  player.tab.press("space")
+  expect switches(player) == [true, true, false, true] and player.tab.is_focused("Switch mark 3")
+  player.tab.press("ctrl+z")
+  expect switches(player) == [true, true, true, true]
+  player.tab.press("2")
+  expect player.text(".tool[aria-pressed=true]") == "Look"
+}
+
+test "with 30 marks, on a phone or not, a test of the last shows the board and its result" {
+  set_time_limit(120s)
+  (width, height) = each((360, 740), (1280, 720))
+  player = Player.resume(dig_at("doorstep", [], List.filled_by(30, i => Symmetry.repeat(i - 9, 9))))
+  player.tab.resize(width, height)
+  player.tab.tap("Test mark 30")
+  wait(1s)
+  expect player.text(".advice").contains(" on mark 30") and player.text("#slabs-left") == "5"
+  expect not player.tab.overflows_horizontally(css("html"))
+  for part in ["#board", ".advice"] {
+    box = player.tab.bounding_box(css(part))
+    expect box.y > -1.0 and box.y + box.height < F64(height)
+  }
 }

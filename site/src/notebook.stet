@@ -24,8 +24,12 @@ pub view Notebook() {
     </dl>
     // A hint's mark may be the one that wins, and it's still announced.
     if not game.is_won or game.hint is not none {
-      <p class="advice" aria-live="polite">
-        {game.hint.map(words.hint) else advice.next_step(game.dig, game.survey, game.suspects)}
+      <p class="advice" class.testing={game.probe is not none} aria-live="polite">
+        {
+          game.probe.map(words.probe)
+            else game.hint.map(words.hint)
+            else advice.next_step(game.dig, game.survey, game.suspects)
+        }
       </p>
     }
     if game.is_won { <Verdict/> } else { <MarkList/> }

@@ -1,5 +1,6 @@
 // How the page names things. Rows and columns are counted from 1, as they are on the curb.
 import ./dig { Dig, Refusal, rows_on }
+import ./doubt { Probe, count_under }
 import ./grid { Cell, Slab, slab_side }
 import ./hint { Hint }
 import ./reading { Prediction, Reading, read }
@@ -61,6 +62,23 @@ pub fn evidence(pairs: Tally) -> Text {
 
 pub fn without(clashes: Int) -> Text {
   "Without it, {if clashes == 0 { "no clashes" } else { clashes.with_noun("clash", "clashes") }}"
+}
+
+pub fn probe(found: Probe) -> Text {
+  (mark, is_one) = ("mark {found.row + 1}", found.cells.size == 1)
+  if found.cells.is_empty() { return "No cell rests on {mark} alone." }
+  resting = if is_one {
+    "1 cell rests on {mark}"
+  } else {
+    "{found.cells.size} cells rest on {mark}"
+  }
+
+  slab = found.slab else {
+    return "{resting}, but no slab that you can lift has {if is_one { "it" } else { "any of them" }}."
+  }
+
+  tested = if is_one { "it" } else { "{count_under(slab, found.cells)} of them" }
+  "{resting}. The outlined slab, whose top left is at {place(slab.corner())}, would test {tested}."
 }
 
 pub fn hint(given: Hint) -> Text {

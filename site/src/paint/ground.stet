@@ -1,6 +1,7 @@
 // The board's lower layer: the pavement, and all that's been dug up or predicted. It's slow to
 // paint and seldom changes, so it's kept on a canvas of its own.
 import browser
+import ../grid { Cell }
 import ../site { Site }
 import ../survey { Survey }
 import ./clashes
@@ -8,12 +9,20 @@ import ./lot
 import ./pen { Pen, fitted_pen }
 import ./tiles
 
-pub fn paint_ground(canvas: HTMLCanvasElement, pixels: F64, site: Site, survey: Survey) {
+// `resting` are the cells that a test picks out.
+pub fn paint_ground(
+  canvas: HTMLCanvasElement,
+  pixels: F64,
+  site: Site,
+  survey: Survey,
+  resting: [Cell],
+) {
   pen = fitted_pen(canvas, pixels, site.floor.grid) else return
   lot.paint_curb(pen, site.floor.grid)
   for slab in site.floor.grid.slabs() { lot.paint_slab(pen, slab) }
   lot.paint_bays(pen, site.floor.grid)
   paint_cars(pen, site, survey)
+  for cell in resting { tiles.paint_resting(pen, cell) }
 
   // A few threads can lie over the tiles, but a tangle would hide them, so that goes underneath.
   disputed = survey.clashes()

@@ -8,7 +8,7 @@ import ../words
 import ./clashes
 import ./lot
 import ./marks
-import ./pen { Pen, board_size, chalk, fitted_pen, margin, stroke_edged }
+import ./pen { Pen, board_size, chalk, fitted_pen, ink, margin, stroke_edged }
 import ./tiles
 
 pub data Scene {
@@ -18,7 +18,9 @@ pub data Scene {
   clashes: List<Reading>,
   misfits: List<Cell>,
   traced: Reading?,
+  // The slabs that a hint and a test have chosen.
   suggested: Slab?,
+  testing: Slab?,
   // A slab on its way up, and how far it has got.
   rising: (Slab, F64)?,
   // How much of the real floor shows, which is 0 until the game is won.
@@ -36,6 +38,7 @@ pub fn paint_scene(canvas: HTMLCanvasElement, ground: HTMLCanvasElement, scene: 
   if shows_workings { paint_workings(pen, scene.dig, scene.is_won) }
   if scene.traced is some(reading) { clashes.paint_sources(pen, reading) }
   if scene.suggested is some(slab) { paint_frame(pen, slab, "#ffc94d", 0.26) }
+  if scene.testing is some(slab) { paint_test_frame(pen, slab) }
 
   // The notebook names a source by its trench, so a letter goes over everything but a clash.
   lettered = if shows_workings { scene.dig.trenches() } else { [] }
@@ -74,6 +77,14 @@ fn paint_aim(pen: Pen, aim: Aim, dig: Dig) {
     :repeat_start(cell) => marks.paint_repeat_start(pen, F64(cell.x) + 0.5, F64(cell.y) + 0.5)
     :mark(mark) => marks.paint_mark(pen, mark, "", dig.site.floor.grid)
   }
+}
+
+// A hint's frame is solid gold. This one is dashed, and stays in the joints to hide no prediction.
+fn paint_test_frame(pen: Pen, slab: Slab) {
+  paint_frame(pen, slab, ink, 0.2)
+  pen.set_line_dash([0.5, 0.5])
+  paint_frame(pen, slab, "#ffffff", 0.2)
+  pen.set_line_dash(List<F64>())
 }
 
 fn paint_frame(pen: Pen, slab: Slab, color: Str, width: F64) {

@@ -47,6 +47,13 @@ pub fn paint_prediction(pen: Pen, cell: Cell, color: Color) {
   fill_rounded(pen, F64(cell.x) + 0.16, F64(cell.y) + 0.16, 0.68, 0.68, 0.16)
 }
 
+// A cell that a test picks out has this under its prediction or its disc, and showing round it.
+// It's the color that style.css gives a test.
+pub fn paint_resting(pen: Pen, cell: Cell) {
+  pen.fill_style = "#4aa8ff"
+  pen.fill_rect(F64(cell.x) + 0.04, F64(cell.y) + 0.04, 0.92, 0.92)
+}
+
 // The shadow that the pavement casts into a trench, and the string that's pegged round it.
 pub fn paint_trench_edge(pen: Pen, slab: Slab, trenches: [Slab]) {
   (x, y) = (F64(slab.corner().x), F64(slab.corner().y))
