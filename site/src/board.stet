@@ -5,6 +5,7 @@ import ./hand
 import ./keys
 import ./motion
 import ./paint/ground { paint_ground }
+import ./paint/numbers { place_numbers }
 import ./paint/pen { board_size, margin }
 import ./paint/scene { Scene, paint_scene }
 import ./tool { Spot }
@@ -47,9 +48,11 @@ pub view Board() {
   var ground_paintings = 0
   live clashes = hand.shown.clashes()
   live resting = game.probe?.cells else []
+  live numbers = place_numbers(game.dig.marks, game.grid)
   live scene = Scene {
     dig: game.dig,
     is_won: game.is_won,
+    numbers: @numbers,
     aim: hand.aim,
     clashes: @clashes,
     misfits: hand.misfits,

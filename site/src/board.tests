@@ -1,10 +1,12 @@
+import json
 import test_tabs { TestColor, wait }
 import ./clash_card { atrium_won_with_clashes }
-import ./grid { Point, Slab }
+import ./grid { Grid, Point, Slab }
 import ./helpers { Player, dig_at }
+import ./journal { Journal }
 import ./survey { Survey }
 import ./symmetry { Pivot }
-import ./tool { Tool }
+import ./tool { Spot, Tool }
 
 with test_tabs
 
@@ -128,4 +130,30 @@ test "a mark's number moves over, rather than lie under a letter" {
 test "a clash keeps its flag beside a letter, where the two overlap" {
   player = Player.resume(dig_at("doorstep", [], [:repeat(4, 0)]))
   expect player.paint_at(9.89, 5.13) == "!" and player.paint_at(10.87, 5.13) == "!"
+}
+
+// What's painted at 25 places across a mark's number.
+fn number_at(player: Player, spot: Spot) -> List<TestColor> {
+  wait(200ms)
+  List.filled_by(
+    25,
+    i => player.color_at(spot.x + 0.1 * F64(i % 5 - 2), spot.y + 0.1 * F64(i / 5 - 2)),
+  )
+}
+
+test "after three hints on Lot 4321, each number is on the board as it was first painted" {
+  set_time_limit(120s)
+  player = Player("/?site=lot-4321", 35)
+  var seen = List<(Spot, List<TestColor>)>()
+  for button in ["Hint (−1 ★)", "Hint", "Hint"] {
+    player.tab.click(button)
+    journal = json.decode<Journal>(player.tab.stored(:local, "journal") else "")
+    spot = place_numbers(journal.entry("lot-4321").marks, Grid { columns: 7, rows: 5 })[seen.size]
+    seen.push((spot, number_at(player, spot)))
+  }
+
+  for (spot, number) in seen {
+    expect number_at(player, spot) == number and player.has_mark_at(spot.x + 0.3, spot.y)
+    expect number.any(it => it.g < 90)
+  }
 }

@@ -143,7 +143,7 @@ test "a dig that was saved before there were switches opens with its marks on, a
 }
 
 // The third mark is false, and the other two would restore the floor.
-pub fn doorstep_with_a_false_mark() -> Dig {
+fn doorstep_with_a_false_mark() -> Dig {
   dig_at(
     "doorstep",
     [(0, 0), (0, 1), (2, 0)],
@@ -181,7 +181,7 @@ test "a mark that's off is drawn faintly, with its number" {
 }
 
 // The last mark is false, though it fits all that's dug up in the first few trenches.
-pub fn hall_with_four_marks(slabs: [(Int, Int)]) -> Dig {
+fn hall_with_four_marks(slabs: [(Int, Int)]) -> Dig {
   mirrors: List<Mirror> = [:upright(25), :level(25), :falling(0), :upright(41)]
   dig_at("hall", slabs, mirrors.map(mirror => Symmetry.mirror(mirror)))
 }

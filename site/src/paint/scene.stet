@@ -1,9 +1,9 @@
 // The board as it's seen: the ground, and over that whatever follows the pointer or moves.
 import browser
-import ../dig { Dig }
+import ../dig { Dig, Mark }
 import ../grid { Cell, Slab, slab_side }
 import ../reading { Reading }
-import ../tool { Aim }
+import ../tool { Aim, Spot }
 import ../words
 import ./clashes
 import ./lot
@@ -14,6 +14,8 @@ import ./tiles
 pub data Scene {
   dig: Dig,
   is_won: Bool,
+  // Where each mark's number goes.
+  numbers: List<Spot>,
   aim: Aim?,
   clashes: List<Reading>,
   misfits: List<Cell>,
@@ -35,10 +37,9 @@ pub fn paint_scene(canvas: HTMLCanvasElement, ground: HTMLCanvasElement, scene: 
   pen.draw_image(ground, -margin, -margin, width, height)
   if scene.unveiled > 0.0 { tiles.paint_floor(pen, scene.dig.site.floor, scene.unveiled) }
   shows_workings = scene.unveiled == 0.0 or scene.shows_workings
-  if shows_workings { paint_workings(pen, scene.dig, scene.is_won) }
+  if shows_workings { paint_workings(pen, scene) }
   if scene.traced is some(reading) { clashes.paint_sources(pen, reading) }
   if scene.suggested is some(slab) { paint_frame(pen, slab, "#ffc94d", 0.26) }
-  if scene.testing is some(slab) { paint_test_frame(pen, slab) }
 
   // The notebook names a source by its trench, so a letter goes over everything but a clash.
   lettered = if shows_workings { scene.dig.trenches() } else { [] }
@@ -57,17 +58,22 @@ pub fn paint_scene(canvas: HTMLCanvasElement, ground: HTMLCanvasElement, scene: 
   if scene.rising is some((slab, risen)) { lot.paint_rising_slab(pen, slab, risen) }
 }
 
-fn paint_workings(pen: Pen, dig: Dig, is_won: Bool) {
-  trenches = dig.trenches()
+fn paint_workings(pen: Pen, scene: Scene) {
+  trenches = scene.dig.trenches()
   for slab in trenches { tiles.paint_trench_edge(pen, slab, trenches) }
-  for i, mark in dig.marks {
-    if is_won and not mark.is_on { continue }
-    pen.global_alpha = if mark.is_on { 1.0 } else { 0.35 }
-    marks.paint_mark(pen, mark, "{i + 1}", dig.site.floor.grid)
+  for mark in scene.dig.marks {
+    if scene.shows(mark) { marks.paint_mark(pen, mark, scene.dig.site.floor.grid) }
   }
 
-  pen.global_alpha = 1
+  if scene.testing is some(slab) { paint_test_frame(pen, slab) }
+
+  // The numbers go last, so that no line strikes one out.
+  for i, mark in scene.dig.marks {
+    if scene.shows(mark) { marks.paint_number(pen, mark, i + 1, scene.numbers[i]) }
+  }
 }
+
+fn Scene.shows(self, mark: Mark) -> Bool { mark.is_on or not @is_won }
 
 fn paint_aim(pen: Pen, aim: Aim, dig: Dig) {
   match aim {
@@ -75,7 +81,7 @@ fn paint_aim(pen: Pen, aim: Aim, dig: Dig) {
     :slab(slab) => paint_frame(pen, slab, "#8d857a", 0.05)
     :cell(_) => {}
     :repeat_start(cell) => marks.paint_repeat_start(pen, F64(cell.x) + 0.5, F64(cell.y) + 0.5)
-    :mark(mark) => marks.paint_mark(pen, mark, "", dig.site.floor.grid)
+    :mark(mark) => marks.paint_mark(pen, mark, dig.site.floor.grid, is_trial: true)
   }
 }
 
