@@ -147,10 +147,11 @@ aside > footer small { margin-left: auto }
 /* A test's result stays in sight above a long list of marks. */
 .advice.testing {
   position: sticky;
-  top: -1.1rem;
+  top: -0.5rem;
   z-index: 1;
   border-color: var(--test);
   background: var(--panel);
+  box-shadow: 0 0 0 0.6rem var(--panel);
 }
 
 aside:has(.testing) { scroll-padding-top: 4rem }

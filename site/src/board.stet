@@ -47,6 +47,7 @@ pub view Board() {
   var pixels = 0.0
   var ground_paintings = 0
   live clashes = hand.shown.clashes()
+  live last_gaps = hand.shown.last_gaps()
   live resting = game.probe?.cells else []
   live numbers = place_numbers(game.dig.marks, game.grid)
   live scene = Scene {
@@ -55,6 +56,7 @@ pub view Board() {
     numbers: @numbers,
     aim: hand.aim,
     clashes: @clashes,
+    last_gaps: @last_gaps,
     misfits: hand.misfits,
     traced: hand.traced,
     // A test takes the place of a hint, here as in the notebook.

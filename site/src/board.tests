@@ -1,8 +1,9 @@
 import json
 import test_tabs { TestColor, wait }
 import ./clash_card { atrium_won_with_clashes }
-import ./grid { Grid, Point, Slab }
+import ./grid { Cell, Grid, Point, Slab }
 import ./helpers { Player, dig_at }
+import ./hint { lot_45_with_one_slab_left }
 import ./journal { Journal }
 import ./survey { Survey }
 import ./symmetry { Pivot }
@@ -156,4 +157,30 @@ test "after three hints on Lot 4321, each number is on the board as it was first
     expect number_at(player, spot) == number and player.has_mark_at(spot.x + 0.3, spot.y)
     expect number.any(it => it.g < 90)
   }
+}
+
+fn is_lit(player: Player, x: Int, y: Int) -> Bool {
+  seen = player.color_at(F64(x) + 0.17, F64(y) + 0.5)
+  seen.r < 40 and seen.g > 230
+}
+
+test "the last four blank cells are lit up, and leave their neighbors' colors as they were" {
+  set_time_limit(120s)
+  dig = lot_45_with_one_slab_left()
+  player = Player.resume(dig)
+  player.mark("Level mirror", 1.0, 11.5)
+  player.tab.hover("Dig")
+  wait(200ms)
+  expect player.text(".advice").starts_with("4 cells are still blank.")
+  for (x, y) in [(7, 4), (21, 4), (7, 18), (21, 18)] {
+    expect is_lit(player, x, y) and not is_lit(player, x + 1, y)
+    expect player.paint_at(F64(x) + 1.5, F64(y) + 0.5)
+      == "{dig.site.floor.tiles[Cell { x: x + 1, y }].letter}"
+  }
+}
+
+test "blank cells aren't lit up while there are many" {
+  player = Player()
+  wait(200ms)
+  expect not is_lit(player, 0, 0) and not is_lit(player, 17, 12)
 }

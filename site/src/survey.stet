@@ -47,6 +47,19 @@ pub fn Survey.gaps(self) -> Int {
   @readings.count(reading => reading.predictions.is_empty())
 }
 
+// The blank cells, once they're few enough to be hard to find.
+pub fn Survey.last_gaps(self) -> List<Cell> {
+  claim result.size == if @gaps() <= 25 { @gaps() } else { 0 }
+  claim if @gaps() <= 25 {
+    every cell: Cell {
+      result.has(cell) == (@spread.grid.has(cell) and read(@spread, cell).predictions.is_empty())
+    }
+  }
+
+  if @gaps() > 25 { return [] }
+  @readings.filter(reading => reading.predictions.is_empty()).map(reading => reading.cell)
+}
+
 pub fn Survey.clash_count(self) -> Int {
   claim result == @clashes().size
 

@@ -36,3 +36,10 @@ test "a new trench is checked against what was drawn on it" {
   expect survey.check(Slab { column: 1, row: 0 }, tiles("rbg..vvvbr"))
     == Tally { right: 2, wrong: 1 }
 }
+
+test "25 blank cells are the last gaps, but 26 aren't" {
+  grid = Grid { columns: 2, rows: 1 }
+  (blank, expected) = each((0, 0), (1, 1), (25, 25), (26, 0))
+  survey = Survey(Spread(grid, Map.of(grid.cells()[blank..], cell => (cell, Color.red)), []))
+  expect survey.last_gaps() == grid.cells()[..expected]
+}

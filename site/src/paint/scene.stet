@@ -18,6 +18,7 @@ pub data Scene {
   numbers: List<Spot>,
   aim: Aim?,
   clashes: List<Reading>,
+  last_gaps: List<Cell>,
   misfits: List<Cell>,
   traced: Reading?,
   // The slabs that a hint and a test have chosen.
@@ -65,6 +66,7 @@ fn paint_workings(pen: Pen, scene: Scene) {
     if scene.shows(mark) { marks.paint_mark(pen, mark, scene.dig.site.floor.grid) }
   }
 
+  tiles.paint_gaps(pen, scene.last_gaps)
   if scene.testing is some(slab) { paint_test_frame(pen, slab) }
 
   // The numbers go last, so that no line strikes one out.

@@ -54,6 +54,22 @@ pub fn paint_resting(pen: Pen, cell: Cell) {
   pen.fill_rect(F64(cell.x) + 0.04, F64(cell.y) + 0.04, 0.92, 0.92)
 }
 
+// Blank cells are lit up in a green that no stone has, and glow so as to be seen on a phone.
+pub fn paint_gaps(pen: Pen, cells: [Cell]) {
+  pen.begin_path()
+  for cell in cells { pen.round_rect(F64(cell.x) - 0.3, F64(cell.y) - 0.3, 1.6, 1.6, 0.4) }
+  pen.fill_style = "rgb(0 255 120 / 0.5)"
+  pen.fill()
+  for cell in cells {
+    (x, y) = (F64(cell.x), F64(cell.y))
+    pen.fill_style = ink
+    fill_rounded(pen, x - 0.08, y - 0.08, 1.16, 1.16, 0.2)
+    pen.fill_style = "#00ff78"
+    fill_rounded(pen, x + 0.04, y + 0.04, 0.92, 0.92, 0.1)
+    write(pen, "?", x + 0.5, y + 0.5, 0.75, ink)
+  }
+}
+
 // The shadow that the pavement casts into a trench, and the string that's pegged round it.
 pub fn paint_trench_edge(pen: Pen, slab: Slab, trenches: [Slab]) {
   (x, y) = (F64(slab.corner().x), F64(slab.corner().y))
