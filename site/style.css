@@ -217,6 +217,7 @@ dialog.help { width: 38rem; max-width: calc(100vw - 1.5rem) }
 .help li { display: flex; gap: 0.8rem; margin: 0.7rem 0 }
 .help li svg { flex: none; width: 1.6rem; height: 1.6rem }
 .help li p { margin: 0 }
+.help .theory > * { margin: 0.7rem 0; font-size: 1em }
 .help b { color: var(--gold) }
 
 /* A notice keeps clear of the notebook's buttons, which are in its usual corner. */

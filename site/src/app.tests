@@ -1,5 +1,6 @@
 import test_tabs { css }
-import ./helpers { Player }
+import ./helpers { Player, dig_at }
+import ./symmetry { Symmetry }
 
 with test_tabs
 
@@ -51,4 +52,16 @@ test "the help says that a chain of marks stays on the floor, and what that mean
   )
 }
 
+test "the help explains switches, suspects and tests" {
+  player = Player()
+  player.tab.click("How to play")
+  expect player.text(".help .theory b") == "Switch a mark off|The suspects|Test a mark"
+}
+
 test "random use never panics" { Player().tab.run_random_steps(60) }
+
+test "random use never panics among marks that clash" {
+  set_time_limit(120s)
+  marks: List<Symmetry> = [:mirror(:upright(25)), :mirror(:upright(5)), :repeat(20, 0)]
+  Player.resume(dig_at("doorstep", [(0, 0)], marks)).tab.run_random_steps(60)
+}

@@ -34,9 +34,28 @@ pub view Help(on.close) {
       </Lesson>
       <Lesson tool={:look} title="Look">
         "at a cell to see where its color comes from. Small squares are predictions. A pink disc is a "
-        "cell that's predicted in several colors, and a pink corner is a dug tile that's contradicted."
+        "cell that's predicted in several colors, and a pink corner is a dug tile that's contradicted. "
+        "The last 25 blank cells are lit in green."
       </Lesson>
     </ul>
+    <section class="theory">
+      <h3>"Put a theory to the test, at no cost in stars"</h3>
+      <p>
+        <b>"Switch a mark off "</b>
+        "to see the floor without it. It keeps its row and is drawn faintly, but counts for nothing."
+      </p>
+      <p>
+        <b>"The suspects "</b>
+        "are the rows that stand out. While there are clashes, each mark says how many would be left "
+        "without it, and a suspect would leave none. If just one mark is false, it's a suspect."
+      </p>
+      <p>
+        <b>"Test a mark "</b>
+        "to pick out in blue the buried cells that would lose a color without it. A dashed line goes "
+        "round the slab that you can lift to check most of them. A move, a hint, Escape or a second "
+        "press ends the test."
+      </p>
+    </section>
     <p>
       "Marks work together, carrying a tile from one to the next, but a chain of marks stays on the "
       "floor. So near an edge, a quarter turn may need its half turn marked too."
@@ -44,7 +63,8 @@ pub view Help(on.close) {
     <details>
       <summary>"Playing by keyboard"</summary>
       <p>
-        "On the board, the arrows move the tool, Shift moves it a whole slab, and Enter uses it."
+        "On the board, the arrows move the tool, Shift moves it a whole slab, and Enter uses it. "
+        "Tab reaches each mark's Test and switch, and Space presses them."
       </p>
       <shortcuts.Sheet commands={keys.commands}/>
     </details>
