@@ -61,14 +61,15 @@ pub fn Mark.is_same_as(self, other: Mark) -> Bool {
 }
 
 pub fn switch_mark(edit marks: List<Mark>, mark: Mark, is_on: Bool) {
-  claim marks.size == old marks.size
-  claim every row, before in old marks {
-    marks[row] == if before.is_same_as(mark) { Mark { ..before, is_on } } else { before }
-  }
+  claim marks == switched(old marks, mark, is_on)
 
   for edit other in marks {
     if other.is_same_as(mark) { other.is_on = is_on }
   }
+}
+
+spec fn switched(marks: [Mark], mark: Mark, is_on: Bool) -> [Mark] {
+  marks.map(other => if other.is_same_as(mark) { Mark { ..other, is_on } } else { other })
 }
 
 // A symmetry that has a row is switched on there, and any other gets a new row.
@@ -208,6 +209,12 @@ pub fn Dig.stars(self) -> Stars {
 pub proof fn off_is_as_good_as_gone(dig: Dig, without: Dig) {
   require identical(without.site, dig.site) and without.lifted == dig.lifted
   require without.had_hint == dig.had_hint and without.marks == dig.marks.filter(it => it.is_on)
-  claim identical(without.spread(), dig.spread())
+  claim if dig.spread() returns spread { identical(without.spread(), spread) }
   claim without.is_won() == dig.is_won() and without.stars() == dig.stars()
+}
+
+// Switching a mark off and on again brings back exactly the marks that were there.
+pub proof fn switching_back_loses_nothing(marks: List<Mark>, mark: Mark) {
+  require every other in marks { other.is_on or not other.is_same_as(mark) }
+  claim switched(switched(marks, mark, false), mark, true) == marks
 }

@@ -175,6 +175,24 @@ fn pass_on(edit leads: Map<Tile, Lead>, tile: Tile, symmetries: [Symmetry], grid
   }
 }
 
+// The type's claims leave only one set of predictions for a spread of these tiles by these marks.
+pub spec fn Spread.is_of(self, grid: Grid, dug: Map<Cell, Color>, symmetries: [Symmetry]) -> Bool {
+  @grid == grid and @dug == dug and @symmetries == symmetries
+}
+
+pub spec fn Spread.is_disputed(self, cell: Cell) -> Bool {
+  any one: Color {
+    any other: Color {
+      one != other
+        and @leads.has(Tile { cell, color: one })
+        and @leads.has(Tile { cell, color: other })
+    }
+  }
+}
+
+// How many cells are predicted in two colors or more.
+pub spec fn Spread.disputed_cells(self) -> Int { @grid.cells().count(cell => @is_disputed(cell)) }
+
 // Whether these cells start at one that was dug up in the tile's color, and get to the tile by one
 // marked symmetry at a time without leaving the floor. This is what it means to predict a tile.
 pub spec fn Spread.is_chain_to(self, tile: Tile, cells: [Cell]) -> Bool {

@@ -62,6 +62,7 @@ pub fn Survey.last_gaps(self) -> List<Cell> {
 
 pub fn Survey.clash_count(self) -> Int {
   claim result == @clashes().size
+  claim result == @spread.disputed_cells()
 
   @readings.count(reading => reading.is_clash())
 }

@@ -57,7 +57,10 @@ pub fn paint_resting(pen: Pen, cell: Cell) {
 // Blank cells are lit up in a green that no stone has, and glow so as to be seen on a phone.
 pub fn paint_gaps(pen: Pen, cells: [Cell]) {
   pen.begin_path()
-  for cell in cells { pen.round_rect(F64(cell.x) - 0.3, F64(cell.y) - 0.3, 1.6, 1.6, 0.4) }
+  for cell in cells {
+    pen.round_rect(F64(cell.x) - 0.3, F64(cell.y) - 0.3, 1.6, 1.6, 0.4)
+  }
+
   pen.fill_style = "rgb(0 255 120 / 0.5)"
   pen.fill()
   for cell in cells {
