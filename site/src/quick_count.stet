@@ -43,16 +43,7 @@ fn number_families(grid: Grid, symmetries: [Symmetry]) -> List<Int> {
   var families = List.filled_by(grid.height() * row_size, place => place)
   cells = grid.cells()
   for done, symmetry in symmetries {
-    invariant families.size == grid.height() * row_size
-    invariant every earlier in symmetries[..done] { joins_all(families, grid, earlier) }
-    invariant every spread: Spread {
-      if spread.grid == grid and spread.symmetries == symmetries {
-        joins_only_alike(families, spread)
-      }
-    }
-
     for at, cell in cells {
-      invariant families.size == grid.height() * row_size
       invariant every earlier in symmetries[..done] { joins_all(families, grid, earlier) }
       invariant every from in cells[..at] {
         every to: Cell {

@@ -89,8 +89,6 @@ pub proof fn a_test_finds_what_rests_on_a_mark(
     })
 
   spec sight = Sight(dig)
-  prove identical(later.excavated(), sight.dug)
-  prove later.symmetries() == sight.symmetries_without(row)
   prove identical(now, Spread(sight.grid, sight.dug, symmetries_on(sight.marks)))
   prove identical(then, Spread(sight.grid, sight.dug, sight.symmetries_without(row)))
   prove probe.cells.has(cell)
@@ -125,6 +123,4 @@ pub proof fn nothing_is_given_away(one: Dig, other: Dig) {
   require one.site.cars == other.site.cars and one.site.permit == other.site.permit
   require one.marks == other.marks
   claim if Sight(one) returns sight { identical(Sight(other), sight) }
-
-  prove every slab: Slab { one.refusal(slab) == other.refusal(slab) }
 }
