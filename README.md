@@ -32,7 +32,8 @@ It's written in Stet, whose pages are experimental. It has only been tried in Ch
 - **Suspects and tests** never give away a buried tile, and cost no star. They'd be the same on any
   floor with the same open trenches, cars, permit and marks.
 - **The last blank cells** stand out, once there are 25 or fewer.
-- **A mark's number** hides no other's, with up to a dozen marks at least.
+- **A mark's number** hides no other's. A later mark's gives way, and stays on or beside its own sign
+  while there's room.
 - **A hint** never marks a false symmetry. It goes by the mosaicist's symmetries while those can win,
   and then by any other mirror, turn or repeat that can be marked and is true of the whole floor,
   however few tiles it pairs. It says to start over only if none of those could win with the slabs
@@ -56,9 +57,11 @@ It's written in Stet, whose pages are experimental. It has only been tried in Ch
 - **A repeat** is dragged from a tile to its twin.
 - **Look** traces a cell's color back to its trench. A pink disc is a cell that's predicted in several
   colors, and a pink corner is an excavated tile that's contradicted.
-- Marks are free, and can be removed or undone. The stars are for restoring the floor, keeping to
-  par, and taking no hint.
-- The keys 1 to 9 pick a tool, the arrows move it, and Enter uses it.
+- **A mark's row** has a switch, a Test button and, while there are clashes, how many would be left
+  without it. A test's cells are blue and its slab is dashed. The last blank cells are green.
+- Marks are free, and can be switched off, removed or undone. The stars are for restoring the floor,
+  keeping to par, and taking no hint.
+- The keys 1 to 9 pick a tool, the arrows move it, and Enter uses it. Escape ends a test.
 
 ## The rules, and how they're checked
 
@@ -72,13 +75,18 @@ pixels.
 | Excavated tiles are never overwritten. | The excavated tiles are the floor's own, in just the cells that the open slabs cover. Such a cell's color is the one that was dug up, whatever is predicted. | Painting them. |
 | A cell predicted in two colors is marked with both sources. | A cell lists a color, once, exactly when a chain of marks leads to it from an excavated tile of that color. It's a clash exactly when there are two or more, and the list of clashes has each such cell once and no other. | The discs, flags and threads, that no mark, letter or restored floor hides a disc or a flag, and the order of the list. |
 | A color's source is the nearest one. | A chain runs from the source to the cell, and no chain from a tile of that color is shorter. The marks that are named are enough for each step of that chain, and each of them takes one. | The words that name the source, its trench and the marks. That no mark or tool paints over a trench's letter. |
-| Any symmetries that restore the right floor win. | A dig is won exactly when each cell is dug up, or is predicted in its true color and no other. Symmetries that are true of the floor never predict a wrong color, and restore it once they reach every cell. A mark is only a duplicate if an earlier one ties the same cells. | That the page takes each mark and shows the win. Its verdict is compared with its readings of the cells after every event of every page test. |
+| Any symmetries that restore the right floor win. | A dig is won exactly when each cell is dug up, or is predicted in its true color and no other. Symmetries that are true of the floor never predict a wrong color, and restore it once they reach every cell. A mark is only turned away as a duplicate if one that's on ties the same cells. | That the page takes each mark and shows the win. Its verdict is compared with its readings of the cells after every event of every page test. |
+| A mark that's off counts for nothing. | A dig has the same predictions, sources, win and stars as it would with those marks removed. A switch changes nothing but whether its mark is on, so switching back gives the same marks. Marking a symmetry that has a row switches it on, and adds no row. | The previews, the advice, the row numbers in a source, undo and redo, and the faint painting. |
+| The suspects are right. | While there are clashes, each mark that's on has a count, and no other does. It's the number of clashes that there would be with that mark alone switched off. The suspects are the rows whose count is 0, in order. If just one mark that's on is false, it's among them. | The words, and that a suspect's row stands out. |
+| A test finds what rests on a mark. | Its cells are just the buried ones that would lose a predicted color without that mark. Its slab can be lifted, and has the most of them, with ties going to the top and then the left. It has no slab only if none that can be lifted has any. | The words, that its painting hides no color or clash, and what ends it. That a test on show is never stale, which is checked after every event of every page test. |
+| Suspects and tests give away no buried tile. | They're worked out from a record of what the player can see. That's the same for any two digs with the same size, trenches, excavated tiles, cars, permit and marks. | That the page shows nothing else with them. |
+| The last blank cells and the marks' numbers can be seen. | With 25 blank cells or fewer, just those are listed to be lit, and with more, none is. | Painting them. That the numbers are apart, on the board and off the letters, in 200 crowds of up to 30 marks. |
 | Only a few slabs may be lifted. | A dig never exceeds its permit, lifts a slab twice or lifts one of the two under a car. Any other slab on the site can be lifted while the permit lasts, and that changes nothing else. | The gestures, and the reason that's given for a refusal. That a pinch lifts nothing, and nor does a double click on a dialog. |
 | Stars are earned, and kept. | There are none without a win. A win has three, less one for going over par and one for a hint. Saving keeps the better of those and the floor's best so far. | That the page records a hint, and shows the stars. |
-| A saved dig comes back as it was left. | A dig that's put in the journal is resumed with the same slabs, marks and hint, and no other floor's entry changes. That leaves out marks with numbers over 1,000, which a tool can't make on the floor. | The journal's text, including the first release's, and the browser's storage. That a hint's marks are kept. That every move is saved, which is checked after every event of every page test. That a tab catches up with the others before it moves, and leaves a floor alone if they've restored it. |
+| A saved dig comes back as it was left. | A dig that's put in the journal is resumed with the same slabs, marks, switches and hint, and no other floor's entry changes. That leaves out marks with numbers over 1,000, which a tool can't make on the floor. | The journal's text, including the first release's, and the browser's storage. That a hint's marks are kept. That every move is saved, which is checked after every event of every page test. That a tab catches up with the others before it moves, and leaves a floor alone if they've restored it. |
 | Damage to one floor's save costs no other floor anything. | Nothing. | A slip at each byte of a save of three floors, longer damage that's drawn at random, and the text cut off at each length. The notice, and the text that's kept aside. |
 | The figures are true. | There's one reading for each cell, taken from the spread that was given. The counts of drawn, blank and clashing cells follow from those, and the share that's drawn is 100% only if every cell is. A new trench's tally covers each cell that wasn't blank, and has a mistake exactly when a wrong color was predicted there. | A mark's evidence, the misfits, how many of a slab's cells are blank, and how many mistakes a tally has. That a trial is either previewed or crossed, which is checked after every event of every page test. |
-| A hint is sound. | It calls a mark false only if it is, and does so before anything else. A symmetry that it offers is one of the site's that isn't marked yet, or else is true of the floor, and a slab is one that can be lifted. It calls a dead end only if no dig that goes on from this one is won by true marks from the list of those that can be marked. | That the list has just what the tools can mark. That the site's symmetries are true, and that following the hints wins, on all ten floors and all 9,999 lots. That late in a dig at the ten floors and 24 lots, they win if any true marks and slabs would, and otherwise call a dead end. |
+| A hint is sound. | It calls a mark false only if it's on and is false, and does so before anything else. A symmetry that it offers is one of the site's that isn't marked and on, or else is true of the floor, and a slab is one that can be lifted. It calls a dead end only if no dig that goes on from this one is won by true marks from the list of those that can be marked. | That the list has just what the tools can mark. That the site's symmetries are true, and that following the hints wins, on all ten floors and all 9,999 lots. That late in a dig at the ten floors and 24 lots, they win if any true marks and slabs would, and otherwise call a dead end. |
 | No lot that's been begun is lost. | The list of begun lots has every lot that's in the journal, and no other. A new lot is drawn from a list that never has the open one, and has no begun one while another remains. | The order of the list, the gallery's links, and its layout on a phone. |
 | An address always leads to the same floor. | Nothing. | The tiles, trenches, cars, permit and par of all ten floors and all 9,999 lots are compared with fingerprints of the first release. |
 | Every floor can be restored within par. | Nothing. | All ten floors, and all 9,999 lots. |
@@ -97,6 +105,11 @@ in JavaScript, as players get them, and the gate reads just one lot back from th
 - A floor can be won with a clash among tiles that are all dug up. Their flags stay on the restored
   floor.
 - A hint whose mark restores the floor is still announced, above the result.
+- A test hides a hint and its outline, and they come back if the test ends without a move. A refused
+  slab or a duplicate mark isn't a move, so it leaves a test standing.
+- A test of one cell reads "1 cell rests on mark 1", and then "would test it" or "has it".
+- Pressing Test scrolls the board into view, which matters on a phone.
+- While a trial is previewed, the blank cells that are lit are the preview's.
 - A generated floor comes from its number alone. So a change to rescue.stet, ornament.stet or
   planner.stet could change the floors behind shared addresses and saved digs, and sites.tests fails
   if it does. New floors need new addresses.
@@ -104,11 +117,11 @@ in JavaScript, as players get them, and the gate reads just one lot back from th
 ## The code
 
 It's all in site/src, with each file's tests beside it, the first release's fingerprints and saved
-text in golden/, and the hints' lemmas in proofs/.
+text in golden/, and the longer lemmas in proofs/.
 
 | | |
 |-|-|
-| Rules | grid, color, symmetry, spread, reading, floor, site, dig, survey, tool, journal, salvage |
+| Rules | grid, color, symmetry, spread, reading, floor, site, dig, survey, doubt, quick_count, tool, journal, salvage |
 | Floors and help | villa, rescue, ornament, sites, planner, hint, advice, words |
 | State | game, hand, keys, motion |
 | Views | app, board, toolbar, notebook, mark_list, clash_card, verdict, gallery, help |
