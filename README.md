@@ -28,12 +28,20 @@ It's written in Stet, whose pages are experimental. It has only been tried in Ch
   clashes and just one mark that's on is false, it's among the suspects.
 - **A test** of a mark picks out the buried cells that would lose a predicted color without it, and
   outlines the slab that has most of them, of those that can be lifted. Ties go to the top row, and
-  then to the left. It ends with a move, a hint, Escape, its own button or a change of floor.
+  then to the left. It ends with a move, a hint, Escape, its own button, a change of floor or hiding
+  the theory.
 - **Suspects and tests** never give away a buried tile, and cost no star. They'd be the same on any
   floor with the same open trenches, cars, permit and marks.
 - **The last blank cells** stand out, once there are 25 or fewer.
 - **A mark's number** hides no other's. A later mark's gives way, and stays on or beside its own sign
   while there's room.
+- **Hiding the theory** takes the predicted colors, the marks, their numbers and the lit blank cells
+  off the board, and unfades the cars. Clashes stay, as do a hint's outline and all the words and
+  figures. It ends a test, and swaps a mirror, turn or repeat for Look. It isn't a move: it changes no
+  mark, figure, star or save, and Undo passes over it.
+- **A hidden theory comes back** as if it had never been hidden. That's on its button or H, a mirror,
+  turn or repeat, Test, Hint, starting over, a change of floor or a reload. Other moves leave it
+  hidden, unless they restore the floor, which then has no such button.
 - **A hint** never marks a false symmetry. It goes by the mosaicist's symmetries while those can win,
   and then by any other mirror, turn or repeat that can be marked and is true of the whole floor,
   however few tiles it pairs. It says to start over only if none of those could win with the slabs
@@ -110,6 +118,10 @@ in JavaScript, as players get them, and the gate reads just one lot back from th
 - A test of one cell reads "1 cell rests on mark 1", and then "would test it" or "has it".
 - Pressing Test scrolls the board into view, which matters on a phone.
 - While a trial is previewed, the blank cells that are lit are the preview's.
+- A hidden theory's clashes keep their discs, flags and threads, so the pavement isn't bare there. The
+  brief says that a cell predicted in two colors is always marked with both sources.
+- Hiding belongs to one tab. Another tab's moves leave the theory hidden, even if it starts over,
+  unless they restore the floor.
 - A generated floor comes from its number alone. So a change to rescue.stet, ornament.stet or
   planner.stet could change the floors behind shared addresses and saved digs, and sites.tests fails
   if it does. New floors need new addresses.
