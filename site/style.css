@@ -29,7 +29,7 @@ body { background: #1d1a19 }
 }
 
 .game > header { grid-area: header; display: flex; align-items: center; gap: 0.5rem }
-.game > main { grid-area: main; display: flex; flex-direction: column; gap: 0.6rem }
+.game > main { grid-area: main; display: flex; flex-direction: column; gap: 0.6rem; container-type: inline-size }
 
 h1 { margin: 0 auto 0 0; color: var(--gold); font-size: 1.7rem; line-height: 1.1 }
 h1 span { color: var(--chalk); font-size: 1.15rem; font-style: italic; font-weight: 400; letter-spacing: 0 }
@@ -81,6 +81,17 @@ svg:is(.mirror, .turn, .repeat) {
 }
 
 .caption { height: 3em; margin: 0; overflow-y: auto; color: var(--chalk); text-align: center }
+
+.under-board { display: grid; gap: 0.4rem }
+.hide-theory { justify-self: center }
+.hide-theory[aria-pressed="true"] { border-color: var(--gold); background: var(--gold); color: #1d1a19 }
+
+/* Where there's room, the button goes beside the caption, and takes no height from the board. */
+@container (width > 40rem) {
+  .under-board { grid-template-columns: 1fr auto 1fr; gap: 0 }
+  .caption { grid-area: 1 / 2 }
+  .hide-theory { grid-area: 1 / 3; place-self: start end; margin-left: 0.6rem }
+}
 
 /* The notebook */
 aside {

@@ -8,6 +8,7 @@ import ./hand
 import ./help { Help }
 import ./keys
 import ./notebook { Notebook }
+import ./theory_button { TheoryButton }
 import ./toolbar { Toolbar }
 
 view Page() {
@@ -29,7 +30,10 @@ view Page() {
     <main>
       <Toolbar/>
       <div class="stage"><Board/></div>
-      <p class="caption" role="status">{hand.caption}</p>
+      <div class="under-board">
+        <TheoryButton/>
+        <p class="caption" role="status">{hand.caption}</p>
+      </div>
     </main>
     <Notebook/>
     if @shows_gallery { <Gallery on.close={@shows_gallery = false}/> }

@@ -65,6 +65,7 @@ pub view Board() {
     rising: motion.rising_slab.map(slab => (slab, motion.risen)),
     unveiled: if game.is_won { motion.unveiled } else { 0.0 },
     shows_workings: game.shows_workings,
+    hides_theory: game.hides_theory,
   }
 
   fn measure(canvas: HTMLCanvasElement) {
@@ -72,10 +73,11 @@ pub view Board() {
   }
 
   task repaint_ground {
-    restart on game.dig.site, hand.shown, @resting, @pixels
+    restart on game.dig.site, hand.shown, @resting, game.hides_theory, @pixels
 
     await next_draw()
-    paint_ground(document.element("canvas#ground"), @pixels, game.dig.site, hand.shown, @resting)
+    ground: HTMLCanvasElement = document.element("canvas#ground")
+    paint_ground(ground, @pixels, game.dig.site, hand.shown, @resting, game.hides_theory)
     @ground_paintings += 1
   }
 

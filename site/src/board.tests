@@ -68,7 +68,7 @@ test "every clash shows its pink, whatever else is drawn on the board" {
 }
 
 // What's painted at sixteen places across a trench's letter.
-fn letter_of(player: Player, trench: Slab) -> List<TestColor> {
+pub fn letter_of(player: Player, trench: Slab) -> List<TestColor> {
   (x, y) = (F64(trench.corner().x), F64(trench.corner().y))
   List.filled_by(
     16,
@@ -159,7 +159,7 @@ test "after three hints on Lot 4321, each number is on the board as it was first
   }
 }
 
-fn is_lit(player: Player, x: Int, y: Int) -> Bool {
+pub fn is_lit(player: Player, x: Int, y: Int) -> Bool {
   seen = player.color_at(F64(x) + 0.17, F64(y) + 0.5)
   seen.r < 40 and seen.g > 230
 }

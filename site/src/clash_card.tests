@@ -7,7 +7,7 @@ with test_tabs
 
 // Row 8 is dug up from column 6 to 15 as "bb.ggr.#.r", and a repeat of 9 ties each end of the
 // trenches to the other. Rows 6 to 10 all disagree there, so columns 6, 15 and 24 clash in each.
-fn player_with_clashes() -> Player {
+pub fn player_with_clashes() -> Player {
   player = Player()
   player.mark("Repeat", 0.5, 13.5)
   player.click(9.5, 13.5)

@@ -74,9 +74,18 @@ pub var shows_workings = false
 
 pub fn show_workings(is_shown: Bool) { @shows_workings = is_shown }
 
+// Whether the board leaves off the marks and what they predict. It's only a way of looking.
+pub var hides_theory = false
+
+pub fn hide_theory() { @hides_theory = true }
+
+pub fn show_theory() { @hides_theory = false }
+
+// A new floor and a restored one are both seen whole.
 task celebrate {
   restart on @is_won, @dig.site.id
 
+  show_theory()
   motion.veil()
   if @is_won { motion.unveil() }
 }

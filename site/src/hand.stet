@@ -90,6 +90,10 @@ pub fn pick(tool: Tool) {
   cancel()
 }
 
+pub fn toggle_theory() {
+  if game.hides_theory { game.show_theory() } else { game.hide_theory() }
+}
+
 pub fn cancel() {
   @press = none
   @anchor = none

@@ -4,7 +4,7 @@ import ./game
 import ./hand
 import ./tool { Tool }
 
-pub type Shortcut = pick(Tool) | undo | redo | cancel
+pub type Shortcut = pick(Tool) | toggle_theory | undo | redo | cancel
 
 pub const commands: List<Command<Shortcut>> = Tool.all.map(tool => Command {
   id: Shortcut.pick(tool),
@@ -12,6 +12,7 @@ pub const commands: List<Command<Shortcut>> = Tool.all.map(tool => Command {
   keys: key_for(tool),
 })
   + [
+    Command { id: Shortcut.toggle_theory, label: "Hide my theory, or bring it back", keys: "h" },
     Command { id: Shortcut.undo, label: "Undo", keys: "mod+z" },
     Command { id: Shortcut.redo, label: "Redo", keys: "mod+shift+z" },
     Command {
@@ -32,6 +33,8 @@ pub fn press_anywhere(event: KeyEvent) {
       hand.pick(tool)
       Window.focus("board")
     }
+    // A key that's held down would make the board flicker.
+    :toggle_theory => if not event.repeat { hand.toggle_theory() }
     :undo => game.undo()
     :redo => game.redo()
     :cancel => {

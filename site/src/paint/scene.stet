@@ -29,6 +29,7 @@ pub data Scene {
   // How much of the real floor shows, which is 0 until the game is won.
   unveiled: F64,
   shows_workings: Bool,
+  hides_theory: Bool,
 }
 
 pub fn paint_scene(canvas: HTMLCanvasElement, ground: HTMLCanvasElement, scene: Scene) {
@@ -62,6 +63,7 @@ pub fn paint_scene(canvas: HTMLCanvasElement, ground: HTMLCanvasElement, scene: 
 fn paint_workings(pen: Pen, scene: Scene) {
   trenches = scene.dig.trenches()
   for slab in trenches { tiles.paint_trench_edge(pen, slab, trenches) }
+  if scene.hides_theory { return }
   for mark in scene.dig.marks {
     if scene.shows(mark) { marks.paint_mark(pen, mark, scene.dig.site.floor.grid) }
   }

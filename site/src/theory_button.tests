@@ -1,0 +1,212 @@
+import test_tabs { TestColor, css, wait }
+import ./board { is_lit, letter_of }
+import ./clash_card { player_with_clashes }
+import ./dig { Dig }
+import ./grid { Slab }
+import ./helpers { Player, dig_at }
+import ./hint { lot_45_with_one_slab_left }
+import ./villa { rooms }
+
+with test_tabs
+
+const button = "Hide my theory"
+
+fn with_two_mirrors() -> Dig {
+  dig_at("doorstep", [], [:mirror(:upright(25)), :mirror(:level(15))])
+}
+
+fn is_pressed(player: Player) -> Bool { player.tab.attribute(button, "aria-pressed") == "true" }
+
+// Takes the pointer off the board, and lets any slab finish rising.
+fn settle(player: Player) {
+  player.tab.hover(css("h1"))
+  wait(700ms)
+}
+
+// What's painted in the middle of each of these slabs' cells.
+fn picture(player: Player, slabs: [(Int, Int)]) -> List<TestColor> {
+  settle(player)
+  cells = slabs.flat_map(((column, row)) => Slab { column, row }.cells())
+  cells.map(cell => player.color_at(F64(cell.x) + 0.5, F64(cell.y) + 0.5))
+}
+
+// Whether the Doorstep has its upright mirror, that mirror's number and one of its predictions. It
+// has all three or none.
+fn shows_theory(player: Player) -> Bool {
+  settle(player)
+  has_mirror = player.has_mark_at(12.5, 12.5)
+  expect player.has_mark_at(12.8, 15.7) == has_mirror
+  expect player.paint_at(17.5, 6.5) == if has_mirror { "b" } else { "_" }
+  expect is_pressed(player) == not has_mirror
+  has_mirror
+}
+
+test "hiding three hints' marks leaves Lot 4321 as it began, and H brings them back" {
+  set_time_limit(120s)
+
+  // These have trench A, the corner with the red prediction, and the front of a car.
+  slabs = [(3, 2), (0, 0), (4, 3)]
+  trench = Slab { column: 3, row: 2 }
+  player = Player("/?site=lot-4321", 35)
+  unmarked = picture(player, slabs)
+  letter = letter_of(player, trench)
+  for hint in ["Hint (−1 ★)", "Hint", "Hint"] { player.tab.click(hint) }
+  marked = picture(player, slabs)
+  (notebook, caption) = (player.text("aside"), player.text(".caption"))
+  expect player.figures() == "7|43%|0" and player.paint_at(1.5, 0.5) == "r"
+  expect player.has_mark_at(19.5, 11.0) and not is_pressed(player)
+
+  player.tab.click(button)
+  expect picture(player, slabs) == unmarked and letter_of(player, trench) == letter
+  expect player.paint_at(1.5, 0.5) == "_" and not player.has_mark_at(19.5, 11.0)
+  expect player.text("aside") == notebook and player.text(".caption") == caption
+  expect is_pressed(player)
+
+  player.tab.press("h")
+  expect picture(player, slabs) == marked and not is_pressed(player)
+}
+
+test "Dig and Look work while the theory is hidden, and what's dug up is spread when it's back" {
+  player = Player.resume(with_two_mirrors())
+  expect player.figures() == "5|46%|0"
+  player.tab.click(button)
+  player.dig(0, 0)
+  expect player.row(3, 0, 5) == "#.rrr" and player.figures() == "4|73%|0"
+  expect player.paint_at(22.5, 3.5) == "_"
+
+  player.mark("Look", 22.5, 3.5)
+  wait(200ms)
+  expect player.text(".caption")
+    == "At column 23, row 4: red, from trench D (column 3, row 4) by mark 1."
+  expect player.paint_at(22.5, 3.5) == "_" and player.is_tinted_at(23.22, 3.5, :white)
+  player.tab.click(button)
+  expect player.row(3, 22, 23) == "r"
+}
+
+test "a floor that's restored while the theory is hidden shows whole, and has no button" {
+  set_time_limit(120s)
+  player = Player.resume(with_two_mirrors())
+  player.tab.click(button)
+  for (column, row) in [(0, 0), (0, 1), (2, 0)] { player.dig(column, row) }
+  expect player.tab.count(css(".earned")) == 3 and not player.tab.is_visible(button)
+
+  player.tab.press("h")
+  wait(3s)
+  expect player.row(3, 15, 25) == "b#..rrrr.#"
+  player.tab.click("Show my trenches and marks")
+  wait(200ms)
+  expect player.has_mark_at(12.5, 12.5)
+
+  player.tab.click("Start over")
+  player.tab.click("Put the slabs back")
+  wait(1s)
+  player.mark("Upright mirror", 12.5, 1.0)
+  player.mark("Level mirror", 1.0, 7.5)
+  expect shows_theory(player)
+}
+
+test "hiding isn't saved, Undo passes over it, and a reload ends it" {
+  set_time_limit(120s)
+  player = Player.resume(with_two_mirrors())
+  saved = player.tab.stored(:local, "journal")
+  player.tab.click(button)
+  expect player.tab.stored(:local, "journal") == saved and player.tab.is_disabled("Undo")
+
+  // A mark that's off isn't even drawn faintly.
+  bare = picture(player, [(0, 1)])
+  player.tab.click("Switch mark 2")
+  expect player.figures() == "5|33%|0" and not shows_theory(player)
+  expect picture(player, [(0, 1)]) == bare
+
+  player.tab.press("h")
+  expect shows_theory(player) and picture(player, [(0, 1)]) != bare
+  player.tab.press("h")
+  player.tab.click("Undo")
+  expect player.tab.is_checked("Switch mark 2") and player.figures() == "5|46%|0"
+  expect not shows_theory(player)
+  player.tab.reload()
+  expect shows_theory(player)
+}
+
+test "a hidden theory's clashes are still marked, with both sources" {
+  player = player_with_clashes()
+  card = player.text(".clash-card")
+  expect player.paint_at(17.5, 7.5) != "_" and player.has_mark_at(2.5, 13.5)
+  player.tab.click(button)
+  settle(player)
+  expect player.paint_at(17.5, 7.5) == "_" and not player.has_mark_at(2.5, 13.5)
+
+  // These are a disc, a flag, and the tops of the disc's two threads.
+  expect player.paint_at(23.35, 7.5) == "r" and player.paint_at(23.65, 7.5) == "b"
+  expect player.paint_at(23.5, 7.87) == "!" and player.paint_at(5.87, 9.13) == "!"
+  expect player.is_tinted_at(18.85, 6.6, :red) and player.is_tinted_at(14.35, 6.5, :blue)
+  expect player.text(".clash-card") == card
+}
+
+test "H acts once however long it's held, and not behind a dialog or with Ctrl" {
+  player = Player()
+  player.tab.key_down("h")
+  player.tab.key_repeat("h")
+  player.tab.key_up("h")
+  player.tab.press("ctrl+h")
+  expect is_pressed(player)
+  player.tab.click("Floors")
+  player.tab.press("h")
+  player.tab.press("escape")
+  expect is_pressed(player)
+}
+
+fn is_on_screen(player: Player, part: Str, height: Int) -> Bool {
+  player.tab.bounding_boxes(part).all(box => box.y > -1.0 and box.y + box.height < F64(height))
+}
+
+test "on a phone, a tap puts out the last four lit cells, and another lights them again" {
+  set_time_limit(120s)
+  dig = lot_45_with_one_slab_left()
+  player = Player.resume(dig)
+  player.mark("Level mirror", 1.0, 11.5)
+  player.tab.resize(360, 740, pixel_ratio: 3.0)
+  settle(player)
+  for is_hidden in [true, false] {
+    player.tab.tap(button)
+    wait(200ms)
+    expect [css(".tool"), button, css("#board"), css(".figures")].all(
+      part => is_on_screen(player, part, 740)
+    )
+
+    for (x, y) in [(7, 4), (21, 4), (7, 18), (21, 18)] {
+      expect is_lit(player, x, y) == not is_hidden
+    }
+
+    expect player.text(".advice").starts_with("4 cells are still blank.")
+    if is_hidden {
+      for trench in dig.trenches() {
+        cell = trench.cells()[12]
+        expect player.paint_at(F64(cell.x) + 0.5, F64(cell.y) + 0.5)
+          == "{dig.site.floor.tiles[cell].letter}"
+      }
+    }
+  }
+}
+
+test "the tools, the button, the board and the figures share a phone's screen at every room" {
+  set_time_limit(120s)
+  player = Player()
+  player.tab.resize(360, 740)
+  for room in rooms {
+    player.tab.visit("/?site={room.id}")
+    expect not player.tab.overflows_horizontally(css("html"))
+    expect [css(".tool"), button, css("#board"), css(".figures")].all(
+      part => is_on_screen(player, part, 740)
+    )
+  }
+}
+
+test "the button is just under the board and clear of the caption, in a window of any shape" {
+  (width, height) = each((320, 568), (740, 360), (900, 600), (1280, 720))
+  player = Player("/?site=atrium")
+  player.tab.resize(width, height)
+  (board, box) = (player.tab.bounding_box(css("#board")), player.tab.bounding_box(button))
+  expect board.y + board.height <= box.y and box.y + box.height - board.y < F64(height)
+  expect not box.overlaps(player.tab.bounding_box(css(".caption")))
+}
