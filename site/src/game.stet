@@ -77,7 +77,13 @@ pub fn show_workings(is_shown: Bool) { @shows_workings = is_shown }
 // Whether the board leaves off the marks and what they predict. It's only a way of looking.
 pub var hides_theory = false
 
-pub fn hide_theory() { @hides_theory = true }
+// A test and a restored floor are never seen with the theory hidden.
+tested claim if @hides_theory { @probe is none and not @is_won }
+
+pub fn hide_theory() {
+  end_test()
+  @hides_theory = true
+}
 
 pub fn show_theory() { @hides_theory = false }
 
@@ -150,6 +156,7 @@ pub fn start_over() {
   // This alone is allowed on a restored floor.
   _ = begin_move()
   take_up(Dig(@dig.site))
+  show_theory()
   save()
 }
 
@@ -209,6 +216,7 @@ fn save_quietly() {
 
 pub fn take_hint() {
   if not begin_move() { return }
+  show_theory()
   given = hint_for(@dig)
   @dig.had_hint = true
   if given is :symmetry(symmetry) | :also_true(symmetry) {
@@ -222,6 +230,7 @@ pub fn take_hint() {
 
 // A second press ends the test.
 pub fn toggle_test(row: Int) {
+  show_theory()
   @probe = if @probe?.row == row { none } else { @sight.probe(row) }
 }
 

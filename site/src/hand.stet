@@ -86,13 +86,19 @@ task begin_site {
 
 pub fn pick(tool: Tool) {
   @tool = tool
+  if tool.makes_marks() { game.show_theory() }
   game.clear_news()
   cancel()
 }
 
 pub fn toggle_theory() {
-  if game.hides_theory { game.show_theory() } else { game.hide_theory() }
+  if game.hides_theory { return game.show_theory() }
+  if @tool.makes_marks() { pick(:look) }
+  game.hide_theory()
 }
+
+// Nothing is tried or marked out of sight.
+tested claim if game.hides_theory { not @tool.makes_marks() and @aim is not some(:mark(_)) }
 
 pub fn cancel() {
   @press = none

@@ -218,14 +218,14 @@ test "with two false marks there's no suspect, until one of them is switched off
 }
 
 // Whether a cell has the blue of a test round it.
-fn is_picked_out(player: Player, x: Int, y: Int) -> Bool {
+pub fn is_picked_out(player: Player, x: Int, y: Int) -> Bool {
   wait(200ms)
   seen = player.color_at(F64(x) + 0.11, F64(y) + 0.11)
   seen.r < 120 and seen.b > 220
 }
 
 // Whether a slab's bottom edge is dashed in black and white.
-fn is_outlined(player: Player, column: Int, row: Int) -> Bool {
+pub fn is_outlined(player: Player, column: Int, row: Int) -> Bool {
   wait(200ms)
   edge = List.filled_by(
     8,

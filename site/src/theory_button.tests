@@ -3,8 +3,10 @@ import ./board { is_lit, letter_of }
 import ./clash_card { player_with_clashes }
 import ./dig { Dig }
 import ./grid { Slab }
-import ./helpers { Player, dig_at }
+import ./helpers { Player, dig_at, saved_text }
 import ./hint { lot_45_with_one_slab_left }
+import ./mark_list { is_outlined, is_picked_out }
+import ./tool { Tool }
 import ./villa { rooms }
 
 with test_tabs
@@ -125,6 +127,129 @@ test "hiding isn't saved, Undo passes over it, and a reload ends it" {
   expect player.tab.is_checked("Switch mark 2") and player.figures() == "5|46%|0"
   expect not shows_theory(player)
   player.tab.reload()
+  expect shows_theory(player)
+}
+
+fn tool_held(player: Player) -> Text { player.text(".tool[aria-pressed=true]") }
+
+test "hiding ends a test and puts down a turn, and a mirror or a test brings the theory back" {
+  set_time_limit(120s)
+  player = Player.resume(with_two_mirrors())
+  advice = player.text(".advice")
+  player.tab.click("Test mark 1")
+  found = player.text(".advice")
+  expect found.starts_with("75 cells rest on mark 1.")
+  expect is_picked_out(player, 17, 2) and is_outlined(player, 3, 0)
+  player.tab.click("Half turn")
+
+  player.tab.press("h")
+  expect not is_picked_out(player, 17, 2) and not is_outlined(player, 3, 0)
+  expect player.text(".advice") == advice and tool_held(player) == "Look"
+  expect not shows_theory(player)
+
+  player.tab.press("3")
+  expect tool_held(player) == "Upright mirror" and shows_theory(player)
+  expect player.text(".advice") == advice
+
+  player.tab.click(button)
+  player.tab.click("Test mark 1")
+  expect shows_theory(player) and player.text(".advice") == found
+  expect is_picked_out(player, 17, 2) and is_outlined(player, 3, 0)
+}
+
+test "Dig and Look go with a hidden theory, and no other tool does" {
+  set_time_limit(120s)
+  player = Player.resume(with_two_mirrors())
+  for tool in Tool.all {
+    is_kept = tool.label is "Dig" | "Look"
+    if not is_pressed(player) { player.tab.click(button) }
+    player.tab.click(tool.label)
+    expect shows_theory(player) == not is_kept
+    player.tab.click(button)
+    expect tool_held(player) == if is_kept { tool.label } else { "Look" }
+  }
+}
+
+test "hiding halfway through a drag marks nothing" {
+  player = Player.resume(with_two_mirrors())
+  player.tab.click(each("Repeat", "Rising mirror"))
+  player.point(0.5, 0.5)
+  player.tab.pointer_down()
+  player.point(4.5, 0.5)
+  player.tab.press("h")
+  player.tab.pointer_up()
+  expect player.tab.count(css(".marks li")) == 2 and not shows_theory(player)
+}
+
+test "a hint brings the theory back, and its outline stays when the theory is hidden again" {
+  var dig = with_two_mirrors()
+  for row in [0, 1] { dig.lift(Slab { column: 0, row }) }
+  player = Player.resume(dig)
+  player.tab.click(button)
+  player.tab.click("Hint (−1 ★)")
+  hint = player.text(".advice")
+  expect hint.starts_with("Lift the slab that's outlined in gold") and shows_theory(player)
+
+  // A test covers the hint only until hiding ends it.
+  if each(false, true) { player.tab.click("Test mark 1") }
+  player.tab.click(button)
+  expect not shows_theory(player) and player.is_tinted_at(10.0, 2.0, :gold)
+  expect player.text(".advice") == hint
+}
+
+test "starting over or changing floors brings the theory back, but only thinking of it doesn't" {
+  set_time_limit(120s)
+  player = Player.resume(with_two_mirrors())
+  player.tab.click(button)
+  player.tab.click("Start over")
+  player.tab.press("escape")
+  player.tab.click("Floors")
+  player.tab.click(css("a", showing: "The Doorstep"))
+  expect not shows_theory(player)
+
+  player.tab.click("Floors")
+  player.tab.click(css("a", showing: "The Atrium"))
+  expect not is_pressed(player)
+  player.tab.click(button)
+  player.tab.back()
+  expect shows_theory(player)
+
+  player.tab.click(button)
+  player.tab.click("Start over")
+  player.tab.click("Put the slabs back")
+  expect not is_pressed(player)
+}
+
+test "other moves leave the theory hidden, and so do another tab's, heard or not" {
+  set_time_limit(120s)
+  player = Player.resume(with_two_mirrors())
+  player.tab.click(button)
+  for move in ["Remove mark 2", "Undo", "Redo"] {
+    player.tab.click(move)
+    expect not shows_theory(player)
+  }
+
+  player.tab.press("escape")
+  other = Player()
+  expect shows_theory(other)
+  other.dig(0, 0)
+  wait(1s)
+  expect player.figures() == "4|46%|0" and not shows_theory(player)
+
+  player.tab.store(:local, "journal", saved_text(with_two_mirrors()), is_heard: false)
+  player.dig(0, 1)
+  expect player.figures() == "4|60%|0" and not shows_theory(player)
+}
+
+test "a floor that another tab restores shows whole, and so does the next dig there" {
+  set_time_limit(120s)
+  (player, other) = (Player(), Player())
+  player.tab.click(button)
+  other.restore_doorstep()
+  wait(3s)
+  expect player.row(3, 15, 25) == "b#..rrrr.#" and not player.tab.is_visible(button)
+  player.tab.store(:local, "journal", saved_text(with_two_mirrors()))
+  wait(1s)
   expect shows_theory(player)
 }
 

@@ -22,6 +22,9 @@ pub data Spot { x: F64, y: F64 }
 
 pub type Aim = slab(Slab) | cell(Cell) | repeat_start(Cell) | mark(Mark)
 
+// Whether it's a mirror, a turn or a repeat.
+pub fn Tool.makes_marks(self) -> Bool { self is not :dig | :look }
+
 pub fn Spot.cell(self) -> Cell { Cell { x: floored(@x), y: floored(@y) } }
 
 pub fn Spot.middle_of(grid: Grid) -> Spot {
