@@ -52,10 +52,17 @@ pub view Help(on.close) {
       <p>
         <b>"Test a mark "</b>
         "to pick out in blue the buried cells that would lose a color without it. A dashed line goes "
-        "round the slab that you can lift to check most of them. A move, a hint, Escape or a second "
-        "press ends the test."
+        "round the slab that you can lift to check most of them. A move, a hint, Escape, a second "
+        "press or hiding your theory ends the test."
       </p>
     </section>
+    <p>
+      <b>"Hide my theory"</b>
+      ", or the key H, gives you a fresh look at the stones. It takes your marks, their predictions "
+      "and the lit blank cells off the board, though clashes stay. It isn't a move, and you can still "
+      "Dig and Look. Press it again to bring your theory back, or pick a mirror, a turn, a repeat, "
+      "Test or Hint."
+    </p>
     <p>
       "Marks work together, carrying a tile from one to the next, but a chain of marks stays on the "
       "floor. So near an edge, a quarter turn may need its half turn marked too."

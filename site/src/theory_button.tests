@@ -281,6 +281,14 @@ test "H acts once however long it's held, and not behind a dialog or with Ctrl" 
   expect is_pressed(player)
 }
 
+test "the help explains hiding, and lists its key" {
+  player = Player()
+  player.tab.click("How to play")
+  expect player.text(".help > p").contains("Hide my theory, or the key H, gives you a fresh look")
+  player.tab.click("Playing by keyboard")
+  expect player.text("dl.shortcuts").contains("Hide my theory, or bring it back")
+}
+
 fn is_on_screen(player: Player, part: Str, height: Int) -> Bool {
   player.tab.bounding_boxes(part).all(box => box.y > -1.0 and box.y + box.height < F64(height))
 }
