@@ -92,6 +92,9 @@ pub fn pick(tool: Tool) {
 }
 
 pub fn toggle_theory() {
+  // This isn't a move.
+  claim never uses Storage
+
   if game.hides_theory { return game.show_theory() }
   if @tool.makes_marks() { pick(:look) }
   game.hide_theory()

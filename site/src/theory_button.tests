@@ -1,4 +1,5 @@
-import test_tabs { TestColor, css, wait }
+import random
+import test_tabs { TestColor, css, open_tab, wait }
 import ./board { is_lit, letter_of }
 import ./clash_card { player_with_clashes }
 import ./dig { Dig }
@@ -251,6 +252,49 @@ test "a floor that another tab restores shows whole, and so does the next dig th
   player.tab.store(:local, "journal", saved_text(with_two_mirrors()))
   wait(1s)
   expect shows_theory(player)
+}
+
+type Move = dig | mark | switch | remove | undo | redo | hint
+
+// `place` chooses a slab, where a mirror goes, or a row.
+fn play(player: Player, move: Move, place: Int) {
+  rows = player.tab.count(css(".marks li"))
+  match move {
+    :dig => player.dig(place % 5, place / 5)
+    :mark => player.mark("Falling mirror", F64(place) + 0.5, 7.5)
+    :switch => if rows > 0 { player.tab.click("Switch mark {place % rows + 1}") }
+    :remove => if rows > 0 { player.tab.click("Remove mark {place % rows + 1}") }
+    :undo => player.tab.press("ctrl+z")
+    :redo => player.tab.press("ctrl+shift+z")
+    :hint => player.tab.click(css("aside > footer button:first-child"))
+  }
+}
+
+test "a player who keeps hiding the theory has the same game and board as one who never does" {
+  set_time_limit(120s)
+  var rng = random.new(each(1, 2, 3))
+  hider = Player.resume(with_two_mirrors())
+  plain = Player { tab: open_tab("/?site=doorstep", browser: "plain"), columns: 25 }
+  plain.tab.set_frame_rate(10)
+  plain.tab.store(:local, "journal", saved_text(with_two_mirrors()))
+  wait(1s)
+
+  var moves: List<Move> = Move.all[..] + [:dig, :switch, :undo]
+  rng.shuffle(edit moves)
+  for move in moves {
+    hider.tab.press("h")
+    if not is_pressed(hider) { hider.tab.press("h") }
+    place = rng.below(15)
+    for player in [hider, plain] { play(player, move, place) }
+    expect hider.text("aside") == plain.text("aside")
+    expect hider.tab.is_disabled("Undo") == plain.tab.is_disabled("Undo")
+    expect hider.tab.is_disabled("Redo") == plain.tab.is_disabled("Redo")
+    expect hider.tab.stored(:local, "journal") == plain.tab.stored(:local, "journal")
+  }
+
+  if is_pressed(hider) { hider.tab.press("h") }
+  slabs = [(0, 0), (2, 0), (4, 0), (1, 1), (2, 1), (3, 1), (2, 2)]
+  expect picture(hider, slabs) == picture(plain, slabs)
 }
 
 test "a hidden theory's clashes are still marked, with both sources" {
