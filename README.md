@@ -32,7 +32,7 @@ It's written in Stet, whose pages are experimental. It has only been tried in Ch
   the theory.
 - **Suspects and tests** never give away a buried tile, and cost no star. They'd be the same on any
   floor with the same open trenches, cars, permit and marks.
-- **The last blank cells** stand out, once there are 25 or fewer.
+- **The last blank cells** stand out, once there are 25 or fewer, unless the theory is hidden.
 - **A mark's number** hides no other's. A later mark's gives way, and stays on or beside its own sign
   while there's room.
 - **Hiding the theory** takes the predicted colors, the marks, their numbers and the lit blank cells
@@ -67,9 +67,11 @@ It's written in Stet, whose pages are experimental. It has only been tried in Ch
   colors, and a pink corner is an excavated tile that's contradicted.
 - **A mark's row** has a switch, a Test button and, while there are clashes, how many would be left
   without it. A test's cells are blue and its slab is dashed. The last blank cells are green.
+- **Hide my theory**, under the board, shows the stones without the marks and their predictions.
 - Marks are free, and can be switched off, removed or undone. The stars are for restoring the floor,
   keeping to par, and taking no hint.
-- The keys 1 to 9 pick a tool, the arrows move it, and Enter uses it. Escape ends a test.
+- The keys 1 to 9 pick a tool, the arrows move it, and Enter uses it. Escape ends a test, and H
+  hides the theory or brings it back.
 
 ## The rules, and how they're checked
 
@@ -89,6 +91,7 @@ pixels.
 | A test finds what rests on a mark. | Its cells are just the buried ones that would lose a predicted color without that mark. Its slab can be lifted, and has the most of them, with ties going to the top and then the left. It has no slab only if none that can be lifted has any. | The words, that its painting hides no color or clash, and what ends it. That a test on show is never stale, which is checked after every event of every page test. |
 | Suspects and tests give away no buried tile. | They're worked out from a record of what the player can see. That's the same for any two digs with the same size, trenches, excavated tiles, cars, permit and marks. | That the page shows nothing else with them. |
 | The last blank cells and the marks' numbers can be seen. | With 25 blank cells or fewer, just those are listed to be lit, and with more, none is. | Painting them. That the numbers are apart, on the board and off the letters, in 200 crowds of up to 30 marks. |
+| Hiding the theory is only a way of looking. | Hiding it or bringing it back, by the button or H, never reads or writes the save. | What's painted, what brings the theory back, and the layout on a phone. That a player who keeps hiding it has the same notebook, save and board as one who never does, in three games of ten shuffled moves. That it's never hidden with a test, a mark's tool or a restored floor, which is checked after every event of every page test. |
 | Only a few slabs may be lifted. | A dig never exceeds its permit, lifts a slab twice or lifts one of the two under a car. Any other slab on the site can be lifted while the permit lasts, and that changes nothing else. | The gestures, and the reason that's given for a refusal. That a pinch lifts nothing, and nor does a double click on a dialog. |
 | Stars are earned, and kept. | There are none without a win. A win has three, less one for going over par and one for a hint. Saving keeps the better of those and the floor's best so far. | That the page records a hint, and shows the stars. |
 | A saved dig comes back as it was left. | A dig that's put in the journal is resumed with the same slabs, marks, switches and hint, and no other floor's entry changes. That leaves out marks with numbers over 1,000, which a tool can't make on the floor. | The journal's text, including the first release's, and the browser's storage. That a hint's marks are kept. That every move is saved, which is checked after every event of every page test. That a tab catches up with the others before it moves, and leaves a floor alone if they've restored it. |
@@ -136,7 +139,7 @@ text in golden/, and the longer lemmas in proofs/.
 | Rules | grid, color, symmetry, spread, reading, floor, site, dig, survey, doubt, quick_count, tool, journal, salvage |
 | Floors and help | villa, rescue, ornament, sites, planner, hint, advice, words |
 | State | game, hand, keys, motion |
-| Views | app, board, toolbar, notebook, mark_list, clash_card, verdict, gallery, help |
+| Views | app, board, toolbar, theory_button, notebook, mark_list, clash_card, verdict, gallery, help |
 | The canvas | paint/ |
 
 It uses Stet's look, icons, dialogs, tooltips, shortcuts and undo, and a toast for a damaged save. The
