@@ -75,29 +75,30 @@ It's written in Stet, whose pages are experimental. It has only been tried in Ch
 
 ## The rules, and how they're checked
 
-The proofs are about the rules' code, for calls that return, so they don't rule out a panic. What the
-canvas and the notebook make of their answers is only tested, by page tests that read back text and
-pixels.
+The proofs are about the code that works out each rule, and don't rule out a panic. The page around
+that code is only tested: which rule a button or key calls, what it hands to that rule, and what the
+canvas and the notebook make of the answer. Page tests read back text and pixels, and what's marked †
+is checked after every event of every one. REVIEWS.md has the known bugs.
 
 | Rule | Proved | Only tested |
 |-|-|-|
 | Symmetries map whole cells onto cells. | Every symmetry that can be written down moves a cell's square exactly onto another's, one to one. | Snapping the pointer to the nearest one, and that every mirror and turn through a floor can be marked, by the pointer or the keys. |
 | Excavated tiles are never overwritten. | The excavated tiles are the floor's own, in just the cells that the open slabs cover. Such a cell's color is the one that was dug up, whatever is predicted. | Painting them. |
 | A cell predicted in two colors is marked with both sources. | A cell lists a color, once, exactly when a chain of marks leads to it from an excavated tile of that color. It's a clash exactly when there are two or more, and the list of clashes has each such cell once and no other. | The discs, flags and threads, that no mark, letter or restored floor hides a disc or a flag, and the order of the list. |
-| A color's source is the nearest one. | A chain runs from the source to the cell, and no chain from a tile of that color is shorter. The marks that are named are enough for each step of that chain, and each of them takes one. | The words that name the source, its trench and the marks. That no mark or tool paints over a trench's letter. |
-| Any symmetries that restore the right floor win. | A dig is won exactly when each cell is dug up, or is predicted in its true color and no other. Symmetries that are true of the floor never predict a wrong color, and restore it once they reach every cell. A mark is only turned away as a duplicate if one that's on ties the same cells. | That the page takes each mark and shows the win. Its verdict is compared with its readings of the cells after every event of every page test. |
-| A mark that's off counts for nothing. | A dig has the same predictions, sources, win and stars as it would with those marks removed. A switch changes nothing but whether its mark is on, so switching back gives the same marks. Marking a symmetry that has a row switches it on, and adds no row. | The previews, the advice, the row numbers in a source, undo and redo, and the faint painting. |
+| A color's source is the tile that's fewest steps away. | A chain of marks runs from the source to the cell, and no excavated tile of that color has a shorter one. The marks that are named make up that chain, and each of them is used. | The words that name the source, its trench and the marks. That no mark or tool paints over a trench's letter. |
+| Any symmetries that restore the right floor win. | A dig is won exactly when each cell is dug up, or is predicted in its true color and no other. Symmetries that are true of the floor never predict a wrong color, and restore it once they reach every cell. A mark counts as a duplicate only if one that's on pairs the same cells. | That the page takes each mark and shows the win. That it declares a win just when its picture is the floor.† |
+| A mark that's off counts for nothing. | A dig has the same predictions, sources, win and stars as it would with those marks removed. Switching changes only which marks are on, and switching back gives the same marks. Marking the very same symmetry again switches its row on, and adds no row. | That a switch acts on its own mark and no other. That a repeat from its other end counts as the same mark. The previews, the advice, the row numbers in a source, undo and redo, and the faint painting. |
 | The suspects are right. | While there are clashes, each mark that's on has a count, and no other does. It's the number of clashes that there would be with that mark alone switched off. The suspects are the rows whose count is 0, in order. If just one mark that's on is false, it's among them. | The words, and that a suspect's row stands out. |
-| A test finds what rests on a mark. | Its cells are just the buried ones that would lose a predicted color without that mark. Its slab can be lifted, and has the most of them, with ties going to the top and then the left. It has no slab only if none that can be lifted has any. | The words, that its painting hides no color or clash, and what ends it. That a test on show is never stale, which is checked after every event of every page test. |
+| A test finds what rests on a mark. | Its cells are just the buried ones that would lose a predicted color without that mark. Its slab can be lifted, and has the most of them, with ties going to the top and then the left. It has no slab only if none that can be lifted has any. | The words, that its painting hides no color or clash, and what ends it. That a test on show is never out of date.† |
 | Suspects and tests give away no buried tile. | They're worked out from a record of what the player can see. That's the same for any two digs with the same size, trenches, excavated tiles, cars, permit and marks. | That the page shows nothing else with them. |
-| The last blank cells and the marks' numbers can be seen. | With 25 blank cells or fewer, just those are listed to be lit, and with more, none is. | Painting them. That the numbers are apart, on the board and off the letters, in 200 crowds of up to 30 marks. |
-| Hiding the theory is only a way of looking. | Hiding it or bringing it back, by the button or H, never reads or writes the save. | What's painted, what brings the theory back, and the layout on a phone. That a player who keeps hiding it has the same notebook, save and board as one who never does, in three games of ten shuffled moves. That it's never hidden with a test, a mark's tool or a restored floor, which is checked after every event of every page test. |
+| The last blank cells and the marks' numbers can be seen. | The cells to light are just the blank ones when there are 25 or fewer, and otherwise none. Nothing is proved of the numbers. | Painting them. That the numbers are apart, on the board and off the letters, in 200 random sets of up to 30 marks. A hint's outline can still cover one. |
+| Hiding the theory is only a way of looking. | The code that hides it and brings it back never reads or writes the save. | That it changes no mark, figure or star, and that Undo passes over it. What's painted, what brings the theory back, and the layout on a phone. That a player who keeps hiding it has the same notebook, save and board as one who never does, in three games of ten shuffled moves. That it's never hidden with a test, a mark's tool or a restored floor.† |
 | Only a few slabs may be lifted. | A dig never exceeds its permit, lifts a slab twice or lifts one of the two under a car. Any other slab on the site can be lifted while the permit lasts, and that changes nothing else. | The gestures, and the reason that's given for a refusal. That a pinch lifts nothing, and nor does a double click on a dialog. |
 | Stars are earned, and kept. | There are none without a win. A win has three, less one for going over par and one for a hint. Saving keeps the better of those and the floor's best so far. | That the page records a hint, and shows the stars. |
-| A saved dig comes back as it was left. | A dig that's put in the journal is resumed with the same slabs, marks, switches and hint, and no other floor's entry changes. That leaves out marks with numbers over 1,000, which a tool can't make on the floor. | The journal's text, including the first release's, and the browser's storage. That a hint's marks are kept. That every move is saved, which is checked after every event of every page test. That a tab catches up with the others before it moves, and leaves a floor alone if they've restored it. |
+| A saved dig comes back as it was left. | A dig that's put in the journal is resumed with the same slabs, marks, switches and hint, and no other floor's entry changes. That leaves out marks with numbers over 1,000, which a tool can't make on the floor. | The journal's text, including the first release's, and the browser's storage. That a hint's marks are kept. That every move is saved.† That a tab catches up with the others before it moves, and leaves a floor alone if they've restored it. |
 | Damage to one floor's save costs no other floor anything. | Nothing. | A slip at each byte of a save of three floors, longer damage that's drawn at random, and the text cut off at each length. The notice, and the text that's kept aside. |
-| The figures are true. | There's one reading for each cell, taken from the spread that was given. The counts of drawn, blank and clashing cells follow from those, and the share that's drawn is 100% only if every cell is. A new trench's tally covers each cell that wasn't blank, and has a mistake exactly when a wrong color was predicted there. | A mark's evidence, the misfits, how many of a slab's cells are blank, and how many mistakes a tally has. That a trial is either previewed or crossed, which is checked after every event of every page test. |
-| A hint is sound. | It calls a mark false only if it's on and is false, and does so before anything else. A symmetry that it offers is one of the site's that isn't marked and on, or else is true of the floor, and a slab is one that can be lifted. It calls a dead end only if no dig that goes on from this one is won by true marks from the list of those that can be marked. | That the list has just what the tools can mark. That the site's symmetries are true, and that following the hints wins, on all ten floors and all 9,999 lots. That late in a dig at the ten floors and 24 lots, they win if any true marks and slabs would, and otherwise call a dead end. |
+| The figures are true. | The counts of drawn, blank and clashing cells agree with the predictions, and count each cell once. The share that's drawn is 100% only if every cell is. A slab's tally of predictions has a mistake exactly when one of them differs from the tile that it's checked against. | That a new trench is tallied against its own tiles, and the two numbers in that tally. A mark's evidence, and how many of a slab's cells are blank. The crosses on cells that a trial doesn't fit, and that a trial is always previewed or crossed.† |
+| A hint is sound. | While a false mark is on, it names one, and it never calls any other mark false. A symmetry that it offers is either the mosaicist's and not yet on, or true of the floor. A slab that it offers can be lifted. It says to start over only if no true marks from its list could win with the slabs that are left. | That its list has just what the tools can mark. That the mosaicist's symmetries are true, and that following the hints from the start wins, on all ten floors and all 9,999 lots. That in random late digs at the ten floors and 24 lots, hints win if any true marks and slabs would, and otherwise say to start over. |
 | No lot that's been begun is lost. | The list of begun lots has every lot that's in the journal, and no other. A new lot is drawn from a list that never has the open one, and has no begun one while another remains. | The order of the list, the gallery's links, and its layout on a phone. |
 | An address always leads to the same floor. | Nothing. | The tiles, trenches, cars, permit and par of all ten floors and all 9,999 lots are compared with fingerprints of the first release. |
 | Every floor can be restored within par. | Nothing. | All ten floors, and all 9,999 lots. |
