@@ -161,3 +161,31 @@ test "a dialog's double press never reaches the board, but a later press there d
   press_twice(player, opener, control, is_touch, 1s)
   expect player.text("#slabs-left") == "8"
 }
+
+fn board_top(player: Player) -> F64 { player.tab.bounding_box(css("#board")).y }
+
+test "with Dig, a swipe up the board scrolls the page and lifts nothing" {
+  player = Player.on_phone(dig_at("doorstep", [], []))
+  player.tab.store(:local, "journal", none)
+  top = board_top(player)
+  player.touch(2.5, 14.7, [(0.0, -50.0)])
+  expect player.figures() == "5|20%|0" and player.tab.stored(:local, "journal") is none
+  expect board_top(player) < top - 20.0
+}
+
+test "a finger that strays and comes back lifts nothing, but a tap that wobbles does" {
+  (stops, figures) =
+    each(([(0.0, -30.0), (0.0, 0.0)], "5|20%|0"), ([(0.0, -5.0), (3.0, -4.0)], "4|26%|0"))
+  player = Player.on_phone(dig_at("doorstep", [], []))
+  player.touch(2.5, 14.7, stops)
+  expect player.figures() == figures
+}
+
+test "a finger slides a mirror into place, and the page stays still" {
+  player = Player.on_phone(dig_at("doorstep", [], []))
+  player.tab.tap("Upright mirror")
+  (top, tile) = (board_top(player), player.tab.bounding_box(css("#board")).width / 28.0)
+  player.touch(8.5, 11.5, [(4.0 * tile, -4.0 * tile)])
+  expect player.text(".marks li span") == "Upright mirror on column 13"
+  expect player.figures() == "5|33%|0" and board_top(player) == top
+}

@@ -1,6 +1,6 @@
 // Steps and questions for the page's tests. Places are in tiles, from the floor's top left corner.
 import json
-import test_tabs { BrowserTab, TestColor, css, open_tab, wait }
+import test_tabs { BrowserTab, TestColor, css, open_blank_tab, open_tab, wait }
 import ./color { Color }
 import ./dig { Dig, Mark }
 import ./grid { Slab }
@@ -15,6 +15,17 @@ pub fn Player.new(address: Str = "/", columns: Int = 25) -> Player {
   tab = open_tab(address)
   tab.set_frame_rate(10)
   Player { tab, columns }
+}
+
+// A player at a phone, which has a touch screen of 360 by 740.
+pub fn Player.on_phone(dig: Dig) -> Player {
+  tab = open_blank_tab()
+  tab.add_touch_screen()
+  tab.resize(360, 740)
+  tab.store(:local, "journal", saved_text(dig))
+  tab.visit("/?site={dig.site.id}")
+  tab.set_frame_rate(10)
+  Player { tab, columns: dig.site.floor.grid.width() }
 }
 
 // A dig at this site, with these slabs lifted and these symmetries marked.
@@ -57,6 +68,20 @@ pub fn Player.click(self, x: F64, y: F64) {
   @point(x, y)
   @tab.pointer_down()
   @tab.pointer_up()
+}
+
+// Puts a finger down, slides it to each of `stops`, and lifts it. A stop is in pixels right and down
+// from where the finger landed.
+pub fn Player.touch(self, x: F64, y: F64, stops: [(F64, F64)] = []) {
+  board = css("#board")
+  (left, top, before) = (@pixel(x), @pixel(y), @tab.bounding_box(board))
+  @tab.finger_down(board, left, top)
+  for (right, down) in stops {
+    scrolled = before.y - @tab.bounding_box(board).y
+    @tab.finger_move(board, left + right, top + down + scrolled)
+  }
+
+  @tab.finger_up()
 }
 
 pub fn Player.mark(self, tool: Str, x: F64, y: F64) {
