@@ -1,3 +1,5 @@
+import math { tau }
+import random
 import test_tabs { css, open_blank_tab, wait }
 import ./helpers { Player, dig_at }
 
@@ -188,4 +190,28 @@ test "a finger slides a mirror into place, and the page stays still" {
   player.touch(8.5, 11.5, [(4.0 * tile, -4.0 * tile)])
   expect player.text(".marks li span") == "Upright mirror on column 13"
   expect player.figures() == "5|33%|0" and board_top(player) == top
+}
+
+test "whatever path a finger takes with Dig, it lifts a slab only if it was a tap" {
+  set_time_limit(120s)
+
+  // The second window is too tall to scroll.
+  (width, height) = each((360, 740), (800, 1400))
+  player = Player.on_phone(dig_at("doorstep", [], []))
+  player.tab.resize(width, height)
+
+  var rng = random.new(height), taps = 0
+  for reach in [20.0, 5.0, 20.0, 24.0, 3.0, 45.0, 20.0, 5.0] {
+    // One stop is `reach` from where the finger landed, and the others are nearer.
+    var distances = [reach, reach * rng.float(), 0.0]
+    rng.shuffle(edit distances)
+    stops = distances.map(distance => {
+      angle = tau * rng.float()
+      (distance * angle.cos(), distance * angle.sin())
+    })
+
+    player.touch(5.0 * F64(taps) + 7.5, 12.5, stops)
+    if reach <= 5.0 { taps += 1 }
+    expect player.text("#slabs-left") == "{5 - taps}"
+  }
 }
