@@ -80,6 +80,9 @@ svg:is(.mirror, .turn, .repeat) {
   user-select: none;
 }
 
+/* Dig has no use for a slide, so there a swipe scrolls the page. */
+#board.digging { touch-action: manipulation }
+
 .caption { height: 3em; margin: 0; overflow-y: auto; color: var(--chalk); text-align: center }
 
 .under-board { display: grid; gap: 0.4rem }

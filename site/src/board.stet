@@ -43,6 +43,20 @@ fn repeats_a_stray_press(event: PointerEvent) -> Bool {
   Clock.monotonic() - first.time < double_press_time and distance < double_press_pixels
 }
 
+// A finger that goes farther than this, in the screen's pixels, is swiping and not tapping.
+const tap_pixels = 15.0
+
+// Where the latest finger landed on the board.
+var landed = (0.0, 0.0)
+
+// A browser cancels most swipes as it begins to scroll, but a slab is too dear to leave to that.
+fn give_up_dig_on_swipe(event: PointerEvent) {
+  if not event.touch or hand.tool != :dig { return }
+  distance = (event.client_x - @landed.0).hypot(event.client_y - @landed.1)
+  zoom = window.visual_viewport?.scale else 1.0
+  if distance * zoom > tap_pixels { hand.cancel() }
+}
+
 pub view Board() {
   var pixels = 0.0
   var ground_paintings = 0
@@ -94,6 +108,7 @@ pub view Board() {
     role="application"
     tabindex="0"
     aria-label="The parking lot. The arrow keys move the tool, and Enter uses it."
+    class.digging={hand.tool == :dig}
     style.--shape={@width / @height}
     on.mount={
       ResizeObserver(_ => measure(element)).observe(element)
@@ -101,12 +116,19 @@ pub view Board() {
     }
     on.keydown={keys.press_on_board(event)}
     on.pointerdown={
+      if event.touch { @landed = (event.client_x, event.client_y) }
       if event.button == 0 and not repeats_a_stray_press(event) {
         hand.press_at(spot_of(event), event.id)
       }
     }
-    on.pointermove={hand.move_to(spot_of(event))}
-    on.pointerup={hand.release_at(spot_of(event), event.id)}
+    on.pointermove={
+      give_up_dig_on_swipe(event)
+      hand.move_to(spot_of(event))
+    }
+    on.pointerup={
+      give_up_dig_on_swipe(event)
+      hand.release_at(spot_of(event), event.id)
+    }
     on.pointerleave={
       hand.forget(event.id)
 
