@@ -1,6 +1,6 @@
 #!/usr/bin/env node
-// Swipes that a page test can't make: on a board that stays zoomed in, and in a browser that leaves
-// the finger to the page.
+// Swipes that a page test can't make: on a board that stays zoomed in or is coasting, and in a
+// browser that leaves the finger to the page.
 import assert from "node:assert/strict"
 import { test } from "node:test"
 import { newPlayer } from "./support/chromium.mjs"
@@ -31,3 +31,17 @@ for (const zoom of [1, 2]) {
     assert.equal(await player.figures(), "4|26%|0")
   })
 }
+
+// A coasting page goes on for a frame or two after a finger lands. A real fling would be a race.
+test("a finger that stops the page as it coasts lifts nothing", async t => {
+  const player = await newPlayer(t)
+  for (const top of [10, -2]) {
+    await player.finger("touchStart", await player.pointAt(2.5, 12.5))
+    await player.run(top => scrollBy({ top }), top)
+    await player.finger("touchEnd")
+    assert.equal(await player.figures(), "5|20%|0")
+  }
+
+  await player.touch(2.5, 12.5)
+  assert.equal(await player.figures(), "4|26%|0")
+})

@@ -109,15 +109,22 @@ class Player {
   // The slabs left, the share that's drawn and the clashes.
   figures() { return this.text(".figures dd") }
 
+  // Where a place on the floor is in the window.
+  pointAt(column, row) {
+    return this.run((column, row) => {
+      const board = document.querySelector("#board").getBoundingClientRect()
+      const tile = board.width / 28
+      return {
+        x: board.x + (column + 1.5) * tile - visualViewport.offsetLeft,
+        y: board.y + (row + 1.5) * tile - visualViewport.offsetTop,
+      }
+    }, column, row)
+  }
+
   // Puts a finger down, slides it to each of `stops`, and lifts it. A stop is in the screen's pixels,
   // right and down from where the finger landed.
   async touch(column, row, stops = []) {
-    const [x, y] = await this.run((column, row) => {
-      const board = document.querySelector("#board").getBoundingClientRect()
-      const tile = board.width / 28
-      const { offsetLeft, offsetTop } = visualViewport
-      return [board.x + (column + 1.5) * tile - offsetLeft, board.y + (row + 1.5) * tile - offsetTop]
-    }, column, row)
+    const { x, y } = await this.pointAt(column, row)
     const scale = await this.run(() => visualViewport.scale)
     await this.finger("touchStart", { x, y })
     for (const [right, down] of stops) {
