@@ -18,8 +18,9 @@ It's written in Stet, whose pages are experimental. It has only been tried in Ch
 
 - **Stars** are for one dig. Starting over begins a new one, with a fresh permit and no hint counted.
 - **A finger lifts a slab only by tapping it.** With Dig, one that strays over 15 of the screen's pixels
-  lifts nothing, even if it comes back, and a swipe scrolls or pans the page. A tap may wobble, as long
-  as it ends on the slab where it began. With any other tool, a finger slides that tool.
+  lifts nothing, even if it comes back, and a swipe scrolls or pans the page. Nor does one lift a slab
+  if the page moves under it, as when it stops a coasting page. A tap may wobble, as long as it ends on
+  the slab where it began. With any other tool, a finger slides that tool.
 - **A clash** always has its disc or flag. When there are more than 16, their threads are faint, and
   Look and the notebook give both sources of any of them.
 - **A chain of marks** stays on the floor, and may follow each mark in either direction. So near an

@@ -46,15 +46,25 @@ fn repeats_a_stray_press(event: PointerEvent) -> Bool {
 // A finger that goes farther than this, in the screen's pixels, is swiping and not tapping.
 const tap_pixels = 15.0
 
-// Where the latest finger landed on the board.
-var landed = (0.0, 0.0)
+// Where a finger is in the window, and how far the page is scrolled and panned.
+data Finger { x: F64, y: F64, scrolled: (F64, F64)? }
 
-// A browser cancels most swipes as it begins to scroll, but a slab is too dear to leave to that.
-fn give_up_dig_on_swipe(event: PointerEvent) {
+fn finger_of(event: PointerEvent) -> Finger {
+  scrolled = window.visual_viewport.map(it => (it.page_left, it.page_top))
+  Finger { x: event.client_x, y: event.client_y, scrolled }
+}
+
+// The latest finger on the board, as it landed.
+var landed: Finger? = none
+
+// A browser cancels most swipes as it begins to scroll, but a slab is too dear to leave to that. Nor
+// does it cancel a finger that stops a coasting page.
+fn give_up_dig_unless_tapping(event: PointerEvent) {
   if not event.touch or hand.tool != :dig { return }
-  distance = (event.client_x - @landed.0).hypot(event.client_y - @landed.1)
+  (first, now) = (@landed else return, finger_of(event))
   zoom = window.visual_viewport?.scale else 1.0
-  if distance * zoom > tap_pixels { hand.cancel() }
+  strayed = (now.x - first.x).hypot(now.y - first.y) * zoom
+  if strayed > tap_pixels or now.scrolled != first.scrolled { hand.cancel() }
 }
 
 pub view Board() {
@@ -116,17 +126,17 @@ pub view Board() {
     }
     on.keydown={keys.press_on_board(event)}
     on.pointerdown={
-      if event.touch { @landed = (event.client_x, event.client_y) }
+      if event.touch { @landed = finger_of(event) }
       if event.button == 0 and not repeats_a_stray_press(event) {
         hand.press_at(spot_of(event), event.id)
       }
     }
     on.pointermove={
-      give_up_dig_on_swipe(event)
+      give_up_dig_unless_tapping(event)
       hand.move_to(spot_of(event))
     }
     on.pointerup={
-      give_up_dig_on_swipe(event)
+      give_up_dig_unless_tapping(event)
       hand.release_at(spot_of(event), event.id)
     }
     on.pointerleave={
