@@ -1,6 +1,8 @@
 import test_tabs { css, wait }
+import ./dig { Dig }
 import ./helpers { Player, dig_at }
 import ./hint { lot_125_with_no_slabs_left, lot_45_with_one_slab_left }
+import ./symmetry { Symmetry }
 
 with test_tabs
 
@@ -128,4 +130,62 @@ test "a real dead end is called one, and nothing is marked" {
   expect player.text(".advice")
     == "No true symmetry can finish this floor, on this permit. Best start over."
   expect player.tab.count(css(".marks li")) == 2
+}
+
+const hint_button = css("aside > footer button:first-child")
+
+// The last of these marks is false.
+fn hall_with_clashes() -> Dig {
+  mirrors: List<Symmetry> = [
+    :mirror(:upright(25)), :mirror(:level(25)), :mirror(:falling(0)), :mirror(:upright(41)),
+  ]
+  dig_at("hall", [(2, 1), (1, 1), (4, 2)], mirrors)
+}
+
+// A player, and how they press things in a window of this size.
+data Seat { player: Player, height: F64, is_touch: Bool }
+
+fn Seat.new(dig: Dig, width: Int, height: Int, is_touch: Bool) -> Seat {
+  player = if is_touch { Player.on_phone(dig) } else { Player.resume(dig) }
+  player.tab.resize(width, height)
+  Seat { player, height: F64(height), is_touch }
+}
+
+fn Seat.shows(self, selector: Str) -> Bool {
+  box = @player.tab.bounding_box(css(selector))
+  box.y >= 0.0 and box.y + box.height <= @height
+}
+
+// Scrolls just far enough to reach Hint, and presses it. Returns where that was in the window.
+fn Seat.press_hint(self) -> (F64, F64) {
+  tab = @player.tab
+  wait(1s)
+  tab.hover(css(".advice"))
+  far = tab.bounding_box(hint_button)
+  tab.scroll_by(css(".advice"), 0.0, max(0.0, far.y + far.height + 20.0 - @height))
+  box = tab.bounding_box(hint_button)
+  if @is_touch { tab.tap(hint_button) } else { tab.click(hint_button) }
+  (box.x + box.width / 2.0, box.y + box.height / 2.0)
+}
+
+test "a hint that's asked for from below four marks and a clash has its sentence on the screen" {
+  (width, height, is_touch) = each((1366, 650, false), (360, 740, true))
+  seat = Seat(hall_with_clashes(), width, height, is_touch)
+  expect seat.player.figures() == "6|71%|190"
+  _ = seat.press_hint()
+  expect seat.player.text(".advice") == "Mark 4 isn't true of the whole floor. Take it away."
+  expect seat.shows(".advice")
+}
+
+test "on a phone, a hint that makes a mark or outlines a slab has the board on the screen too" {
+  seat = Seat(hall_with_clashes(), 360, 740, true)
+  seat.player.tab.tap("Remove mark 4")
+  _ = seat.press_hint()
+  expect seat.player.text(".advice").ends_with("now marked: Upright mirror on column 22.")
+  expect seat.player.figures() == "6|73%|0" and seat.shows(".advice") and seat.shows("#board")
+
+  _ = seat.press_hint()
+  expect seat.player.text(".advice")
+    == "Lift the slab that's outlined in gold, whose top left is at column 6, row 1."
+  expect seat.shows(".advice") and seat.shows("#board")
 }
