@@ -1,6 +1,6 @@
 import test_tabs { css, wait }
-import ./dig { Dig }
-import ./helpers { Player, dig_at }
+import ./dig { Dig, Mark }
+import ./helpers { Player, dig_at, saved_text }
 import ./hint { lot_125_with_no_slabs_left, lot_45_with_one_slab_left }
 import ./symmetry { Symmetry }
 
@@ -188,4 +188,69 @@ test "on a phone, a hint that makes a mark or outlines a slab has the board on t
   expect seat.player.text(".advice")
     == "Lift the slab that's outlined in gold, whose top left is at column 6, row 1."
   expect seat.shows(".advice") and seat.shows("#board")
+}
+
+// A dig for each kind of hint, and whether that hint is on the board. The fourth restores the
+// floor.
+fn digs_to_hint() -> List<(Dig, Bool)> {
+  mirrors: List<Symmetry> = [:mirror(:upright(25)), :mirror(:level(15))]
+  [
+    (hall_with_clashes(), false),
+    (dig_at("hall", [], []), true),
+    (dig_at("doorstep", [], mirrors), true),
+    (lot_125_with_no_slabs_left(), true),
+    (dig_at("doorstep", [(3, 0), (3, 1), (3, 2), (1, 2)], mirrors), false),
+  ]
+}
+
+test "every hint's answer is on the screen, in any window and below a long list of marks" {
+  set_time_limit(120s)
+
+  // The board and the sentence fit together in all of these but the last.
+  (width, height) = each((320, 568), (768, 1024), (1366, 650), (915, 412), (740, 360))
+  (short, is_on_board) = digs_to_hint()[each(0..5)]
+  var dig = copy short
+  for right in 0..12 {
+    dig.marks.push(Mark { ..Mark.centered(:repeat(right, 9), dig.site.floor.grid), is_on: false })
+  }
+
+  seat = Seat(dig, width, height, false)
+  seat.player.tab.click(hint_button)
+  expect seat.shows(".advice")
+  if is_on_board and height > 360 { expect seat.shows("#board") }
+}
+
+// All that a press could change.
+fn Seat.state(self) -> (Text, Text?, Int) {
+  tab = @player.tab
+  (tab.screen(), tab.stored(:local, "journal"), tab.count(css(":checked")))
+}
+
+test "the second half of a double tap on Hint does nothing, whatever has come under it" {
+  set_time_limit(120s)
+  (width, height) = each((360, 740), (740, 360), (1024, 768))
+  seat = Seat(digs_to_hint()[each(0, 1, 3)].0, width, height, true)
+  (x, y) = seat.press_hint()
+  after_one = seat.state()
+  wait(450ms)
+
+  (tab, whole) = (seat.player.tab, css(".game"))
+  box = tab.bounding_box(whole)
+  tab.finger_down(whole, x - box.x, y - box.y)
+  tab.finger_up()
+  expect seat.state() == after_one and seat.shows(".advice")
+}
+
+test "a double click on Hint does just what one click does" {
+  set_time_limit(120s)
+  (width, height) = each((360, 740), (1366, 650))
+  dig = digs_to_hint()[each(0, 1, 3)].0
+  seat = Seat(dig, width, height, false)
+  seat.player.tab.click(hint_button)
+  after_one = seat.state()
+
+  seat.player.tab.store(:local, "journal", saved_text(dig), is_heard: false)
+  seat.player.tab.reload()
+  seat.player.tab.double_click(hint_button)
+  expect seat.state() == after_one and seat.shows(".advice")
 }
