@@ -50,6 +50,10 @@ It's written in Stet, whose pages are experimental. It has only been tried in Ch
   and then by any other mirror, turn or repeat that can be marked and is true of the whole floor,
   however few tiles it pairs. It says to start over only if none of those could win with the slabs
   that are left. Hints don't look for wins by false marks.
+- **A hint's sentence** is scrolled onto the screen, and so is the board if the hint outlines a slab or
+  makes a mark. Where the two don't fit, the sentence comes first. A double click or tap on Hint takes
+  one hint and does nothing else. That's a second press within half a second and 24 pixels, unless it's
+  a click on Hint that the browser counts as a new one.
 - **A damaged save** costs only the floors whose entries can't be read, and those begin afresh. The
   page says so until the player dismisses that or makes a move, and then keeps the damaged text under
   `journal.unread`, if the browser has room. If damage turns one floor's id into another's, there's no
@@ -103,6 +107,7 @@ is checked after every event of every one. REVIEWS.md has the known bugs.
 | Damage to one floor's save costs no other floor anything. | Nothing. | A slip at each byte of a save of three floors, longer damage that's drawn at random, and the text cut off at each length. The notice, and the text that's kept aside. |
 | The figures are true. | The counts of drawn, blank and clashing cells agree with the predictions, and count each cell once. The share that's drawn is 100% only if every cell is. A slab's tally of predictions has a mistake exactly when one of them differs from the tile that it's checked against. | That a new trench is tallied against its own tiles, and the two numbers in that tally. A mark's evidence, and how many of a slab's cells are blank. The crosses on cells that a trial doesn't fit, and that a trial is always previewed or crossed.† |
 | A hint is sound. | While a false mark is on, it names one, and it never calls any other mark false. A symmetry that it offers is either the mosaicist's and not yet on, or true of the floor. A slab that it offers can be lifted. It says to start over only if no true marks from its list could win with the slabs that are left. | That its list has just what the tools can mark. That the mosaicist's symmetries are true, and that following the hints from the start wins, on all ten floors and all 9,999 lots. That in random late digs at the ten floors and 24 lots, hints win if any true marks and slabs would, and otherwise say to start over. |
+| A hint's answer can be seen. | Nothing. | Each kind of hint, in five windows. That a double click or tap shows and saves just what one press does. |
 | No lot that's been begun is lost. | The list of begun lots has every lot that's in the journal, and no other. A new lot is drawn from a list that never has the open one, and has no begun one while another remains. | The order of the list, the gallery's links, and its layout on a phone. |
 | An address always leads to the same floor. | Nothing. | The tiles, trenches, cars, permit and par of all ten floors and all 9,999 lots are compared with fingerprints of the first release. |
 | Every floor can be restored within par. | Nothing. | All ten floors, and all 9,999 lots. |
@@ -143,8 +148,8 @@ text in golden/, and the longer lemmas in proofs/.
 |-|-|
 | Rules | grid, color, symmetry, spread, reading, floor, site, dig, survey, doubt, quick_count, tool, journal, salvage |
 | Floors and help | villa, rescue, ornament, sites, planner, hint, advice, words |
-| State | game, hand, keys, motion |
-| Views | app, board, toolbar, theory_button, notebook, mark_list, clash_card, verdict, gallery, help |
+| State | game, hand, keys, landing, motion |
+| Views | app, board, toolbar, theory_button, notebook, hint_button, mark_list, clash_card, verdict, gallery, help |
 | The canvas | paint/ |
 
 It uses Stet's look, icons, dialogs, tooltips, shortcuts and undo, and a toast for a damaged save. The

@@ -155,6 +155,9 @@ aside > footer small { margin-left: auto }
 
 .advice { padding-left: 0.75rem; border-left: 3px solid var(--gold); color: var(--chalk) }
 
+/* A page scrolls by whole pixels, which could leave a sliver of a hint's answer off the screen. */
+#board, .advice { scroll-margin: 1px }
+
 /* A change of advice seldom moves the rows, so a button can be pressed again where it was. */
 .advice:has(+ .marks li) { min-height: 3lh }
 

@@ -3,6 +3,7 @@ import browser
 import ./game
 import ./hand
 import ./keys
+import ./landing { Landing }
 import ./motion
 import ./paint/ground { paint_ground }
 import ./paint/numbers { place_numbers }
@@ -17,12 +18,6 @@ fn spot_of(event: PointerEvent) -> Spot {
   Spot { x: event.x / event.width * @width - margin, y: event.y / event.height * @height - margin }
 }
 
-// Two presses that are this close in time and place are a double click or a double tap.
-const double_press_time = 500ms
-const double_press_pixels = 24.0
-
-data Landing { x: F64, y: F64, time: MonotonicTime }
-
 // The latest press that wasn't on the board.
 var stray_press: Landing? = none
 
@@ -30,7 +25,7 @@ var stray_press: Landing? = none
 fn watch_for_stray_presses(board: HTMLCanvasElement) {
   document.on_pointerdown(
     event => if not board.is_same_node(event.target_element) {
-      @stray_press = Landing { x: event.client_x, y: event.client_y, time: Clock.monotonic() }
+      @stray_press = Landing(event.client_x, event.client_y)
     },
     capture: true,
   )
@@ -39,8 +34,7 @@ fn watch_for_stray_presses(board: HTMLCanvasElement) {
 // The first half of a double click may close a dialog, which leaves the board under the second.
 fn repeats_a_stray_press(event: PointerEvent) -> Bool {
   first = @stray_press else return false
-  distance = (event.client_x - first.x).hypot(event.client_y - first.y)
-  Clock.monotonic() - first.time < double_press_time and distance < double_press_pixels
+  Landing(event.client_x, event.client_y).repeats(first)
 }
 
 // A finger that goes farther than this, in the screen's pixels, is swiping and not tapping.
@@ -57,8 +51,8 @@ fn finger_of(event: PointerEvent) -> Finger {
 // The latest finger on the board, as it landed.
 var landed: Finger? = none
 
-// A browser cancels most swipes as it begins to scroll, but a slab is too dear to leave to that. Nor
-// does it cancel a finger that stops a coasting page.
+// A browser cancels most swipes as it begins to scroll, but a slab is too dear to leave to that.
+// Nor does it cancel a finger that stops a coasting page.
 fn give_up_dig_unless_tapping(event: PointerEvent) {
   if not event.touch or hand.tool != :dig { return }
   (first, now) = (@landed else return, finger_of(event))

@@ -70,8 +70,8 @@ pub fn Player.click(self, x: F64, y: F64) {
   @tab.pointer_up()
 }
 
-// Puts a finger down, slides it to each of `stops`, and lifts it. A stop is in pixels right and down
-// from where the finger landed.
+// Puts a finger down, slides it to each of `stops`, and lifts it. A stop is in pixels right and
+// down from where the finger landed.
 pub fn Player.touch(self, x: F64, y: F64, stops: [(F64, F64)] = []) {
   board = css("#board")
   (left, top, before) = (@pixel(x), @pixel(y), @tab.bounding_box(board))

@@ -15,6 +15,9 @@ pub type Hint =
   | slab(Slab)
   | dead_end
 
+// Whether it makes a mark or outlines a slab.
+pub fn Hint.is_on_the_board(self) -> Bool { self is :symmetry(_) | :also_true(_) | :slab(_) }
+
 pub fn hint_for(dig: Dig) -> Hint {
   // Only a false mark that's on is called false, and no other hint is given while there's one.
   claim if result is :false_mark(index) {

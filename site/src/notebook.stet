@@ -5,6 +5,7 @@ import ./advice
 import ./clash_card { ClashCard }
 import ./game
 import ./hand
+import ./hint_button { HintButton }
 import ./mark_list { MarkList }
 import ./verdict { Verdict }
 import ./words
@@ -34,13 +35,8 @@ pub view Notebook() {
     }
     if game.is_won { <Verdict/> } else { <MarkList/> }
     <ClashCard/>
-    <footer>
-      if not game.is_won {
-        <button class="small" on.click={if event.click_count < 2 { game.take_hint() }}>
-          <Icon name={icons.lightbulb}/>
-          if game.dig.had_hint { "Hint" } else { "Hint (−1 ★)" }
-        </button>
-      }
+    <footer on.mount={hint_button.ignore_double_presses()}>
+      if not game.is_won { <HintButton/> }
       <button class="ghost small" on.click={await start_over()}>
         <Icon name={icons.rotate_ccw}/>
         "Start over"

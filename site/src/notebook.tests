@@ -132,8 +132,6 @@ test "a real dead end is called one, and nothing is marked" {
   expect player.tab.count(css(".marks li")) == 2
 }
 
-const hint_button = css("aside > footer button:first-child")
-
 // The last of these marks is false.
 fn hall_with_clashes() -> Dig {
   mirrors: List<Symmetry> = [
@@ -161,10 +159,10 @@ fn Seat.press_hint(self) -> (F64, F64) {
   tab = @player.tab
   wait(1s)
   tab.hover(css(".advice"))
-  far = tab.bounding_box(hint_button)
+  far = tab.bounding_box(css("#hint"))
   tab.scroll_by(css(".advice"), 0.0, max(0.0, far.y + far.height + 20.0 - @height))
-  box = tab.bounding_box(hint_button)
-  if @is_touch { tab.tap(hint_button) } else { tab.click(hint_button) }
+  box = tab.bounding_box(css("#hint"))
+  if @is_touch { tab.tap(css("#hint")) } else { tab.click(css("#hint")) }
   (box.x + box.width / 2.0, box.y + box.height / 2.0)
 }
 
@@ -215,7 +213,7 @@ test "every hint's answer is on the screen, in any window and below a long list 
   }
 
   seat = Seat(dig, width, height, false)
-  seat.player.tab.click(hint_button)
+  seat.player.tab.click(css("#hint"))
   expect seat.shows(".advice")
   if is_on_board and height > 360 { expect seat.shows("#board") }
 }
@@ -246,11 +244,11 @@ test "a double click on Hint does just what one click does" {
   (width, height) = each((360, 740), (1366, 650))
   dig = digs_to_hint()[each(0, 1, 3)].0
   seat = Seat(dig, width, height, false)
-  seat.player.tab.click(hint_button)
+  seat.player.tab.click(css("#hint"))
   after_one = seat.state()
 
   seat.player.tab.store(:local, "journal", saved_text(dig), is_heard: false)
   seat.player.tab.reload()
-  seat.player.tab.double_click(hint_button)
+  seat.player.tab.double_click(css("#hint"))
   expect seat.state() == after_one and seat.shows(".advice")
 }
