@@ -51,9 +51,10 @@ It's written in Stet, whose pages are experimental. It has only been tried in Ch
   however few tiles it pairs. It says to start over only if none of those could win with the slabs
   that are left. Hints don't look for wins by false marks.
 - **A hint's sentence** is scrolled onto the screen, and so is the board if the hint outlines a slab or
-  makes a mark. Where the two don't fit, the sentence comes first. A double click or tap on Hint takes
-  one hint and does nothing else. That's a second press within half a second and 24 pixels, unless it's
-  a click on Hint that the browser counts as a new one.
+  makes a mark. In a short window the sentence rides up over the figures and the caption, to be seen
+  with the board. If the two still don't fit, the sentence comes first.
+- **A double click or tap on Hint** takes one hint and does nothing else. That covers any second press
+  within half a second and 24 pixels, except a mouse's on Hint that the browser counts as a new click.
 - **A damaged save** costs only the floors whose entries can't be read, and those begin afresh. The
   page says so until the player dismisses that or makes a move, and then keeps the damaged text under
   `journal.unread`, if the browser has room. If damage turns one floor's id into another's, there's no

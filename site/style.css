@@ -254,6 +254,22 @@ dialog.help { width: 38rem; max-width: calc(100vw - 1.5rem) }
   .figures { padding-top: 0; border-top: 0 }
 }
 
+/* In a short window, a hint's sentence rides up over the figures and the caption, to share the screen
+   with the board. The two margins cancel out, and let it rise that far above the notebook. */
+@media (max-width: 56rem) and (min-aspect-ratio: 1 / 2) {
+  aside:has(.hinting) { --reach: 8.3rem; overflow: visible }
+  aside:has(.hinting) .figures { margin-bottom: var(--reach) }
+
+  aside .advice.hinting {
+    position: sticky;
+    bottom: 0.4rem;
+    min-height: 0;
+    margin-top: calc(-1 * var(--reach));
+    background: var(--panel);
+    box-shadow: 0 0 0 0.4rem var(--panel);
+  }
+}
+
 /* The tools stay on one row, with their labels on two lines. */
 @media (max-width: 72rem) {
   .toolbar { flex-wrap: nowrap; gap: 0; padding: 2px; border-radius: 10px; background: var(--panel) }

@@ -25,7 +25,12 @@ pub view Notebook() {
     </dl>
     // A hint's mark may be the one that wins, and it's still announced.
     if not game.is_won or game.hint is not none {
-      <p class="advice" class.testing={game.probe is not none} aria-live="polite">
+      <p
+        class="advice"
+        class.testing={game.probe is not none}
+        class.hinting={game.probe is none and game.hint is not none}
+        aria-live="polite"
+      >
         {
           game.probe.map(words.probe)
             else game.hint.map(words.hint)

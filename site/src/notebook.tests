@@ -203,9 +203,7 @@ fn digs_to_hint() -> List<(Dig, Bool)> {
 
 test "every hint's answer is on the screen, in any window and below a long list of marks" {
   set_time_limit(120s)
-
-  // The board and the sentence fit together in all of these but the last.
-  (width, height) = each((320, 568), (768, 1024), (1366, 650), (915, 412), (740, 360))
+  (width, height) = each((320, 568), (800, 600), (1366, 650), (915, 412), (640, 360))
   (short, is_on_board) = digs_to_hint()[each(0..5)]
   var dig = copy short
   for right in 0..12 {
@@ -215,7 +213,11 @@ test "every hint's answer is on the screen, in any window and below a long list 
   seat = Seat(dig, width, height, false)
   seat.player.tab.click(css("#hint"))
   expect seat.shows(".advice")
-  if is_on_board and height > 360 { expect seat.shows("#board") }
+  if is_on_board {
+    (board, sentence) =
+      (seat.player.tab.bounding_box(css("#board")), seat.player.tab.bounding_box(css(".advice")))
+    expect seat.shows("#board") and not sentence.overlaps(board)
+  }
 }
 
 // All that a press could change.
