@@ -215,3 +215,26 @@ test "whatever path a finger takes with Dig, it lifts a slab only if it was a ta
     expect player.text("#slabs-left") == "{5 - taps}"
   }
 }
+
+const twin_question = "Which tile is its twin?"
+
+test "after a tap with another tool, Repeat asks for a first tile, and then takes its twin" {
+  player = Player.on_phone(dig_at("corridor", [], []))
+  player.touch(17.5, 7.5)
+  if each(false, true) {
+    player.tab.tap("Look")
+    player.touch(17.5, 7.5)
+  }
+
+  player.tab.tap("Repeat")
+  wait(1s)
+  expect not player.text(".caption").contains(twin_question) and not player.has_mark_at(17.5, 7.5)
+  expect player.text(".caption").starts_with("Choose a first tile, and drag")
+
+  player.touch(17.5, 7.5)
+  wait(200ms)
+  expect player.text(".caption") == "A repeat from column 18, row 8. {twin_question}"
+  expect player.has_mark_at(17.5, 7.5)
+  player.touch(9.5, 7.5)
+  expect player.text(".marks li span") == "Repeat 8 left" and player.figures() == "5|53%|0"
+}

@@ -1,4 +1,4 @@
-import test_tabs { css }
+import test_tabs { css, wait }
 import ./helpers { Player, dig_at }
 
 with test_tabs
@@ -63,4 +63,16 @@ test "each kind of trial can be walked over a floor that already has a mark" {
   if tool == "9" { player.tab.press("enter") }
   for _ in 0..4 { press_all(player, "shift+right down down right") }
   expect player.text(".caption").contains("% drawn with") and player.figures() == "5|33%|0"
+}
+
+test "Repeat asks for a twin, and shows its start, only between Enter and Escape" {
+  player = Player("/?site=corridor", 35)
+  for_first = "Choose a first tile for the repeat. This is column 18, row 8."
+  for_twin = "A repeat from column 18, row 8. Which tile is its twin?"
+  for (keys, caption) in [("9 left", for_first), ("enter", for_twin), ("escape", for_first)] {
+    press_all(player, keys)
+    wait(200ms)
+    expect player.text(".caption") == caption
+    expect player.has_mark_at(17.5, 7.5) == (caption == for_twin)
+  }
 }
