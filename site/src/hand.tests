@@ -238,3 +238,62 @@ test "after a tap with another tool, Repeat asks for a first tile, and then take
   player.touch(9.5, 7.5)
   expect player.text(".marks li span") == "Repeat 8 left" and player.figures() == "5|53%|0"
 }
+
+type Step = tap | click | enter | point | leave | escape | pick_repeat | pick_look | hint
+
+test "by finger, mouse and keys in any order, the page asks for just the tile that it will take" {
+  set_time_limit(120s)
+  var rng = random.new(each(1, 2, 3))
+  player = Player("/?site=corridor", 35)
+  player.tab.click("Repeat")
+
+  var steps: List<Step> = Step.all[..] + Step.all[..5] + Step.all[..5] + [:pick_repeat]
+  rng.shuffle(edit steps)
+  var is_repeat = true, first: Int? = none
+  for step in steps {
+    column = 10 + rng.below(3)
+    x = F64(column) - 0.5
+    wait(600ms)
+    match step {
+      :tap => player.touch(x, 7.5)
+      :click => player.click(x, 7.5)
+      :enter => {
+        player.point(x, 7.5)
+        player.tab.press_in(css("#board"), "enter")
+      }
+      :point => player.point(x, 7.5)
+      :leave => {
+        player.point(x, 7.5)
+        player.tab.hover(css("h1"))
+      }
+      :escape => player.tab.press("escape")
+      :pick_repeat => player.tab.tap("Repeat")
+      :pick_look => player.tab.tap("Look")
+      :hint => player.tab.press_in(css("#hint"), "enter")
+    }
+
+    if step is :pick_repeat | :pick_look { is_repeat = step == :pick_repeat }
+    if step is :escape | :pick_repeat | :pick_look { first = none }
+    if step is :tap | :click | :enter and is_repeat {
+      if first is some(from) and from != column {
+        name = "Repeat {(column - from).abs()} {if column > from { "right" } else { "left" }}"
+        expect player.tab.texts(css(".marks li span")).last() == name
+        player.tab.press("ctrl+z")
+        player.tab.tap("Repeat")
+      }
+
+      first = if first is none { column } else { none }
+    }
+
+    // The news of a hint, or the preview of a twin, may stand in for the question.
+    said = player.text(".caption")
+    if said.starts_with("Marked.") or said.contains("% drawn with") {
+      expect step is :hint | :point | :leave | :escape
+    } else if first is some(from) {
+      expect said == "A repeat from column {from}, row 8. {twin_question}"
+    } else {
+      expect said.starts_with("Choose a first tile") == is_repeat
+      expect not said.contains(twin_question)
+    }
+  }
+}

@@ -48,6 +48,12 @@ pub fn Tool.aim(self, spot: Spot, grid: Grid, anchor: Cell?) -> Aim? {
     mark.is_near_the_floor()
   }
 
+  // A tile is shown as a repeat's start only once it's been chosen, and any other is then its twin.
+  claim if result is some(:repeat_start(start)) { anchor == start }
+  claim if self == :repeat and anchor is some(start) and grid.has(spot.cell()) and spot.cell() != start {
+    result is some(:mark(mark)) and mark.at == start and mark.symmetry is :repeat(_, _) and mark.symmetry.carries(start, spot.cell())
+  }
+
   cell = spot.cell()
   if not grid.has(cell) { return none }
   (x, y) = (spot.x, spot.y)
