@@ -21,6 +21,9 @@ It's written in Stet, whose pages are experimental. It has only been tried in Ch
   lifts nothing, even if it comes back, and a swipe scrolls or pans the page. Nor does one lift a slab
   if the page moves under it, as when it stops a coasting page. A tap may wobble, as long as it ends on
   the slab where it began. With any other tool, a finger slides that tool.
+- **Repeat asks for a twin** only once a first tile has been chosen with it, and takes the next other
+  tile that's chosen as that twin. Until then it asks for the first tile, and has no start dot. The
+  tile under the mouse or the keys has a thin frame.
 - **A clash** always has its disc or flag. When there are more than 16, their threads are faint, and
   Look and the notebook give both sources of any of them.
 - **A chain of marks** stays on the floor, and may follow each mark in either direction. So near an
@@ -71,7 +74,7 @@ It's written in Stet, whose pages are experimental. It has only been tried in Ch
 - **Dig** lifts a slab, to fill a gap or test a prediction. That can't be undone, and cars are in the way.
 - **A mirror or a turn** follows the pointer, and a click marks it. Until then, the board previews
   what it would draw, or crosses the cells that it doesn't fit.
-- **A repeat** is dragged from a tile to its twin.
+- **A repeat** is dragged from a tile to its twin, or made by choosing each in turn.
 - **Look** traces a cell's color back to its trench. A pink disc is a cell that's predicted in several
   colors, and a pink corner is an excavated tile that's contradicted.
 - **A mark's row** has a switch, a Test button and, while there are clashes, how many would be left
@@ -103,6 +106,7 @@ is checked after every event of every one. REVIEWS.md has the known bugs.
 | The last blank cells and the marks' numbers can be seen. | The cells to light are just the blank ones when there are 25 or fewer, and otherwise none. Nothing is proved of the numbers. | Painting them. That the numbers are apart, on the board and off the letters, in 200 random sets of up to 30 marks. A hint's outline can still cover one. |
 | Hiding the theory is only a way of looking. | The code that hides it and brings it back never reads or writes the save. | That it changes no mark, figure or star, and that Undo passes over it. What's painted, what brings the theory back, and the layout on a phone. That a player who keeps hiding it has the same notebook, save and board as one who never does, in three games of ten shuffled moves. That it's never hidden with a test, a mark's tool or a restored floor.† |
 | Only a few slabs may be lifted. | A dig never exceeds its permit, lifts a slab twice or lifts one of the two under a car. Any other slab on the site can be lifted while the permit lasts, and that changes nothing else. | The gestures, and the reason that's given for a refusal. That a pinch lifts nothing, and nor does a double click on a dialog, or a swipe in any direction, zoomed in or not. |
+| Repeat takes the twin that it asks for. | Given the tile that's been chosen, if any, the tool aims at no other as a repeat's start. At any other tile of the floor, it aims at the repeat from the chosen tile to that one. | Which presses and keys choose a tile or drop it, the caption and the dot. That's in three games of shuffled taps, clicks and keys. |
 | Stars are earned, and kept. | There are none without a win. A win has three, less one for going over par and one for a hint. Saving keeps the better of those and the floor's best so far. | That the page records a hint, and shows the stars. |
 | A saved dig comes back as it was left. | A dig that's put in the journal is resumed with the same slabs, marks, switches and hint, and no other floor's entry changes. That leaves out marks with numbers over 1,000, which a tool can't make on the floor. | The journal's text, including the first release's, and the browser's storage. That a hint's marks are kept. That every move is saved.† That a tab catches up with the others before it moves, and leaves a floor alone if they've restored it. |
 | Damage to one floor's save costs no other floor anything. | Nothing. | A slip at each byte of a save of three floors, longer damage that's drawn at random, and the text cut off at each length. The notice, and the text that's kept aside. |

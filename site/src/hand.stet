@@ -72,6 +72,8 @@ pub live caption: Text = if game.is_won {
   game.news
 } else if @aim is some(aim) {
   words.prospect(aim, game.dig, @tried)
+} else if @anchor is some(start) {
+  words.ask_for_twin(start)
 } else {
   words.how_to_use(@tool)
 }
@@ -123,8 +125,8 @@ pub fn press_at(spot: Spot, pointer: Int) {
   // More fingers than one mean a pinch, and not a move.
   if @pointers.size > 1 { return cancel() }
   move_to(spot)
-  began_repeat = @anchor is none and @aim is some(:repeat_start(_))
-  if began_repeat { @anchor = spot.cell() }
+  began_repeat = @aim is some(:first_tile(_))
+  if began_repeat { use_tool() }
   @press = Press { first_aim: @aim, began_repeat }
 }
 
@@ -159,7 +161,14 @@ pub fn use_tool() {
       game.clear_news()
       game.feature_clash_at(cell)
     }
-    :repeat_start(cell) => @anchor = if @anchor is none { cell } else { none }
+    :first_tile(cell) => {
+      game.clear_news()
+      @anchor = cell
+    }
+    :repeat_start(_) => {
+      game.clear_news()
+      @anchor = none
+    }
     :mark(mark) => {
       // Otherwise the next preview would cover up what this mark has done.
       pick(:look)

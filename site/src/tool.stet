@@ -20,7 +20,12 @@ pub table Tool | label: Str       | stride: F64 {
 // A place in tiles from the floor's top left corner.
 pub data Spot { x: F64, y: F64 }
 
-pub type Aim = slab(Slab) | cell(Cell) | repeat_start(Cell) | mark(Mark)
+pub type Aim =
+  | slab(Slab)
+  | cell(Cell)
+  | first_tile(Cell)    // A repeat could start here.
+  | repeat_start(Cell)  // One has been started here.
+  | mark(Mark)
 
 // Whether it's a mirror, a turn or a repeat.
 pub fn Tool.makes_marks(self) -> Bool { self is not :dig | :look }
@@ -50,8 +55,14 @@ pub fn Tool.aim(self, spot: Spot, grid: Grid, anchor: Cell?) -> Aim? {
 
   // A tile is shown as a repeat's start only once it's been chosen, and any other is then its twin.
   claim if result is some(:repeat_start(start)) { anchor == start }
-  claim if self == :repeat and anchor is some(start) and grid.has(spot.cell()) and spot.cell() != start {
-    result is some(:mark(mark)) and mark.at == start and mark.symmetry is :repeat(_, _) and mark.symmetry.carries(start, spot.cell())
+  claim if self == :repeat
+      and anchor is some(start)
+      and grid.has(spot.cell())
+      and spot.cell() != start {
+    result is some(:mark(mark))
+      and mark.at == start
+      and mark.symmetry is :repeat(_, _)
+      and mark.symmetry.carries(start, spot.cell())
   }
 
   cell = spot.cell()
@@ -60,7 +71,7 @@ pub fn Tool.aim(self, spot: Spot, grid: Grid, anchor: Cell?) -> Aim? {
   symmetry: Symmetry = match self {
     :dig => return :slab(cell.slab())
     :look => return :cell(cell)
-    :repeat => return aim_repeat(anchor else cell, cell)
+    :repeat => return aim_repeat(anchor, cell)
     :upright => :mirror(:upright(whole(2.0 * x)))
     :level => :mirror(:level(whole(2.0 * y)))
     :falling => :mirror(:falling(whole(y - x)))
@@ -72,7 +83,8 @@ pub fn Tool.aim(self, spot: Spot, grid: Grid, anchor: Cell?) -> Aim? {
   :mark(Mark { symmetry, at: cell })
 }
 
-fn aim_repeat(from: Cell, to: Cell) -> Aim {
+fn aim_repeat(anchor: Cell?, to: Cell) -> Aim {
+  from = anchor else return :first_tile(to)
   if from == to { return :repeat_start(from) }
   :mark(Mark { symmetry: :repeat(to.x - from.x, to.y - from.y), at: from })
 }

@@ -14,6 +14,14 @@ pub view Toolbar() {
   </div>
 }
 
+fn pick(tool: Tool, event: PointerEvent) {
+  hand.pick(tool)
+
+  // The tile that a finger last tapped stays in view, and could be taken for the repeat's start.
+  is_by_key = event.click_count == 0
+  if tool == :repeat and not is_by_key { hand.leave() }
+}
+
 view Group(name: Str, tools: [Tool]) {
   <div role="group" aria-label={name}>
     for tool in tools {
@@ -24,7 +32,7 @@ view Group(name: Str, tools: [Tool]) {
         data-tip={tool.label}
         data-tip-keys={keys.key_for(tool)}
         disabled={game.is_won}
-        on.click={hand.pick(tool)}
+        on.click={pick(tool, event)}
       >
         <ToolIcon tool={tool}/>
         <span>{tool.label}</span>

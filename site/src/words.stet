@@ -23,7 +23,7 @@ pub table how_to_use(tool: Tool) -> Str {
   :look                                     => "Point at any cell to see where its color comes from."
   :upright or :level or :falling or :rising => "Slide the mirror over the floor, and click to mark it."
   :half_turn or :quarter_turn               => "Find the point that the pattern turns on, and click to mark it."
-  :repeat                                   => "Drag from a tile to its twin in the next copy of the pattern, or click each in turn."
+  :repeat                                   => "Choose a first tile, and drag to its twin in the next copy of the pattern, or click each in turn."
 }
 
 pub fn place(cell: Cell) -> Text { "column {cell.x + 1}, row {cell.y + 1}" }
@@ -114,13 +114,16 @@ pub fn prospect(aim: Aim, dig: Dig, tried: Survey) -> Text {
   match aim {
     :slab(slab) => slab_prospect(slab, dig, tried)
     :cell(cell) => account(read(tried.spread, cell), dig, tried.spread)
-    :repeat_start(cell) => "A repeat from {place(cell)}. Which tile is its twin?"
+    :first_tile(cell) => "Choose a first tile for the repeat. This is {place(cell)}."
+    :repeat_start(cell) => ask_for_twin(cell)
     :mark(mark) => {
       fit = evidence(survey.evidence(mark.symmetry, tried.spread.dug))
       "{name(mark.symmetry)}. {fit}, and leaves {progress(tried)}."
     }
   }
 }
+
+pub fn ask_for_twin(start: Cell) -> Text { "A repeat from {place(start)}. Which tile is its twin?" }
 
 fn slab_prospect(slab: Slab, dig: Dig, tried: Survey) -> Text {
   if dig.refusal(slab) is some(reason) { return refusal(reason) }

@@ -84,6 +84,7 @@ fn paint_aim(pen: Pen, aim: Aim, dig: Dig) {
     :slab(slab) if dig.refusal(slab) is none => paint_frame(pen, slab, chalk, 0.13)
     :slab(slab) => paint_frame(pen, slab, "#8d857a", 0.05)
     :cell(_) => {}
+    :first_tile(cell) => paint_tile_frame(pen, cell)
     :repeat_start(cell) => marks.paint_repeat_start(pen, F64(cell.x) + 0.5, F64(cell.y) + 0.5)
     :mark(mark) => marks.paint_mark(pen, mark, dig.site.floor.grid, is_trial: true)
   }
@@ -95,6 +96,12 @@ fn paint_test_frame(pen: Pen, slab: Slab) {
   pen.set_line_dash([0.5, 0.5])
   paint_frame(pen, slab, "#ffffff", 0.2)
   pen.set_line_dash(List<F64>())
+}
+
+fn paint_tile_frame(pen: Pen, cell: Cell) {
+  pen.begin_path()
+  pen.round_rect(cell.x, cell.y, 1, 1, 0.15)
+  stroke_edged(pen, chalk, 0.08)
 }
 
 fn paint_frame(pen: Pen, slab: Slab, color: Str, width: F64) {
