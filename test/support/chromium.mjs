@@ -133,6 +133,40 @@ class Player {
     await this.finger("touchEnd")
   }
 
+  // Taps the control that has this label.
+  async tap(label) {
+    const point = await this.run(label => {
+      const control = [...document.querySelectorAll("button")]
+        .find(it => (it.ariaLabel ?? it.textContent.trim()) === label)
+      control.scrollIntoView({ block: "nearest" })
+      const box = control.getBoundingClientRect()
+      return { x: box.x + box.width / 2, y: box.y + box.height / 2 }
+    }, label)
+    await this.finger("touchStart", point)
+    await this.finger("touchEnd")
+  }
+
+  async dig(column, row) {
+    await this.tap("Dig")
+    await this.touch(column * 5 + 2.5, row * 5 + 2.5)
+  }
+
+  async markMirrors() {
+    for (const tool of ["Upright mirror", "Level mirror"]) {
+      await this.tap(tool)
+      await this.touch(12.5, 7.5)
+    }
+  }
+
+  async restoreDoorstep() {
+    await this.markMirrors()
+    for (const [column, row] of [[0, 0], [0, 1], [2, 0]]) await this.dig(column, row)
+  }
+
+  store(text) { return this.run(text => { localStorage.journal = text }, text) }
+
+  stored(key) { return this.run(key => localStorage.getItem(key), key) }
+
   async finger(type, ...touchPoints) {
     await this.send("Input.dispatchTouchEvent", { type, touchPoints })
     await this.settle()
