@@ -49,3 +49,27 @@ test("in a field that isn't read, it costs nothing", async t => {
   assert.equal(await player.figures(), "4|26%|0")
   assert.equal(await gallery(player), "Being dug|★★★|Buried")
 })
+
+test("whatever is put into a save, and wherever, the next move is saved with the other floors", async t => {
+  const junks = ["\ud800", "\udfff", "\udc00\ud800", "😀\ud83d", "\ufffd", "\ufeff", "\uffff", "\0", "\\ud800"]
+  const sound = `{"note":"abc","entries":{"pond":{"best":1},"atrium":{"best":3}}}`
+  const places = ["{", "bc", "ntries", "ond", "1}", `"atrium`].map(it => sound.indexOf(it))
+  const player = await newPlayer(t)
+  for (const [row, junk] of junks.entries()) {
+    for (const [column, at] of [...places, sound.length].entries()) {
+      const text = sound.slice(0, at) + junk + sound.slice(at)
+
+      // Half of the time, the page only finds the damage as it moves.
+      const isThereAtFirst = (row + column) % 2 === 0
+      await player.store(isThereAtFirst ? text : sound)
+      await player.load()
+      await player.store(text)
+      await player.touch(2.5, 2.5)
+
+      const saved = await player.stored("journal")
+      assert.notEqual(saved, text, `Nothing was saved over ${JSON.stringify(text)}`)
+      const { doorstep, atrium } = JSON.parse(saved).entries
+      assert.deepEqual([doorstep.lifted, atrium.best], [[{ column: 0, row: 0 }], 3])
+    }
+  }
+})
