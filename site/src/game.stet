@@ -16,8 +16,10 @@ import ./sites
 import ./survey { Survey }
 import ./words
 
+const journal_key = "journal"
+
 live saved = storage.slot(
-  "journal",
+  journal_key,
   Journal {},
   from_text: read_journal,
   to_text: write_journal,
@@ -131,9 +133,21 @@ fn begin_move() -> Bool {
 fn save() {
   @hint = none
   end_test()
-  set_damage_aside()
+  prepare_to_save()
   played = @dig
   @saved.change(journal => journal.record(played))
+}
+
+fn prepare_to_save() {
+  mend_half_characters()
+  set_damage_aside()
+}
+
+// Half of a surrogate pair is read as U+FFFD. The slot saves only over the very text that it read,
+// which it would never find, so that text is put there.
+fn mend_half_characters() {
+  text = Storage.get(:local, journal_key) else return
+  if text.contains("\u{fffd}") { _ = Storage.set(:local, journal_key, text) }
 }
 
 // Keeps a damaged text under another key, and saves what was rescued from it in its place.
@@ -149,7 +163,7 @@ task report_damage {
   notice = "Some of your saved progress couldn't be read."
   _ = await toasts.show_with_button(notice, "OK", kind: :warning, duration: 0s)
   @saved.read_again()
-  set_damage_aside()
+  prepare_to_save()
 }
 
 pub fn start_over() {
