@@ -73,3 +73,22 @@ test("whatever is put into a save, and wherever, the next move is saved with the
     }
   }
 })
+
+test("the copy that's kept aside doesn't take the room that the move needs", async t => {
+  const player = await playerWithSave(t, badScore)
+  await player.dig(0, 0)
+  const afterTheMove = await player.stored("journal")
+
+  // This leaves just enough room for that text.
+  await player.run(() => {
+    localStorage.removeItem("journal.unread")
+    localStorage.filler = ""
+    for (let size = 2 ** 23; size >= 1; size /= 2) {
+      try { localStorage.filler += "x".repeat(size) } catch {}
+    }
+  })
+  await player.store(badScore)
+  await player.load()
+  await player.dig(0, 0)
+  assert.equal(await player.stored("journal"), afterTheMove)
+})
