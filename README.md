@@ -59,10 +59,11 @@ It's written in Stet, whose pages are experimental. It has only been tried in Ch
 - **A double click or tap on Hint** takes one hint and does nothing else. That covers any second press
   within half a second and 24 pixels, except a mouse's on Hint that the browser counts as a new click.
 - **A damaged save** costs only the floors whose entries can't be read, and those begin afresh. The
-  page says so until the player dismisses that or makes a move, and then keeps the damaged text under
-  `journal.unread`, if the browser has room, with U+FFFD for any half of a surrogate pair. If damage turns one floor's id into another's, there's no
-  telling which entry is which, and the one with more stars is kept, or else more moves. Damage
-  that can still be read, such as a changed digit or a misspelled id, brings no notice.
+  page says so until the player dismisses that or makes a move. It then saves, and keeps the damaged
+  text under `journal.unread` if there's still room, with U+FFFD for any half of a surrogate pair. If
+  damage turns one floor's id into another's, there's no telling which entry is which, and the one
+  with more stars is kept, or else more moves. Damage that can still be read, such as a changed digit
+  or a misspelled id, brings no notice.
 - **The gallery** lists every lot that's been begun, newest first. "Dig a new lot" never picks the lot
   that's open, and picks one that's been begun only when no other remains.
 - **A trench's letter** is painted over every mark, and under every clash.
@@ -109,7 +110,7 @@ is checked after every event of every one. REVIEWS.md has the known bugs.
 | Repeat takes the twin that it asks for. | Given the tile that's been chosen, if any, the tool aims at no other as a repeat's start. At any other tile of the floor, it aims at the repeat from the chosen tile to that one. | Which presses and keys choose a tile or drop it, the caption and the dot. That's in three games of shuffled taps, clicks and keys. |
 | Stars are earned, and kept. | There are none without a win. A win has three, less one for going over par and one for a hint. Saving keeps the better of those and the floor's best so far. | That the page records a hint, and shows the stars. |
 | A saved dig comes back as it was left. | A dig that's put in the journal is resumed with the same slabs, marks, switches and hint, and no other floor's entry changes. That leaves out marks with numbers over 1,000, which a tool can't make on the floor. | The journal's text, including the first release's, and the browser's storage. That a hint's marks are kept. That every move is saved.† That a tab catches up with the others before it moves, and leaves a floor alone if they've restored it. |
-| Damage to one floor's save costs no other floor anything. | Nothing. | A slip at each byte of a save of three floors, longer damage that's drawn at random, and the text cut off at each length. The notice, and the text that's kept aside. That the next move is saved over half a surrogate pair or another odd unit, in each part of a save. |
+| Damage to one floor's save costs no other floor anything. | Nothing. | A slip at each byte of a save of three floors, longer damage that's drawn at random, and the text cut off at each length. The notice, and the text that's kept aside. That the next move is saved over half a surrogate pair or another odd unit, in each part of a save, and with no room to spare. |
 | The figures are true. | The counts of drawn, blank and clashing cells agree with the predictions, and count each cell once. The share that's drawn is 100% only if every cell is. A slab's tally of predictions has a mistake exactly when one of them differs from the tile that it's checked against. | That a new trench is tallied against its own tiles, and the two numbers in that tally. A mark's evidence, and how many of a slab's cells are blank. The crosses on cells that a trial doesn't fit, and that a trial is always previewed or crossed.† |
 | A hint is sound. | While a false mark is on, it names one, and it never calls any other mark false. A symmetry that it offers is either the mosaicist's and not yet on, or true of the floor. A slab that it offers can be lifted. It says to start over only if no true marks from its list could win with the slabs that are left. | That its list has just what the tools can mark. That the mosaicist's symmetries are true, and that following the hints from the start wins, on all ten floors and all 9,999 lots. That in random late digs at the ten floors and 24 lots, hints win if any true marks and slabs would, and otherwise say to start over. |
 | A hint's answer can be seen. | Nothing. | Each kind of hint, in five windows. That a double click or tap shows and saves just what one press does. |

@@ -133,14 +133,19 @@ fn begin_move() -> Bool {
 fn save() {
   @hint = none
   end_test()
-  prepare_to_save()
-  played = @dig
-  @saved.change(journal => journal.record(played))
+  write(@dig)
 }
 
-fn prepare_to_save() {
+// Saves the journal, with this dig in it if there is one. A damaged text is replaced by what was
+// rescued, and then kept under another key, if that has left room.
+fn write(played: Dig?) {
   mend_half_characters()
-  set_damage_aside()
+  damaged = @saved.change(journal => {
+    if played is some(latest) { journal.record(latest) }
+    journal.damaged_text.take()
+  })
+
+  if damaged is some(text) { _ = Storage.set(:local, "journal.unread", text) }
 }
 
 // Half of a surrogate pair is read as U+FFFD. The slot saves only over the very text that it read,
@@ -150,12 +155,6 @@ fn mend_half_characters() {
   if text.contains("\u{fffd}") { _ = Storage.set(:local, journal_key, text) }
 }
 
-// Keeps a damaged text under another key, and saves what was rescued from it in its place.
-fn set_damage_aside() {
-  _ = Storage.set(:local, "journal.unread", @journal.damaged_text else return)
-  @saved.change(journal => journal.damaged_text = none)
-}
-
 // A move takes the notice down too, since that ends this task.
 task report_damage {
   run while @journal.damaged_text is not none
@@ -163,7 +162,7 @@ task report_damage {
   notice = "Some of your saved progress couldn't be read."
   _ = await toasts.show_with_button(notice, "OK", kind: :warning, duration: 0s)
   @saved.read_again()
-  prepare_to_save()
+  write(none)
 }
 
 pub fn start_over() {
