@@ -1,0 +1,38 @@
+#!/usr/bin/env node
+// A page test can't take a 2D canvas away, so this crashes Chromium's graphics process.
+import assert from "node:assert/strict"
+import { test } from "node:test"
+import { setTimeout as sleep } from "node:timers/promises"
+import { newPlayer, send } from "./support/chromium.mjs"
+
+// Waits for the screen to stop changing.
+async function picture(player) {
+  for (let last, tries = 0; tries < 100; tries++) {
+    const { data } = await player.send("Page.captureScreenshot")
+    if (data === last) return data
+    last = data
+    await sleep(300)
+  }
+  throw Error("The screen never stopped changing.")
+}
+
+async function expectSameAfterRestart(player) {
+  const state = async () => [await player.figures(), await player.stored("journal")]
+  const [before, stateBefore] = [await picture(player), await state()]
+  await player.run(() => {
+    window.blank = new Set(document.querySelectorAll("canvas"))
+    addEventListener("contextrestored", event => blank.delete(event.target), { capture: true })
+  })
+
+  send("Browser.crashGpuProcess")
+  await player.until(() => blank.size === 0)
+  assert.ok((await picture(player)) === before, "The screen isn't as it was.")
+  assert.deepEqual(await state(), stateBefore)
+}
+
+test("the board is painted again after the graphics restart", async t => {
+  const player = await newPlayer(t)
+  await player.markMirrors()
+  assert.equal(await player.figures(), "5|46%|0")
+  await expectSameAfterRestart(player)
+})
