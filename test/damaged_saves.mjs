@@ -25,7 +25,8 @@ async function gallery(player) {
 test("half a surrogate pair costs one floor, and a win after it is saved", async t => {
   const player = await playerWithSave(t, badScore)
   assert.ok(await shows(player, notice))
-  await player.restoreDoorstep()
+  await player.markMirrors()
+  await player.digTheRest()
   assert.ok(!(await shows(player, "couldn't be saved")))
 
   await player.load()

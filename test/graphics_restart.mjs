@@ -36,3 +36,28 @@ test("the board is painted again after the graphics restart", async t => {
   assert.equal(await player.figures(), "5|46%|0")
   await expectSameAfterRestart(player)
 })
+
+// Every canvas on the page counts, whatever it shows.
+const screens = {
+  "a hidden theory": player => player.tap("Hide my theory"),
+  "a test": player => player.tap("Test mark 1"),
+  "a hint's outline": player => player.tap("Hint (−1 ★)"),
+  async "a theory with clashes"(player) {
+    await player.tap("Half turn")
+    await player.touch(8, 4)
+  },
+  "a restored floor": player => player.digTheRest(),
+  async "the gallery"(player) {
+    await player.digTheRest()
+    await player.tap("Floors")
+  },
+}
+
+for (const [name, reach] of Object.entries(screens)) {
+  test(`${name} comes back just as it was`, async t => {
+    const player = await newPlayer(t)
+    await player.markMirrors()
+    await reach(player)
+    await expectSameAfterRestart(player)
+  })
+}

@@ -28,11 +28,25 @@ const sandbox = STET_NO_BROWSER_SANDBOX === "1" ? ["--no-sandbox"] : []
 const profile = mkdtempSync(join(tmpdir(), "mosaic-"))
 const chromium = spawn(
   CHROME ?? CHROME_PATH ?? "chromium",
-  ["--headless", "--remote-debugging-pipe", `--user-data-dir=${profile}`, ...sandbox],
+  [
+    "--headless",
+    "--remote-debugging-pipe",
+    "--disable-gpu-process-crash-limit",
+    `--user-data-dir=${profile}`,
+    ...sandbox,
+  ],
   { stdio: ["ignore", "ignore", "ignore", "pipe", "pipe"], timeout: 300_000 },
 )
 
+function giveUp() {
+  console.error("Chromium stopped before the tests did.")
+  process.exit(1)
+}
+
+chromium.on("exit", giveUp)
+
 after(async () => {
+  chromium.off("exit", giveUp)
   send("Browser.close")
   await once(chromium, "exit")
   server.close()
@@ -158,8 +172,8 @@ class Player {
     }
   }
 
-  async restoreDoorstep() {
-    await this.markMirrors()
+  // With the two mirrors, these slabs restore the floor.
+  async digTheRest() {
     for (const [column, row] of [[0, 0], [0, 1], [2, 0]]) await this.dig(column, row)
   }
 
