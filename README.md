@@ -64,6 +64,8 @@ It's written in Stet, whose pages are experimental. It has only been tried in Ch
   damage turns one floor's id into another's, there's no telling which entry is which, and the one
   with more stars is kept, or else more moves. Damage that can still be read, such as a changed digit
   or a misspelled id, brings no notice.
+- **After the browser's graphics restart,** the board and the gallery's pictures are painted again as
+  they were, as soon as the browser gives their canvases back.
 - **The gallery** lists every lot that's been begun, newest first. "Dig a new lot" never picks the lot
   that's open, and picks one that's been begun only when no other remains.
 - **A trench's letter** is painted over every mark, and under every clash.
@@ -111,6 +113,7 @@ is checked after every event of every one. REVIEWS.md has the known bugs.
 | Stars are earned, and kept. | There are none without a win. A win has three, less one for going over par and one for a hint. Saving keeps the better of those and the floor's best so far. | That the page records a hint, and shows the stars. |
 | A saved dig comes back as it was left. | A dig that's put in the journal is resumed with the same slabs, marks, switches and hint, and no other floor's entry changes. That leaves out marks with numbers over 1,000, which a tool can't make on the floor. | The journal's text, including the first release's, and the browser's storage. That a hint's marks are kept. That every move is saved.† That a tab catches up with the others before it moves, and leaves a floor alone if they've restored it. |
 | Damage to one floor's save costs no other floor anything. | Nothing. | A slip at each byte of a save of three floors, longer damage that's drawn at random, and the text cut off at each length. The notice, and the text that's kept aside. That the next move is saved over half a surrogate pair or another odd unit, in each part of a save, and with no room to spare. |
+| The board outlasts a graphics restart. | Nothing. | Each canvas's pixels, before and after Chromium's graphics process is crashed, in seven states of the page. |
 | The figures are true. | The counts of drawn, blank and clashing cells agree with the predictions, and count each cell once. The share that's drawn is 100% only if every cell is. A slab's tally of predictions has a mistake exactly when one of them differs from the tile that it's checked against. | That a new trench is tallied against its own tiles, and the two numbers in that tally. A mark's evidence, and how many of a slab's cells are blank. The crosses on cells that a trial doesn't fit, and that a trial is always previewed or crossed.† |
 | A hint is sound. | While a false mark is on, it names one, and it never calls any other mark false. A symmetry that it offers is either the mosaicist's and not yet on, or true of the floor. A slab that it offers can be lifted. It says to start over only if no true marks from its list could win with the slabs that are left. | That its list has just what the tools can mark. That the mosaicist's symmetries are true, and that following the hints from the start wins, on all ten floors and all 9,999 lots. That in random late digs at the ten floors and 24 lots, hints win if any true marks and slabs would, and otherwise say to start over. |
 | A hint's answer can be seen. | Nothing. | Each kind of hint, in five windows. That a double click or tap shows and saves just what one press does. |

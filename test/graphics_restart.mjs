@@ -5,15 +5,16 @@ import { test } from "node:test"
 import { setTimeout as sleep } from "node:timers/promises"
 import { newPlayer, send } from "./support/chromium.mjs"
 
-// Waits for the screen to stop changing.
+// Every canvas's pixels, once they've stopped changing.
 async function picture(player) {
   for (let last, tries = 0; tries < 100; tries++) {
-    const { data } = await player.send("Page.captureScreenshot")
-    if (data === last) return data
-    last = data
+    await player.settle()
+    const pixels = await player.run(() => [...document.querySelectorAll("canvas")].map(it => it.toDataURL()).join())
+    if (pixels === last) return pixels
+    last = pixels
     await sleep(300)
   }
-  throw Error("The screen never stopped changing.")
+  throw Error("A canvas never stopped changing.")
 }
 
 async function expectSameAfterRestart(player) {
@@ -26,7 +27,7 @@ async function expectSameAfterRestart(player) {
 
   send("Browser.crashGpuProcess")
   await player.until(() => blank.size === 0)
-  assert.ok((await picture(player)) === before, "The screen isn't as it was.")
+  assert.ok((await picture(player)) === before, "A canvas isn't as it was.")
   assert.deepEqual(await state(), stateBefore)
 }
 

@@ -64,6 +64,7 @@ fn give_up_dig_unless_tapping(event: PointerEvent) {
 pub view Board() {
   var pixels = 0.0
   var ground_paintings = 0
+  var restorations = 0
   live clashes = hand.shown.clashes()
   live last_gaps = hand.shown.last_gaps()
   live resting = game.probe?.cells else []
@@ -91,7 +92,7 @@ pub view Board() {
   }
 
   task repaint_ground {
-    restart on game.dig.site, hand.shown, @resting, game.hides_theory, @pixels
+    restart on game.dig.site, hand.shown, @resting, game.hides_theory, @pixels, @restorations
 
     await next_draw()
     ground: HTMLCanvasElement = document.element("canvas#ground")
@@ -117,6 +118,9 @@ pub view Board() {
     on.mount={
       ResizeObserver(_ => measure(element)).observe(element)
       watch_for_stray_presses(element)
+
+      // After its graphics restart, the browser gives each canvas back blank. That doesn't bubble.
+      document.on_contextrestored(_ => @restorations += 1, capture: true)
     }
     on.keydown={keys.press_on_board(event)}
     on.pointerdown={

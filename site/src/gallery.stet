@@ -69,7 +69,7 @@ view RoomLink(room: Room, number: Int, on.follow) {
   <a href="?site={room.id}" aria-current={room.id == game.dig.site.id} on.click={on.follow()}>
     <div class="picture" aria-hidden="true">
       if @entry.best > 0 {
-        <canvas on.mount={paint_thumbnail(element, room.floor())}></canvas>
+        <canvas on.mount={keep_painted(element, room.floor())}></canvas>
       } else {
         "{number}"
       }
@@ -85,6 +85,15 @@ view RoomLink(room: Room, number: Int, on.follow) {
       <small>"Being dug"</small>
     }
   </a>
+}
+
+// After its graphics restart, the browser gives each canvas back blank.
+fn keep_painted(canvas: HTMLCanvasElement, take floor: Floor) {
+  paint_thumbnail(canvas, floor)
+  document.on_contextrestored(
+    event => if canvas.is_same_node(event.target_element) { paint_thumbnail(canvas, floor) },
+    capture: true,
+  )
 }
 
 fn paint_thumbnail(canvas: HTMLCanvasElement, floor: Floor) {
