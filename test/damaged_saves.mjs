@@ -6,6 +6,7 @@ import { newPlayer } from "./support/chromium.mjs"
 
 const notice = "Some of your saved progress couldn't be read."
 const badScore = `{"entries":{"pond":{"best":\ud800},"atrium":{"best":3}}}`
+const unknownField = `{"entries":{"atrium":{"best":3}},"note":"\ud800"}`
 
 async function playerWithSave(t, text) {
   const player = await newPlayer(t)
@@ -44,7 +45,7 @@ test("OK ends its notice for good", async t => {
 })
 
 test("in a field that isn't read, it costs nothing", async t => {
-  const player = await playerWithSave(t, `{"entries":{"atrium":{"best":3}},"note":"\ud800"}`)
+  const player = await playerWithSave(t, unknownField)
   await player.dig(0, 0)
   await player.load()
   assert.equal(await player.figures(), "4|26%|0")
@@ -75,21 +76,25 @@ test("whatever is put into a save, and wherever, the next move is saved with the
   }
 })
 
-test("the copy that's kept aside doesn't take the room that the move needs", async t => {
-  const player = await playerWithSave(t, badScore)
-  await player.dig(0, 0)
-  const afterTheMove = await player.stored("journal")
+for (const [key, text] of [["journal.unread", badScore], ["journal.replaced", unknownField]]) {
+  test(`the copy under ${key} doesn't take the room that the move needs`, async t => {
+    const player = await playerWithSave(t, text)
+    await player.dig(0, 0)
+    assert.equal(await player.stored(key), text.toWellFormed())
+    const afterTheMove = await player.stored("journal")
 
-  // This leaves just enough room for that text.
-  await player.run(() => {
-    localStorage.removeItem("journal.unread")
-    localStorage.filler = ""
-    for (let size = 2 ** 23; size >= 1; size /= 2) {
-      try { localStorage.filler += "x".repeat(size) } catch {}
-    }
+    // This leaves just enough room for that text.
+    await player.run(key => {
+      localStorage.removeItem(key)
+      localStorage.filler = ""
+      for (let size = 2 ** 23; size >= 1; size /= 2) {
+        try { localStorage.filler += "x".repeat(size) } catch {}
+      }
+    }, key)
+    await player.store(text)
+    await player.load()
+    await player.dig(0, 0)
+    assert.equal(await player.stored("journal"), afterTheMove)
+    assert.ok(!(await shows(player, "couldn't be saved")))
   })
-  await player.store(badScore)
-  await player.load()
-  await player.dig(0, 0)
-  assert.equal(await player.stored("journal"), afterTheMove)
-})
+}
