@@ -145,7 +145,19 @@ fn write(played: Dig?) {
     journal.damaged_text.take()
   })
 
+  if @saved.has_failed { save_without_a_copy() }
   if damaged is some(text) { _ = Storage.set(:local, "journal.unread", text) }
+}
+
+// Before the slot saves over fields that it doesn't know, it copies the text, which may take the
+// room that the save needs.
+fn save_without_a_copy() {
+  copy_key = "{journal_key}.replaced"
+  if Storage.get(:local, copy_key) != Storage.get(:local, journal_key) { return }
+  _ = Storage.set(:local, copy_key, none)
+
+  // The slot saves again so that it takes its notice down.
+  if Storage.set(:local, journal_key, write_journal(@journal)) { @saved.set(@journal) }
 }
 
 // Half of a surrogate pair is read as U+FFFD. The slot saves only over the very text that it read,
