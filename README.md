@@ -66,11 +66,18 @@ It's written in Stet, whose pages are experimental. It has only been tried in Ch
   or a misspelled id, brings no notice.
 - **After the browser's graphics restart,** the board and the gallery's pictures are painted again as
   they were, as soon as the browser gives their canvases back.
+- **The next move is saved** whatever the old save holds, as long as the browser allows it and has room.
+  A copy of the old text is kept only if the move fits too.
 - **The gallery** lists every lot that's been begun, newest first. "Dig a new lot" never picks the lot
   that's open, and picks one that's been begun only when no other remains.
 - **A trench's letter** is painted over every mark, and under every clash.
 - **Two tabs** that move within a few milliseconds may lose one move, since a browser has no lock on
   this storage.
+
+## Limits
+
+- A hint's outline or a traced clash's ring can cover a mark's number.
+- On a phone, "Next clash" doesn't move the trace after a tap with Look.
 
 ## How to play
 
@@ -93,7 +100,8 @@ It's written in Stet, whose pages are experimental. It has only been tried in Ch
 The proofs are about the code that works out each rule, and don't rule out a panic. The page around
 that code is only tested: which rule a button or key calls, what it hands to that rule, and what the
 canvas and the notebook make of the answer. Page tests read back text and pixels, and what's marked †
-is checked after every event of every one. REVIEWS.md has the known bugs.
+is checked after every event of every one. The known faults are under Limits, and REVIEWS.md has what each
+review found at the time.
 
 | Rule | Proved | Only tested |
 |-|-|-|
@@ -106,7 +114,7 @@ is checked after every event of every one. REVIEWS.md has the known bugs.
 | The suspects are right. | While there are clashes, each mark that's on has a count, and no other does. It's the number of clashes that there would be with that mark alone switched off. The suspects are the rows whose count is 0, in order. If just one mark that's on is false, it's among them. | The words, and that a suspect's row stands out. |
 | A test finds what rests on a mark. | Its cells are just the buried ones that would lose a predicted color without that mark. Its slab can be lifted, and has the most of them, with ties going to the top and then the left. It has no slab only if none that can be lifted has any. | The words, that its painting hides no color or clash, and what ends it. That a test on show is never out of date.† |
 | Suspects and tests give away no buried tile. | They're worked out from a record of what the player can see. That's the same for any two digs with the same size, trenches, excavated tiles, cars, permit and marks. | That the page shows nothing else with them. |
-| The last blank cells and the marks' numbers can be seen. | The cells to light are just the blank ones when there are 25 or fewer, and otherwise none. Nothing is proved of the numbers. | Painting them. That the numbers are apart, on the board and off the letters, in 200 random sets of up to 30 marks. A hint's outline can still cover one. |
+| The last blank cells and the marks' numbers can be seen. | The cells to light are just the blank ones when there are 25 or fewer, and otherwise none. Nothing is proved of the numbers. | Painting them. That the numbers are apart, on the board and off the letters, in 200 random sets of up to 30 marks. A hint's outline or a traced clash's ring can still cover one. |
 | Hiding the theory is only a way of looking. | The code that hides it and brings it back never reads or writes the save. | That it changes no mark, figure or star, and that Undo passes over it. What's painted, what brings the theory back, and the layout on a phone. That a player who keeps hiding it has the same notebook, save and board as one who never does, in three games of ten shuffled moves. That it's never hidden with a test, a mark's tool or a restored floor.† |
 | Only a few slabs may be lifted. | A dig never exceeds its permit, lifts a slab twice or lifts one of the two under a car. Any other slab on the site can be lifted while the permit lasts, and that changes nothing else. | The gestures, and the reason that's given for a refusal. That a pinch lifts nothing, and nor does a double click on a dialog, or a swipe in any direction, zoomed in or not. |
 | Repeat takes the twin that it asks for. | Given the tile that's been chosen, if any, the tool aims at no other as a repeat's start. At any other tile of the floor, it aims at the repeat from the chosen tile to that one. | Which presses and keys choose a tile or drop it, the caption and the dot. That's in three games of shuffled taps, clicks and keys. |
@@ -116,7 +124,7 @@ is checked after every event of every one. REVIEWS.md has the known bugs.
 | The board outlasts a graphics restart. | Nothing. | Each canvas's pixels, before and after Chromium's graphics process is crashed, in seven states of the page. |
 | The figures are true. | The counts of drawn, blank and clashing cells agree with the predictions, and count each cell once. The share that's drawn is 100% only if every cell is. A slab's tally of predictions has a mistake exactly when one of them differs from the tile that it's checked against. | That a new trench is tallied against its own tiles, and the two numbers in that tally. A mark's evidence, and how many of a slab's cells are blank. The crosses on cells that a trial doesn't fit, and that a trial is always previewed or crossed.† |
 | A hint is sound. | While a false mark is on, it names one, and it never calls any other mark false. A symmetry that it offers is either the mosaicist's and not yet on, or true of the floor. A slab that it offers can be lifted. It says to start over only if no true marks from its list could win with the slabs that are left. | That its list has just what the tools can mark. That the mosaicist's symmetries are true, and that following the hints from the start wins, on all ten floors and all 9,999 lots. That in random late digs at the ten floors and 24 lots, hints win if any true marks and slabs would, and otherwise say to start over. |
-| A hint's answer can be seen. | Nothing. | Each kind of hint, in five windows. That a double click or tap shows and saves just what one press does. |
+| A hint's answer can be seen. | Nothing. | Each kind of hint, in five windows. That a double click or tap shows and saves just what one press does, for three kinds. |
 | No lot that's been begun is lost. | The list of begun lots has every lot that's in the journal, and no other. A new lot is drawn from a list that never has the open one, and has no begun one while another remains. | The order of the list, the gallery's links, and its layout on a phone. |
 | An address always leads to the same floor. | Nothing. | The tiles, trenches, cars, permit and par of all ten floors and all 9,999 lots are compared with fingerprints of the first release. |
 | Every floor can be restored within par. | Nothing. | All ten floors, and all 9,999 lots. |
@@ -151,7 +159,9 @@ in JavaScript, as players get them, and the gate reads just one lot back from th
 ## The code
 
 It's all in site/src, with each file's tests beside it, the first release's fingerprints and saved
-text in golden/, and the longer lemmas in proofs/.
+text in golden/, and the longer lemmas in proofs/. The scripts in test/ drive Chromium themselves, for
+what a page test can't do: a page that stays zoomed in, half a surrogate pair in the save, and a
+graphics restart.
 
 | | |
 |-|-|

@@ -33,6 +33,7 @@ action show_answer(with_board: Bool) {
     board.scroll_into_view(block: :nearest)
 
     // A notebook that's beside the board scrolls by itself, and so leaves the board where it is.
+    // The two pixels cover the sentence's scroll margin, and rounding.
     notebook: HTMLElement = document.element("aside")
     notebook.scroll_by(top: min(0.0, sentence.get_bounding_client_rect().top - 2.0))
   }
