@@ -1,7 +1,9 @@
 import json
 import test_tabs { css }
+import ./color { Color }
 import ./helpers { Player }
 import ./journal { Entry, Journal }
+import ./villa { rooms }
 
 with test_tabs
 
@@ -60,4 +62,31 @@ test "each of 200 lots can be reached on a phone, and they don't crowd out the r
   expect lots.height < 150.0 and button.y + button.height <= lots.y
   tab.click("Lot 1 ★★★")
   expect player.text("aside h2") == "Lot 1"
+}
+
+// The stone color, if any, in one cell of the gallery's picture of The Doorstep. That's 25 tiles by
+// 15, and its columns and rows are counted from 1.
+fn pictured(player: Player, column: Int, row: Int) -> Color? {
+  picture = css(".gallery li:first-child canvas")
+  box = player.tab.bounding_box(picture)
+  (x, y) = ((F64(column) - 0.5) * box.width / 25.0, (F64(row) - 0.5) * box.height / 15.0)
+  seen = player.tab.color_at(picture, x, y)
+  Color.all.first_where(it => (it.r, it.g, it.b) == (seen.r, seen.g, seen.b))
+}
+
+test "restoring the last room offers a lot, hangs its picture, and leads a plain address home" {
+  set_time_limit(120s)
+  others = Journal { entries: Map.of(rooms[1..], room => (room.id, Entry { best: 1 })) }
+  player = Player.with_save(json.encode(others))
+  player.restore_doorstep()
+  expect player.text(".caption") == "The Doorstep sees daylight again."
+  expect player.text(".verdict .primary") == "Dig a new lot"
+
+  player.tab.click("Floors")
+  expect player.text(".gallery > header p") == "10 of 10 floors restored"
+  expect pictured(player, 13, 8) == Color.black
+  expect pictured(player, 3, 4) == Color.red and pictured(player, 2, 4) == Color.white
+  player.tab.visit("/")
+  expect player.text("aside h2") == "The Doorstep|Floor restored"
+  expect player.tab.address() == "/?site=doorstep"
 }

@@ -329,3 +329,12 @@ test "dismissing the notice in a tab that missed a save doesn't undo that save" 
   player.tab.click("OK")
   expect player.tab.stored(:local, "journal") == won and not player.tab.is_visible(notice)
 }
+
+test "an address is respelled as the floor that it leads to" {
+  (address, name, respelled) = each(
+    ("/?site=lot-007", "Lot 7", "/?site=lot-7"),
+    ("/?site=lot-10000", "The Doorstep", "/?site=doorstep"),
+  )
+  player = Player(address)
+  expect player.text("aside h2") == name and player.tab.address() == respelled
+}

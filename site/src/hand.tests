@@ -297,3 +297,25 @@ test "by finger, mouse and keys in any order, the page asks for just the tile th
     }
   }
 }
+
+test "with the pointer off the board, the caption says how to use the tool" {
+  player = Player()
+  for (tool, caption) in [
+    ("Dig", "Choose a slab to lift. It can't be put back."),
+    ("Look", "Point at any cell to see where its color comes from."),
+    ("Rising mirror", "Slide the mirror over the floor, and click to mark it."),
+    ("Quarter turn", "Find the point that the pattern turns on, and click to mark it."),
+  ] {
+    player.tab.click(tool)
+    expect player.text(".caption") == caption
+  }
+}
+
+test "Look says when nothing reaches a cell, and when it was dug up" {
+  player = Player()
+  player.tab.click("Look")
+  player.point(0.5, 0.5)
+  expect player.text(".caption") == "Nothing reaches column 1, row 1 yet."
+  player.point(12.5, 7.5)
+  expect player.text(".caption") == "At column 13, row 8: black, dug up here."
+}

@@ -254,3 +254,18 @@ test "a double click on Hint does just what one click does" {
   seat.player.tab.double_click(css("#hint"))
   expect seat.state() == after_one and seat.shows(".advice")
 }
+
+test "a first mark changes The Atrium's advice, and it's being dug though no slab is lifted" {
+  player = Player("/?site=atrium")
+  expect player.figures() == "7|8%|0" and player.text("aside > footer small") == "Par: 4 slabs"
+  expect player.text(".advice")
+    == "Look for a symmetry in the open trenches, or lift a slab to see more of the pattern."
+
+  player.mark("Upright mirror", 12.5, 1.0)
+  expect player.text(".caption") == "Marked. That leaves 8% drawn with 0 clashes."
+  expect player.text(".advice")
+    == "575 cells are still blank. Look for another symmetry, or dig in a gap."
+  player.tab.click("Floors")
+  expect player.text(".gallery li:nth-child(-n + 2) :is(.name, small)")
+    == "The Doorstep|Buried|The Atrium|Being dug"
+}
