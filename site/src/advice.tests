@@ -1,5 +1,5 @@
 import ./doubt { Sight, suspects }
-import ./helpers { dig_at }
+import ./sample_digs { dig_at }
 import ./villa { rooms }
 
 fn advice_for(dig: Dig) -> Text {

@@ -1,5 +1,6 @@
 import test_tabs { css }
-import ./helpers { Player, dig_at }
+import ./helpers { Player }
+import ./sample_digs { dig_at }
 import ./symmetry { Symmetry }
 
 with test_tabs

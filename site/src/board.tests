@@ -1,10 +1,9 @@
 import json
 import test_tabs { TestColor, wait }
-import ./clash_card { atrium_won_with_clashes }
 import ./grid { Cell, Grid, Point, Slab }
-import ./helpers { Player, dig_at }
-import ./hint { lot_45_with_one_slab_left }
+import ./helpers { Player }
 import ./journal { Journal }
+import ./sample_digs { atrium_won_with_clashes, dig_at, lot_45_with_one_slab_left }
 import ./survey { Survey }
 import ./symmetry { Pivot }
 import ./tool { Spot, Tool }
@@ -67,18 +66,9 @@ test "every clash shows its pink, whatever else is drawn on the board" {
   expect clashes.size > 0 and unmarked.map(clash => (clash.cell.x, clash.cell.y)) == []
 }
 
-// What's painted at sixteen places across a trench's letter.
-pub fn letter_of(player: Player, trench: Slab) -> List<TestColor> {
-  (x, y) = (F64(trench.corner().x), F64(trench.corner().y))
-  List.filled_by(
-    16,
-    i => player.color_at(x + 0.08 * F64(i % 4) + 0.03, y + 0.08 * F64(i / 4) + 0.03),
-  )
-}
-
 fn letters_of(player: Player, trenches: [Slab]) -> List<List<TestColor>> {
   wait(700ms)
-  trenches.map(trench => letter_of(player, trench))
+  trenches.map(trench => player.letter_of(trench))
 }
 
 test "a falling mirror through two trenches' corners leaves their letters as they were" {
@@ -159,11 +149,6 @@ test "after three hints on Lot 4321, each number is on the board as it was first
   }
 }
 
-pub fn is_lit(player: Player, x: Int, y: Int) -> Bool {
-  seen = player.color_at(F64(x) + 0.17, F64(y) + 0.5)
-  seen.r < 40 and seen.g > 230
-}
-
 test "the last four blank cells are lit up, and leave their neighbors' colors as they were" {
   set_time_limit(120s)
   dig = lot_45_with_one_slab_left()
@@ -173,7 +158,7 @@ test "the last four blank cells are lit up, and leave their neighbors' colors as
   wait(200ms)
   expect player.text(".advice").starts_with("4 cells are still blank.")
   for (x, y) in [(7, 4), (21, 4), (7, 18), (21, 18)] {
-    expect is_lit(player, x, y) and not is_lit(player, x + 1, y)
+    expect player.is_lit(x, y) and not player.is_lit(x + 1, y)
     expect player.paint_at(F64(x) + 1.5, F64(y) + 0.5)
       == "{dig.site.floor.tiles[Cell { x: x + 1, y }].letter}"
   }
@@ -182,5 +167,5 @@ test "the last four blank cells are lit up, and leave their neighbors' colors as
 test "blank cells aren't lit up while there are many" {
   player = Player()
   wait(200ms)
-  expect not is_lit(player, 0, 0) and not is_lit(player, 17, 12)
+  expect not player.is_lit(0, 0) and not player.is_lit(17, 12)
 }

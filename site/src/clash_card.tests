@@ -1,20 +1,8 @@
 import test_tabs { css, wait }
-import ./dig { Dig }
-import ./grid { Point }
-import ./helpers { Player, dig_at }
+import ./helpers { Player, player_with_clashes }
+import ./sample_digs { atrium_won_with_clashes, dig_at }
 
 with test_tabs
-
-// Row 8 is dug up from column 6 to 15 as "bb.ggr.#.r", and a repeat of 9 ties each end of the
-// trenches to the other. Rows 6 to 10 all disagree there, so columns 6, 15 and 24 clash in each.
-pub fn player_with_clashes() -> Player {
-  player = Player()
-  player.mark("Repeat", 0.5, 13.5)
-  player.click(9.5, 13.5)
-  player.tab.hover(css("h1"))
-  wait(100ms)
-  player
-}
 
 test "a buried cell that's predicted in two colors shows both, and names both sources" {
   player = player_with_clashes()
@@ -61,17 +49,12 @@ test "an excavated tile keeps its color when it's contradicted, and is flagged" 
 
 // A repeat of 4 sorts row 8 into four classes. The one of columns 4, 8 and 12 is all white, and the
 // one of columns 6, 10 and 14 is blue, gold and white. The other two have two colors each.
-fn make_a_tangle(player: Player) {
-  player.mark("Repeat", 0.5, 13.5)
-  player.click(4.5, 13.5)
-  player.tab.hover(css("h1"))
-  wait(200ms)
-}
+const tangling_repeat = 4
 
 test "in a tangle, each clash is still marked, and each excavated tile keeps its color" {
   set_time_limit(120s)
   player = Player()
-  make_a_tangle(player)
+  player.mark_repeat(tangling_repeat)
   var flags = "", stones = ""
   for column in 0..25 {
     (x, is_dug) = (F64(column), 5 <= column < 15)
@@ -90,14 +73,14 @@ test "in a tangle, the threads are still there under the tiles" {
   // The thread from column 9 to column 1 of row 10 sags across this bare pavement.
   depths = List.filled_by(12, i => 10.1 + 0.03 * F64(i))
   bare = depths.map(y => player.color_at(4.6, y))
-  make_a_tangle(player)
+  player.mark_repeat(tangling_repeat)
   expect depths.map(y => player.color_at(4.6, y)) != bare
   expect player.color_at(4.6, 10.1) == bare[0]
 }
 
 test "a cell that's predicted in three colors shows all three, and names each source" {
   player = Player()
-  make_a_tangle(player)
+  player.mark_repeat(tangling_repeat)
   slices = [(17.33, 7.6), (17.5, 7.3), (17.67, 7.6)].map(((x, y)) => player.paint_at(x, y))
   expect slices.join("") == ".gb"
 
@@ -120,20 +103,6 @@ test "a mark's number doesn't hide the clash that it stands on" {
   wait(200ms)
   expect player.paint_at(18.35, 7.3) == "r" and player.paint_at(18.65, 7.3) == "b"
   expect player.paint_at(18.5, 7.87) == "!"
-}
-
-// All four corners are dug up, so a false turn in one of them contradicts nothing that's buried.
-pub fn atrium_won_with_clashes() -> Dig {
-  dig_at(
-    "atrium",
-    [(0, 0), (0, 1), (0, 2), (1, 1), (4, 0), (0, 4), (4, 4)],
-    [
-      :half_turn(Point { x: 3, y: 3 }),
-      :mirror(:upright(25)),
-      :mirror(:level(25)),
-      :mirror(:falling(0)),
-    ],
-  )
 }
 
 test "a floor that's won with a clash among its excavated tiles still flags them" {

@@ -1,7 +1,7 @@
 import random
 import ./floor { Floor }
-import ./helpers { dig_at }
 import ./reading { read }
+import ./sample_digs { dig_at }
 import ./site { Site }
 import ./symmetry { markable_on }
 import ./villa { rooms }

@@ -1,7 +1,8 @@
 import json
 import test_tabs { css, open_tab, wait }
-import ./helpers { Player, dig_at, saved_text }
+import ./helpers { Player, saved_text }
 import ./journal { Entry }
+import ./sample_digs { dig_at, doorstep_restored }
 
 with test_tabs
 
@@ -153,7 +154,7 @@ test "a switch whose mark another tab has removed leaves the mark that takes its
 
 // Another tab restores the floor, and this one doesn't hear of it. Returns the text that it saved.
 fn miss_a_win(player: Player) -> Text {
-  won = dig_at("doorstep", [(0, 0), (0, 1), (2, 0)], [:mirror(:upright(25)), :mirror(:level(15))])
+  won = doorstep_restored()
   player.tab.store(:local, "journal", saved_text(won), is_heard: false)
   saved_text(won)
 }

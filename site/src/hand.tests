@@ -1,7 +1,8 @@
 import math { tau }
 import random
 import test_tabs { css, open_blank_tab, wait }
-import ./helpers { Player, dig_at }
+import ./helpers { Player }
+import ./sample_digs { dig_at }
 
 with test_tabs
 

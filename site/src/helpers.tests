@@ -5,8 +5,6 @@ import ./color { Color }
 import ./dig { Dig, Mark }
 import ./grid { Slab }
 import ./journal { Journal }
-import ./sites
-import ./symmetry { Symmetry }
 
 pub data Player { tab: BrowserTab, columns: Int }
 
@@ -26,14 +24,6 @@ pub fn Player.on_phone(dig: Dig) -> Player {
   tab.visit("/?site={dig.site.id}")
   tab.set_frame_rate(10)
   Player { tab, columns: dig.site.floor.grid.width() }
-}
-
-// A dig at this site, with these slabs lifted and these symmetries marked.
-pub fn dig_at(id: Str, slabs: [(Int, Int)], symmetries: [Symmetry]) -> Dig {
-  var dig = Dig(sites.find(id) else panic("{id} is a site"))
-  for (column, row) in slabs { dig.lift(Slab { column, row }) }
-  dig.marks = symmetries.map(symmetry => Mark.centered(symmetry, dig.site.floor.grid))
-  dig
 }
 
 pub fn saved_text(dig: Dig) -> Text {
@@ -97,6 +87,20 @@ pub fn Player.dig(self, column: Int, row: Int) {
   @click(F64(column) * 5.0 + 2.5, F64(row) * 5.0 + 2.5)
 }
 
+pub fn Player.restore_doorstep(self) {
+  @mark("Upright mirror", 12.5, 1.0)
+  @mark("Level mirror", 1.0, 7.5)
+  for (column, row) in [(0, 0), (0, 1), (2, 0)] { @dig(column, row) }
+}
+
+// Marks a repeat to the right along the bottom of The Doorstep, and takes the pointer away.
+pub fn Player.mark_repeat(self, tiles: Int) {
+  @mark("Repeat", 0.5, 13.5)
+  @click(0.5 + F64(tiles), 13.5)
+  @tab.hover(css("h1"))
+  wait(200ms)
+}
+
 pub fn Player.text(self, selector: Str) -> Text { @tab.texts(css(selector)).join("|") }
 
 pub fn Player.color_at(self, x: F64, y: F64) -> TestColor {
@@ -141,8 +145,37 @@ pub fn Player.row(self, y: Int, from: Int, to: Int) -> Text {
   letters
 }
 
-pub fn Player.restore_doorstep(self) {
-  @mark("Upright mirror", 12.5, 1.0)
-  @mark("Level mirror", 1.0, 7.5)
-  for (column, row) in [(0, 0), (0, 1), (2, 0)] { @dig(column, row) }
+// What's painted at sixteen places across a trench's letter.
+pub fn Player.letter_of(self, trench: Slab) -> List<TestColor> {
+  (x, y) = (F64(trench.corner().x), F64(trench.corner().y))
+  List.filled_by(16, i => @color_at(x + 0.08 * F64(i % 4) + 0.03, y + 0.08 * F64(i / 4) + 0.03))
+}
+
+// Whether a cell has the green of the last blank ones.
+pub fn Player.is_lit(self, x: Int, y: Int) -> Bool {
+  seen = @color_at(F64(x) + 0.17, F64(y) + 0.5)
+  seen.r < 40 and seen.g > 230
+}
+
+// Whether a cell has the blue of a test round it.
+pub fn Player.is_picked_out(self, x: Int, y: Int) -> Bool {
+  wait(200ms)
+  seen = @color_at(F64(x) + 0.11, F64(y) + 0.11)
+  seen.r < 120 and seen.b > 220
+}
+
+// Whether a slab's bottom edge is dashed in black and white.
+pub fn Player.is_outlined(self, column: Int, row: Int) -> Bool {
+  wait(200ms)
+  edge =
+    List.filled_by(8, i => @color_at(5.0 * F64(column) + 0.5 + F64(i) / 8.0, 5.0 * F64(row + 1)))
+  edge.any(seen => min(seen.r, seen.b) > 240) and edge.any(seen => max(seen.r, seen.b) < 60)
+}
+
+// Row 8 is dug up from column 6 to 15 as "bb.ggr.#.r", and a repeat of 9 ties each end of the
+// trenches to the other. Rows 6 to 10 all disagree there, so columns 6, 15 and 24 clash in each.
+pub fn player_with_clashes() -> Player {
+  player = Player()
+  player.mark_repeat(9)
+  player
 }

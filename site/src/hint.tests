@@ -2,41 +2,18 @@ import random
 import ./dig { Mark, put_mark }
 import ./floor { Floor }
 import ./grid { Cell, Grid }
-import ./helpers { dig_at }
-import ./site { Site }
+import ./sample_digs {
+  dig_at, doorstep_with_mirrors, is_finished_by_hints, is_true_of, is_won_by_hints,
+  lot_125_with_no_slabs_left, lot_45_with_one_slab_left,
+}
 import ./symmetry { Pivot }
 import ./tool { Spot, Tool }
 import ./villa { rooms }
 
-// Whether doing as each hint says restores the floor, with new, true marks that a reload would
-// keep.
-pub fn is_won_by_hints(site: Site) -> Bool { is_finished_by_hints(Dig(site)) }
-
-fn is_finished_by_hints(take dig: Dig) -> Bool {
-  while not dig.is_won() {
-    match hint_for(dig) {
-      :symmetry(symmetry) | :also_true(symmetry) => {
-        if dig.is_marked(symmetry) or not is_true_of(dig.site.floor, symmetry) { return false }
-        put_mark(edit dig.marks, Mark.centered(symmetry, dig.site.floor.grid))
-      }
-      :slab(slab) => dig.lift(slab)
-      :false_mark(_) | :dead_end => return false
-    }
-  }
-
-  dig.marks.all(mark => mark.is_near_the_floor())
-}
-
-fn doorstep_with(symmetries: [Symmetry]) -> Dig {
-  var dig = Dig(rooms[0].site())
-  dig.marks = symmetries.map(symmetry => Mark.centered(symmetry, rooms[0].grid))
-  dig
-}
-
 test "the hints alone restore every room" { expect is_won_by_hints(rooms[each(0..10)].site()) }
 
 test "a false mark is pointed out, even if nothing that's dug up clashes with it" {
-  expect hint_for(doorstep_with([:mirror(:level(15)), :repeat(20, 0)])) == :false_mark(1)
+  expect hint_for(dig_at("doorstep", [], [:mirror(:level(15)), :repeat(20, 0)])) == :false_mark(1)
 }
 
 test "the hints restore a room whose true marks and a false one are all off" {
@@ -47,8 +24,7 @@ test "the hints restore a room whose true marks and a false one are all off" {
 }
 
 test "a wasted permit is called a dead end" {
-  var dig = doorstep_with(rooms[0].symmetries)
-  for (column, row) in [(3, 0), (3, 1), (3, 2), (1, 2), (0, 0)] { dig.lift(Slab { column, row }) }
+  dig = doorstep_with_mirrors([(3, 0), (3, 1), (3, 2), (1, 2), (0, 0)])
   expect hint_for(dig) == :dead_end
 }
 
@@ -81,10 +57,6 @@ test "the hints consider just the marks that the tools can make" {
   grid =
     each(Grid { columns: 5, rows: 3 }, Grid { columns: 5, rows: 5 }, Grid { columns: 7, rows: 5 })
   expect Set.of(markable_on(grid)) == markable(grid)
-}
-
-fn is_true_of(floor: Floor, symmetry: Symmetry) -> Bool {
-  floor.tiles.all((cell, color) => (floor.tiles.get(symmetry.image(cell)) else color) == color)
 }
 
 fn true_marks(floor: Floor) -> List<Symmetry> {
@@ -143,23 +115,6 @@ test "late in a lot's dig, the hints win if any true marks and slabs would, or c
 
   // These have each of the eight patterns three times.
   expect_hints_to_match_the_model("lot-{each(1..=24)}", 60)
-}
-
-// Both lots are laid by a quarter turn and two repeats, and happen to have mirrors as well.
-pub fn lot_125_with_no_slabs_left() -> Dig {
-  dig_at(
-    "lot-125",
-    [(2, 4), (2, 1), (1, 2), (4, 2), (1, 4), (0, 4), (0, 3), (3, 1), (1, 1)],
-    [:quarter_turn(Pivot { x: 35, y: 27 }), :repeat(16, 0), :repeat(0, 16)],
-  )
-}
-
-pub fn lot_45_with_one_slab_left() -> Dig {
-  dig_at(
-    "lot-45",
-    [(3, 3), (1, 2), (6, 0), (5, 1), (6, 3), (0, 3), (1, 4)],
-    [:quarter_turn(Pivot { x: 29, y: 23 }), :repeat(14, 0), :repeat(0, 14)],
-  )
 }
 
 test "the hints finish a dig that needs a symmetry which the mosaicist didn't use" {

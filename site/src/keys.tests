@@ -1,5 +1,6 @@
 import test_tabs { css, wait }
-import ./helpers { Player, dig_at }
+import ./helpers { Player }
+import ./sample_digs { dig_at }
 
 with test_tabs
 

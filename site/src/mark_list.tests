@@ -1,6 +1,9 @@
 import test_tabs { css, wait }
 import ./dig { Dig }
-import ./helpers { Player, dig_at }
+import ./helpers { Player }
+import ./sample_digs {
+  dig_at, doorstep_mirrors, doorstep_with_mirrors, hall_with_clashes, hall_with_four_marks,
+}
 import ./symmetry { Mirror, Symmetry }
 
 with test_tabs
@@ -144,11 +147,7 @@ test "a dig that was saved before there were switches opens with its marks on, a
 
 // The third mark is false, and the other two would restore the floor.
 fn doorstep_with_a_false_mark() -> Dig {
-  dig_at(
-    "doorstep",
-    [(0, 0), (0, 1), (2, 0)],
-    [:mirror(:upright(25)), :mirror(:level(15)), :mirror(:upright(5))],
-  )
+  dig_at("doorstep", [(0, 0), (0, 1), (2, 0)], doorstep_mirrors + [:mirror(:upright(5))])
 }
 
 test "a switch can restore the floor, which then shows only the marks that are on" {
@@ -180,12 +179,6 @@ test "a mark that's off is drawn faintly, with its number" {
   expect bare.b + 15 < player.color_at(x, y).b < bright.b - 40
 }
 
-// The last mark is false, though it fits all that's dug up in the first few trenches.
-fn hall_with_four_marks(slabs: [(Int, Int)]) -> Dig {
-  mirrors: List<Mirror> = [:upright(25), :level(25), :falling(0), :upright(41)]
-  dig_at("hall", slabs, mirrors.map(mirror => Symmetry.mirror(mirror)))
-}
-
 fn counts(player: Player) -> Text { player.text(".without").replace("Without it, ", "") }
 
 test "while there are clashes, each row says what would be left without it, and suspects stand out" {
@@ -205,7 +198,7 @@ test "while there are clashes, each row says what would be left without it, and 
 }
 
 test "with two false marks there's no suspect, until one of them is switched off" {
-  player = Player.resume(hall_with_four_marks([(2, 1), (1, 1), (4, 2)]))
+  player = Player.resume(hall_with_clashes())
   player.mark("Level mirror", 1.0, 8.5)
   expect player.figures() == "6|13%|855" and player.text(".suspect b") == ""
   expect counts(player) == "855 clashes|855 clashes|354 clashes|609 clashes|190 clashes"
@@ -217,29 +210,12 @@ test "with two false marks there's no suspect, until one of them is switched off
   expect player.text(".marks li:last-child small") == "It fails on 13 of 20 pairs of dug tiles"
 }
 
-// Whether a cell has the blue of a test round it.
-pub fn is_picked_out(player: Player, x: Int, y: Int) -> Bool {
-  wait(200ms)
-  seen = player.color_at(F64(x) + 0.11, F64(y) + 0.11)
-  seen.r < 120 and seen.b > 220
-}
-
-// Whether a slab's bottom edge is dashed in black and white.
-pub fn is_outlined(player: Player, column: Int, row: Int) -> Bool {
-  wait(200ms)
-  edge = List.filled_by(
-    8,
-    i => player.color_at(5.0 * F64(column) + 0.5 + F64(i) / 8.0, 5.0 * F64(row + 1)),
-  )
-  edge.any(seen => min(seen.r, seen.b) > 240) and edge.any(seen => max(seen.r, seen.b) < 60)
-}
-
 test "a test picks out what rests on a mark, and stays until its slab is lifted" {
   player = Player.resume(hall_with_four_marks([(2, 1), (1, 1)]))
   saved = player.tab.stored(:local, "journal")
   player.tab.click("Test mark 1")
   expect player.text(".advice") == "No cell rests on mark 1 alone."
-  expect not is_picked_out(player, 27, 7) and not is_outlined(player, 0, 0)
+  expect not player.is_picked_out(27, 7) and not player.is_outlined(0, 0)
 
   player.tab.click("Test mark 4")
   found = "534 cells rest on mark 4. The outlined slab, whose top left is at column 26, row 6, "
@@ -249,40 +225,40 @@ test "a test picks out what rests on a mark, and stays until its slab is lifted"
     player.point(2.5, 22.5)
     expect player.text(".advice") == found
       and player.tab.count(css(".test[aria-pressed=true]")) == 1
-    expect is_picked_out(player, 27, 7) and not is_picked_out(player, 17, 17)
-    expect is_outlined(player, 5, 1) and not is_outlined(player, 5, 2)
+    expect player.is_picked_out(27, 7) and not player.is_picked_out(17, 17)
+    expect player.is_outlined(5, 1) and not player.is_outlined(5, 2)
   }
 
   expect player.figures() == "7|86%|0" and player.tab.stored(:local, "journal") == saved
   player.dig(5, 1)
   expect player.figures() == "6|57%|300"
   expect player.text(".advice") == "Switching off mark 4 would end the clashes."
-  expect not is_picked_out(player, 32, 22) and not is_outlined(player, 5, 1)
+  expect not player.is_picked_out(32, 22) and not player.is_outlined(5, 1)
 }
 
 test "a test hides no color and no clash" {
   set_time_limit(120s)
-  player = Player.resume(hall_with_four_marks([(2, 1), (1, 1), (4, 2)]))
+  player = Player.resume(hall_with_clashes())
   rims = List.filled_by(35, x => player.paint_at(F64(x) + 0.5, 0.13) == "!")
   colors = List.filled_by(35, x => player.paint_at(F64(x) + 0.3, 0.4))
   player.tab.click("Test mark 3")
   expect player.text(".advice")
     == "404 cells rest on mark 3. The outlined slab, whose top left is at column 11, row 1, would test 25 of them."
-  expect is_picked_out(player, 7, 0) and is_outlined(player, 2, 0) and rims.has(true)
+  expect player.is_picked_out(7, 0) and player.is_outlined(2, 0) and rims.has(true)
   expect List.filled_by(35, x => player.paint_at(F64(x) + 0.5, 0.13) == "!") == rims
   expect List.filled_by(35, x => player.paint_at(F64(x) + 0.3, 0.4)) == colors
 }
 
 test "a test says so when no slab can be lifted for it, and Escape brings the advice back" {
   slabs = [(3, 0), (3, 1), (3, 2), (1, 2), (4, 2)]
-  player = Player.resume(dig_at("doorstep", slabs, [:mirror(:upright(25)), :mirror(:level(15))]))
+  player = Player.resume(doorstep_with_mirrors(slabs))
   advice = player.text(".advice")
   player.tab.click("Test mark 1")
   expect player.text(".advice")
     == "50 cells rest on mark 1, but no slab that you can lift has any of them."
-  expect is_picked_out(player, 2, 2) and not is_outlined(player, 0, 0)
+  expect player.is_picked_out(2, 2) and not player.is_outlined(0, 0)
   player.tab.press("escape")
-  expect player.text(".advice") == advice and not is_picked_out(player, 2, 2)
+  expect player.text(".advice") == advice and not player.is_picked_out(2, 2)
 }
 
 test "a test ends with any move, a hint, its own button, a reload or a change of floor" {
@@ -329,19 +305,18 @@ test "a test ends when another tab moves" {
 }
 
 test "a test takes the place of a hint and its outline, which come back afterward" {
-  symmetries: List<Symmetry> = [:mirror(:upright(25)), :mirror(:level(15))]
-  player = Player.resume(dig_at("doorstep", [(0, 0), (0, 1)], symmetries))
+  player = Player.resume(doorstep_with_mirrors([(0, 0), (0, 1)]))
   player.tab.click("Hint (−1 ★)")
   hint = player.text(".advice")
   player.tab.click("Test mark 1")
-  expect is_outlined(player, 3, 0) and not player.is_tinted_at(10.0, 2.0, :gold)
+  expect player.is_outlined(3, 0) and not player.is_tinted_at(10.0, 2.0, :gold)
   player.tab.click("Test mark 1")
-  expect not is_outlined(player, 3, 0) and player.is_tinted_at(10.0, 2.0, :gold)
-  expect player.text(".advice") == hint and not is_outlined(player, 2, 0)
+  expect not player.is_outlined(3, 0) and player.is_tinted_at(10.0, 2.0, :gold)
+  expect player.text(".advice") == hint and not player.is_outlined(2, 0)
 }
 
 test "a mark can be tested and switched by keyboard, and its switch leaves the shortcuts working" {
-  player = Player.resume(hall_with_four_marks([(2, 1), (1, 1), (4, 2)]))
+  player = Player.resume(hall_with_clashes())
   player.tab.press_in("Test mark 3", "enter")
   expect player.text(".advice").starts_with("404 cells rest on mark 3.")
   player.tab.press("tab")

@@ -1,8 +1,10 @@
 import test_tabs { css, wait }
 import ./dig { Dig, Mark }
-import ./helpers { Player, dig_at, saved_text }
-import ./hint { lot_125_with_no_slabs_left, lot_45_with_one_slab_left }
-import ./symmetry { Symmetry }
+import ./helpers { Player, saved_text }
+import ./sample_digs {
+  dig_at, doorstep_at_a_dead_end, doorstep_with_mirrors, hall_with_clashes,
+  lot_125_with_no_slabs_left, lot_45_with_one_slab_left,
+}
 
 with test_tabs
 
@@ -124,20 +126,11 @@ test "the hints save a dig that needs both another symmetry and its last slab" {
 }
 
 test "a real dead end is called one, and nothing is marked" {
-  slabs = [(3, 0), (3, 1), (3, 2), (1, 2)]
-  player = Player.resume(dig_at("doorstep", slabs, [:mirror(:upright(25)), :mirror(:level(15))]))
+  player = Player.resume(doorstep_at_a_dead_end())
   player.tab.click("Hint (−1 ★)")
   expect player.text(".advice")
     == "No true symmetry can finish this floor, on this permit. Best start over."
   expect player.tab.count(css(".marks li")) == 2
-}
-
-// The last of these marks is false.
-fn hall_with_clashes() -> Dig {
-  mirrors: List<Symmetry> = [
-    :mirror(:upright(25)), :mirror(:level(25)), :mirror(:falling(0)), :mirror(:upright(41)),
-  ]
-  dig_at("hall", [(2, 1), (1, 1), (4, 2)], mirrors)
 }
 
 // A player, and how they press things in a window of this size.
@@ -191,13 +184,12 @@ test "on a phone, a hint that makes a mark or outlines a slab has the board on t
 // A dig for each kind of hint, and whether that hint is on the board. The fourth restores the
 // floor.
 fn digs_to_hint() -> List<(Dig, Bool)> {
-  mirrors: List<Symmetry> = [:mirror(:upright(25)), :mirror(:level(15))]
   [
     (hall_with_clashes(), false),
     (dig_at("hall", [], []), true),
-    (dig_at("doorstep", [], mirrors), true),
+    (doorstep_with_mirrors([]), true),
     (lot_125_with_no_slabs_left(), true),
-    (dig_at("doorstep", [(3, 0), (3, 1), (3, 2), (1, 2)], mirrors), false),
+    (doorstep_at_a_dead_end(), false),
   ]
 }
 

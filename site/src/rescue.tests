@@ -1,5 +1,5 @@
 import ./dig { Dig, Mark }
-import ./hint { is_won_by_hints }
+import ./sample_digs { is_won_by_hints }
 
 // The lots are tried a hundred to a run, so that the runs are short and go side by side.
 fn hundred_numbers(hundreds: Int) -> List<LotNumber> {

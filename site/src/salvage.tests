@@ -1,6 +1,6 @@
 import ./grid { Point }
-import ./helpers { dig_at }
 import ./journal { Entry }
+import ./sample_digs { dig_at, doorstep_restored }
 import ./symmetry { Pivot }
 
 fn three_floors() -> Journal {
@@ -8,9 +8,7 @@ fn three_floors() -> Journal {
   lot.had_hint = true
 
   var journal = Journal {}
-  journal.record(
-    dig_at("doorstep", [(0, 0), (0, 1), (2, 0)], [:mirror(:upright(25)), :mirror(:level(15))])
-  )
+  journal.record(doorstep_restored())
   journal.record(lot)
   journal.record(dig_at("pond", [(2, 1)], [:half_turn(Point { x: 9, y: 4 })]))
   journal

@@ -1,22 +1,14 @@
 import random
 import test_tabs { TestColor, css, open_tab, wait }
-import ./board { is_lit, letter_of }
-import ./clash_card { player_with_clashes }
-import ./dig { Dig }
 import ./grid { Slab }
-import ./helpers { Player, dig_at, saved_text }
-import ./hint { lot_45_with_one_slab_left }
-import ./mark_list { is_outlined, is_picked_out }
+import ./helpers { Player, player_with_clashes, saved_text }
+import ./sample_digs { doorstep_with_mirrors, lot_45_with_one_slab_left }
 import ./tool { Tool }
 import ./villa { rooms }
 
 with test_tabs
 
 const button = "Hide my theory"
-
-fn with_two_mirrors() -> Dig {
-  dig_at("doorstep", [], [:mirror(:upright(25)), :mirror(:level(15))])
-}
 
 fn is_pressed(player: Player) -> Bool { player.tab.attribute(button, "aria-pressed") == "true" }
 
@@ -52,7 +44,7 @@ test "hiding three hints' marks leaves Lot 4321 as it began, and H brings them b
   trench = Slab { column: 3, row: 2 }
   player = Player("/?site=lot-4321", 35)
   unmarked = picture(player, slabs)
-  letter = letter_of(player, trench)
+  letter = player.letter_of(trench)
   for hint in ["Hint (−1 ★)", "Hint", "Hint"] { player.tab.click(hint) }
   marked = picture(player, slabs)
   (notebook, caption) = (player.text("aside"), player.text(".caption"))
@@ -60,7 +52,7 @@ test "hiding three hints' marks leaves Lot 4321 as it began, and H brings them b
   expect player.has_mark_at(19.5, 11.0) and not is_pressed(player)
 
   player.tab.click(button)
-  expect picture(player, slabs) == unmarked and letter_of(player, trench) == letter
+  expect picture(player, slabs) == unmarked and player.letter_of(trench) == letter
   expect player.paint_at(1.5, 0.5) == "_" and not player.has_mark_at(19.5, 11.0)
   expect player.text("aside") == notebook and player.text(".caption") == caption
   expect is_pressed(player)
@@ -70,7 +62,7 @@ test "hiding three hints' marks leaves Lot 4321 as it began, and H brings them b
 }
 
 test "Dig and Look work while the theory is hidden, and what's dug up is spread when it's back" {
-  player = Player.resume(with_two_mirrors())
+  player = Player.resume(doorstep_with_mirrors([]))
   expect player.figures() == "5|46%|0"
   player.tab.click(button)
   player.dig(0, 0)
@@ -88,7 +80,7 @@ test "Dig and Look work while the theory is hidden, and what's dug up is spread 
 
 test "a floor that's restored while the theory is hidden shows whole, and has no button" {
   set_time_limit(120s)
-  player = Player.resume(with_two_mirrors())
+  player = Player.resume(doorstep_with_mirrors([]))
   player.tab.click(button)
   for (column, row) in [(0, 0), (0, 1), (2, 0)] { player.dig(column, row) }
   expect player.tab.count(css(".earned")) == 3 and not player.tab.is_visible(button)
@@ -110,7 +102,7 @@ test "a floor that's restored while the theory is hidden shows whole, and has no
 
 test "hiding isn't saved, Undo passes over it, and a reload ends it" {
   set_time_limit(120s)
-  player = Player.resume(with_two_mirrors())
+  player = Player.resume(doorstep_with_mirrors([]))
   saved = player.tab.stored(:local, "journal")
   player.tab.click(button)
   expect player.tab.stored(:local, "journal") == saved and player.tab.is_disabled("Undo")
@@ -135,16 +127,16 @@ fn tool_held(player: Player) -> Text { player.text(".tool[aria-pressed=true]") }
 
 test "hiding ends a test and puts down a turn, and a mirror or a test brings the theory back" {
   set_time_limit(120s)
-  player = Player.resume(with_two_mirrors())
+  player = Player.resume(doorstep_with_mirrors([]))
   advice = player.text(".advice")
   player.tab.click("Test mark 1")
   found = player.text(".advice")
   expect found.starts_with("75 cells rest on mark 1.")
-  expect is_picked_out(player, 17, 2) and is_outlined(player, 3, 0)
+  expect player.is_picked_out(17, 2) and player.is_outlined(3, 0)
   player.tab.click("Half turn")
 
   player.tab.press("h")
-  expect not is_picked_out(player, 17, 2) and not is_outlined(player, 3, 0)
+  expect not player.is_picked_out(17, 2) and not player.is_outlined(3, 0)
   expect player.text(".advice") == advice and tool_held(player) == "Look"
   expect not shows_theory(player)
 
@@ -155,12 +147,12 @@ test "hiding ends a test and puts down a turn, and a mirror or a test brings the
   player.tab.click(button)
   player.tab.click("Test mark 1")
   expect shows_theory(player) and player.text(".advice") == found
-  expect is_picked_out(player, 17, 2) and is_outlined(player, 3, 0)
+  expect player.is_picked_out(17, 2) and player.is_outlined(3, 0)
 }
 
 test "Dig and Look go with a hidden theory, and no other tool does" {
   set_time_limit(120s)
-  player = Player.resume(with_two_mirrors())
+  player = Player.resume(doorstep_with_mirrors([]))
   for tool in Tool.all {
     is_kept = tool.label is "Dig" | "Look"
     if not is_pressed(player) { player.tab.click(button) }
@@ -172,7 +164,7 @@ test "Dig and Look go with a hidden theory, and no other tool does" {
 }
 
 test "hiding halfway through a drag marks nothing" {
-  player = Player.resume(with_two_mirrors())
+  player = Player.resume(doorstep_with_mirrors([]))
   player.tab.click(each("Repeat", "Rising mirror"))
   player.point(0.5, 0.5)
   player.tab.pointer_down()
@@ -183,9 +175,7 @@ test "hiding halfway through a drag marks nothing" {
 }
 
 test "a hint brings the theory back, and its outline stays when the theory is hidden again" {
-  var dig = with_two_mirrors()
-  for row in [0, 1] { dig.lift(Slab { column: 0, row }) }
-  player = Player.resume(dig)
+  player = Player.resume(doorstep_with_mirrors([(0, 0), (0, 1)]))
   player.tab.click(button)
   player.tab.click("Hint (−1 ★)")
   hint = player.text(".advice")
@@ -200,7 +190,7 @@ test "a hint brings the theory back, and its outline stays when the theory is hi
 
 test "starting over or changing floors brings the theory back, but only thinking of it doesn't" {
   set_time_limit(120s)
-  player = Player.resume(with_two_mirrors())
+  player = Player.resume(doorstep_with_mirrors([]))
   player.tab.click(button)
   player.tab.click("Start over")
   player.tab.press("escape")
@@ -223,7 +213,7 @@ test "starting over or changing floors brings the theory back, but only thinking
 
 test "other moves leave the theory hidden, and so do another tab's, heard or not" {
   set_time_limit(120s)
-  player = Player.resume(with_two_mirrors())
+  player = Player.resume(doorstep_with_mirrors([]))
   player.tab.click(button)
   for move in ["Remove mark 2", "Undo", "Redo"] {
     player.tab.click(move)
@@ -237,7 +227,7 @@ test "other moves leave the theory hidden, and so do another tab's, heard or not
   wait(1s)
   expect player.figures() == "4|46%|0" and not shows_theory(player)
 
-  player.tab.store(:local, "journal", saved_text(with_two_mirrors()), is_heard: false)
+  player.tab.store(:local, "journal", saved_text(doorstep_with_mirrors([])), is_heard: false)
   player.dig(0, 1)
   expect player.figures() == "4|60%|0" and not shows_theory(player)
 }
@@ -249,7 +239,7 @@ test "a floor that another tab restores shows whole, and so does the next dig th
   other.restore_doorstep()
   wait(3s)
   expect player.row(3, 15, 25) == "b#..rrrr.#" and not player.tab.is_visible(button)
-  player.tab.store(:local, "journal", saved_text(with_two_mirrors()))
+  player.tab.store(:local, "journal", saved_text(doorstep_with_mirrors([])))
   wait(1s)
   expect shows_theory(player)
 }
@@ -273,10 +263,10 @@ fn play(player: Player, move: Move, place: Int) {
 test "a player who keeps hiding the theory has the same game and board as one who never does" {
   set_time_limit(120s)
   var rng = random.new(each(1, 2, 3))
-  hider = Player.resume(with_two_mirrors())
+  hider = Player.resume(doorstep_with_mirrors([]))
   plain = Player { tab: open_tab("/?site=doorstep", browser: "plain"), columns: 25 }
   plain.tab.set_frame_rate(10)
-  plain.tab.store(:local, "journal", saved_text(with_two_mirrors()))
+  plain.tab.store(:local, "journal", saved_text(doorstep_with_mirrors([])))
   wait(1s)
 
   var moves: List<Move> = Move.all[..] + [:dig, :switch, :undo]
@@ -352,7 +342,7 @@ test "on a phone, a tap puts out the last four lit cells, and another lights the
     )
 
     for (x, y) in [(7, 4), (21, 4), (7, 18), (21, 18)] {
-      expect is_lit(player, x, y) == not is_hidden
+      expect player.is_lit(x, y) == not is_hidden
     }
 
     expect player.text(".advice").starts_with("4 cells are still blank.")
