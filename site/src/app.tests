@@ -37,12 +37,11 @@ test "no slab comes up once the permit is spent" {
 }
 
 test "the page fits a phone, with the tools, the board and the figures on one screen" {
-  player = Player("/?site=hall", 35)
-  player.tab.resize(360, 740)
+  var player = Player("/?site=hall", 35)
+  player.resize(360, 740)
   expect not player.tab.overflows_horizontally(css("html"))
   expect player.tab.bounding_boxes(css(".tool")).all(tool => tool.y < 120.0)
-  figures = player.tab.bounding_box(css(".figures"))
-  expect figures.y + figures.height < 740.0
+  expect player.is_on_screen(css(".figures"))
 }
 
 test "the help says that a chain of marks stays on the floor, and what that means for a turn" {

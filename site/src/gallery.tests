@@ -34,7 +34,7 @@ fn lots_begun(last: Int, but: Int = 0) -> Text {
 
 test "a new lot is the one that hasn't been begun, when all the others have" {
   set_time_limit(120s)
-  player = Player.with_save(lots_begun(9_999, but: 77))
+  player = Player("/?site=doorstep", save: lots_begun(9_999, but: 77))
   player.tab.click("Floors")
   player.tab.click("Dig a new lot")
   expect player.text("aside h2") == "Lot 77"
@@ -44,16 +44,16 @@ test "a new lot isn't the open one, nor one that another tab has just begun" {
   set_time_limit(120s)
   player = Player("/?site=lot-9999")
   player.tab.click("Floors")
-  player.tab.store(:local, "journal", lots_begun(9_998, but: 77), is_heard: false)
+  player.miss_save(lots_begun(9_998, but: 77))
   player.tab.click("Dig a new lot")
   expect player.text("aside h2") == "Lot 77"
 }
 
 test "each of 200 lots can be reached on a phone, and they don't crowd out the rest" {
   set_time_limit(120s)
-  player = Player.with_save(lots_begun(200))
+  var player = Player("/?site=doorstep", save: lots_begun(200))
+  player.resize(360, 740)
   tab = player.tab
-  tab.resize(360, 740)
   tab.click("Floors")
   expect tab.texts(css(".lots a")) == List.filled_by(200, i => "Lot {200 - i} ★★★")
   for part in ["html", ".gallery", ".lots"] { expect not tab.overflows_horizontally(css(part)) }
@@ -77,7 +77,7 @@ fn pictured(player: Player, column: Int, row: Int) -> Color? {
 test "restoring the last room offers a lot, hangs its picture, and leads a plain address home" {
   set_time_limit(120s)
   others = Journal { entries: Map.of(rooms[1..], room => (room.id, Entry { best: 1 })) }
-  player = Player.with_save(json.encode(others))
+  player = Player("/?site=doorstep", save: json.encode(others))
   player.restore_doorstep()
   expect player.text(".caption") == "The Doorstep sees daylight again."
   expect player.text(".verdict .primary") == "Dig a new lot"

@@ -1,8 +1,10 @@
 import json
-import test_tabs { css, open_tab, wait }
+import test_tabs { css, wait }
 import ./helpers { Player, saved_text }
 import ./journal { Entry }
-import ./sample_digs { dig_at, doorstep_restored }
+import ./sample_digs {
+  atrium_won_with_clashes, dig_at, doorstep_at_a_dead_end, doorstep_restored, hall_with_clashes,
+}
 
 with test_tabs
 
@@ -86,11 +88,24 @@ test "two tabs at one site share one permit" {
   expect first.tab.is_disabled("Undo")
 }
 
-// Another tab lifts a slab, and this one doesn't hear of it, as happens while it's frozen.
+test "a dig that's heard of from another tab shows just as it does after a reload" {
+  set_time_limit(120s)
+  played = each(hall_with_clashes(), atrium_won_with_clashes(), doorstep_at_a_dead_end())
+  width = played.site.floor.grid.width()
+  player = Player("/?site={played.site.id}", width)
+  player.tab.store(:local, "journal", saved_text(played))
+  wait(3s)
+  heard = (player.tab.screen(), player.row(7, 0, width))
+  player.tab.reload()
+  wait(3s)
+  expect (player.tab.screen(), player.row(7, 0, width)) == heard
+}
+
+// Another tab lifts a slab, and this one doesn't hear of it.
 fn miss_a_lift(player: Player, id: Str, slab: Slab) {
   var latest = json.decode<Journal>(player.tab.stored(:local, "journal") else `{}`)
   latest.entries.get_or_insert(id, Entry {}).lifted.push(slab)
-  player.tab.store(:local, "journal", json.encode(latest), is_heard: false)
+  player.miss_save(json.encode(latest))
 }
 
 test "a move in a tab that missed a save is played on the dig that was saved" {
@@ -138,7 +153,7 @@ test "a row's switch and its Remove do as they say after another tab has switche
   var played = dig_at("doorstep", [], [:mirror(:level(15)), :mirror(:upright(25))])
   player = Player.resume(played)
   played.marks = [Mark { ..played.marks[1], is_on: false }]
-  player.tab.store(:local, "journal", saved_text(played), is_heard: false)
+  player.miss_save(saved_text(played))
   (button, rows) = each(("Switch mark 2", 1), ("Remove mark 2", 0))
   player.tab.click(button)
   expect player.figures() == "5|20%|0" and player.tab.count(css(".marks li")) == rows
@@ -147,7 +162,7 @@ test "a row's switch and its Remove do as they say after another tab has switche
 test "a switch whose mark another tab has removed leaves the mark that takes its row on" {
   player = Player.resume(dig_at("doorstep", [], [:mirror(:level(15)), :mirror(:upright(25))]))
   latest = saved_text(dig_at("doorstep", [], [:mirror(:upright(25))]))
-  player.tab.store(:local, "journal", latest, is_heard: false)
+  player.miss_save(latest)
   player.tab.click("Switch mark 1")
   expect player.figures() == "5|33%|0" and player.tab.is_checked("Switch mark 1")
 }
@@ -155,7 +170,7 @@ test "a switch whose mark another tab has removed leaves the mark that takes its
 // Another tab restores the floor, and this one doesn't hear of it. Returns the text that it saved.
 fn miss_a_win(player: Player) -> Text {
   won = doorstep_restored()
-  player.tab.store(:local, "journal", saved_text(won), is_heard: false)
+  player.miss_save(saved_text(won))
   saved_text(won)
 }
 
@@ -194,7 +209,7 @@ test "a new lot has an address that gives a friend the same floor, and is listed
   player.tab.click("Dig a new lot")
   name = player.text("aside h2")
   expect player.tab.address() == "/?site=lot-{name.strip_prefix("Lot ") else "?"}"
-  friend = Player { tab: open_tab(player.tab.address(), browser: "friend"), columns: 35 }
+  friend = Player(player.tab.address(), 35, browser: "friend")
   expect friend.row(12, 14, 21) == player.row(12, 14, 21) and player.row(12, 14, 21) != "_______"
 
   player.dig(0, 2)
@@ -233,7 +248,7 @@ fn text_with_a_bad_score() -> Text {
 }
 
 test "one floor's bad score doesn't hide the floors that have been restored" {
-  player = Player.with_save(text_with_a_bad_score())
+  player = Player("/?site=doorstep", save: text_with_a_bad_score())
   player.tab.click("Floors")
   expect player.text(".gallery > header p") == "2 of 10 floors restored"
 }
@@ -242,7 +257,7 @@ const notice = "Some of your saved progress couldn't be read."
 
 test "a damaged floor begins afresh with a notice, and the rest last through a move and a reload" {
   set_time_limit(120s)
-  player = Player.with_save(text_with_a_bad_score(), "/?site=lot-9", 35)
+  player = Player("/?site=lot-9", 35, save: text_with_a_bad_score())
   expect player.tab.is_visible(notice) and player.tab.is_visible("Hint")
   expect player.text("#slabs-left") == "6"
   expect player.text(".marks li span") == "Repeat 30 right, 20 down"
@@ -261,7 +276,7 @@ test "a damaged floor begins afresh with a notice, and the rest last through a m
 
 test "if nothing can be read, there's a notice, and the first floor can be played and saved" {
   text = each(`{"entries":{"doorst`, "", `{"entries":{"doorstep":{"best":99999999999999999999}}}`)
-  player = Player.with_save(text)
+  player = Player("/?site=doorstep", save: text)
   expect player.tab.is_visible(notice) and player.figures() == "5|20%|0"
   player.dig(0, 0)
   player.tab.reload()
@@ -278,7 +293,7 @@ test "there's no notice on a first visit, or for a sound save" {
 }
 
 test "the notice outlasts time, a refused move and a reload, but not being dismissed" {
-  player = Player.with_save(text_with_a_bad_score())
+  player = Player("/?site=doorstep", save: text_with_a_bad_score())
   player.dig(4, 1)
   player.tab.reload()
   wait(30s)
@@ -294,7 +309,7 @@ test "the notice outlasts time, a refused move and a reload, but not being dismi
 }
 
 test "two tabs both give the notice, and both keep the rescued floors as they move" {
-  first = Player.with_save(text_with_a_bad_score())
+  first = Player("/?site=doorstep", save: text_with_a_bad_score())
   second = Player("/?site=atrium")
   expect first.tab.is_visible(notice) and second.tab.is_visible(notice)
   first.dig(0, 0)
@@ -308,7 +323,7 @@ test "two tabs both give the notice, and both keep the rescued floors as they mo
 
 test "damage that a tab only finds as it moves is set aside, and costs no other floor" {
   player = Player()
-  player.tab.store(:local, "journal", text_with_a_bad_score(), is_heard: false)
+  player.miss_save(text_with_a_bad_score())
   player.dig(0, 0)
   expect player.tab.stored(:local, "journal.unread") == text_with_a_bad_score()
   player.tab.click("Floors")
@@ -316,7 +331,7 @@ test "damage that a tab only finds as it moves is set aside, and costs no other 
 }
 
 test "a move takes the notice down even when nothing can be saved" {
-  player = Player.with_save(text_with_a_bad_score())
+  player = Player("/?site=doorstep", save: text_with_a_bad_score())
   player.tab.set_storage_full(true)
   player.dig(0, 0)
   player.dig(0, 1)
@@ -325,7 +340,7 @@ test "a move takes the notice down even when nothing can be saved" {
 }
 
 test "dismissing the notice in a tab that missed a save doesn't undo that save" {
-  player = Player.with_save(text_with_a_bad_score())
+  player = Player("/?site=doorstep", save: text_with_a_bad_score())
   won = miss_a_win(player)
   player.tab.click("OK")
   expect player.tab.stored(:local, "journal") == won and not player.tab.is_visible(notice)

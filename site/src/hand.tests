@@ -198,8 +198,8 @@ test "whatever path a finger takes with Dig, it lifts a slab only if it was a ta
 
   // The second window is too tall to scroll.
   (width, height) = each((360, 740), (800, 1400))
-  player = Player.on_phone(dig_at("doorstep", [], []))
-  player.tab.resize(width, height)
+  var player = Player.on_phone(dig_at("doorstep", [], []))
+  player.resize(width, height)
 
   var rng = random.new(height), taps = 0
   for reach in [20.0, 5.0, 20.0, 24.0, 3.0, 45.0, 20.0, 5.0] {

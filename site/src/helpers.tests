@@ -1,29 +1,50 @@
 // Steps and questions for the page's tests. Places are in tiles, from the floor's top left corner.
 import json
-import test_tabs { BrowserTab, TestColor, css, open_blank_tab, open_tab, wait }
+import test_tabs { BrowserTab, TestColor, css, open_blank_tab, wait }
 import ./color { Color }
-import ./dig { Dig, Mark }
+import ./dig { Dig }
 import ./grid { Slab }
 import ./journal { Journal }
 
-pub data Player { tab: BrowserTab, columns: Int }
+// `columns` is the floor's width in tiles, and `height` is the window's in pixels.
+pub data Player { tab: BrowserTab, columns: Int, has_touch_screen: Bool, height: Int = 800 }
 
-// Few frames are drawn, which keeps the animations cheap.
-pub fn Player.new(address: Str = "/", columns: Int = 25) -> Player {
-  tab = open_tab(address)
+// Every player is made here, so a save is always there before the page loads. Players with the same
+// `browser` are tabs that share a save.
+pub fn Player.new(
+  address: Str = "/",
+  columns: Int = 25,
+  save: Str? = none,
+  browser: Str = "tab",
+  has_touch_screen: Bool = false,
+) -> Player {
+  tab = open_blank_tab(browser: browser)
+  if has_touch_screen { tab.add_touch_screen() }
+  if save is some(text) { tab.store(:local, "journal", text) }
+  tab.visit(address)
+
+  // Few frames are drawn, which keeps the animations cheap.
   tab.set_frame_rate(10)
-  Player { tab, columns }
+  Player { tab, columns, has_touch_screen }
 }
 
-// A player at a phone, which has a touch screen of 360 by 740.
+// A player who comes back to a dig that they left, once any pavement has melted.
+pub fn Player.resume(dig: Dig, browser: Str = "tab", has_touch_screen: Bool = false) -> Player {
+  player = Player(
+    "/?site={dig.site.id}",
+    dig.site.floor.grid.width(),
+    save: saved_text(dig),
+    browser: browser,
+    has_touch_screen: has_touch_screen,
+  )
+  wait(3s)
+  player
+}
+
 pub fn Player.on_phone(dig: Dig) -> Player {
-  tab = open_blank_tab()
-  tab.add_touch_screen()
-  tab.resize(360, 740)
-  tab.store(:local, "journal", saved_text(dig))
-  tab.visit("/?site={dig.site.id}")
-  tab.set_frame_rate(10)
-  Player { tab, columns: dig.site.floor.grid.width() }
+  var player = Player.resume(dig, has_touch_screen: true)
+  player.resize(360, 740)
+  player
 }
 
 pub fn saved_text(dig: Dig) -> Text {
@@ -32,20 +53,19 @@ pub fn saved_text(dig: Dig) -> Text {
   json.encode(journal)
 }
 
-// A player who comes back to a dig that they left.
-pub fn Player.resume(dig: Dig) -> Player {
-  player = Player("/?site={dig.site.id}", dig.site.floor.grid.width())
-  player.tab.store(:local, "journal", saved_text(dig))
-  wait(3s)
-  player
+// Another tab saves this text while the page is open, and the page doesn't hear of it, as happens
+// while it's frozen. It finds the text at its next move or reload.
+pub fn Player.miss_save(self, text: Str) { @tab.store(:local, "journal", text, is_heard: false) }
+
+pub fn Player.resize(edit self, width: Int, height: Int, pixel_ratio: F64 = 1.0) {
+  @tab.resize(width, height, pixel_ratio: pixel_ratio)
+  @height = height
 }
 
-// A player who opens the page with this text saved.
-pub fn Player.with_save(text: Str, address: Str = "/?site=doorstep", columns: Int = 25) -> Player {
-  player = Player(address, columns)
-  player.tab.store(:local, "journal", text, is_heard: false)
-  player.tab.reload()
-  player
+// Whether all that matches is between the window's top and its bottom.
+pub fn Player.is_on_screen(self, part: Str) -> Bool {
+  height = F64(@height)
+  @tab.bounding_boxes(part).all(box => box.y >= 0.0 and box.y + box.height < height)
 }
 
 fn Player.pixel(self, tiles: F64) -> F64 {

@@ -1,12 +1,12 @@
 import random
-import ./dig { Mark, put_mark }
+import ./dig
 import ./floor { Floor }
 import ./grid { Cell, Grid }
 import ./sample_digs {
   dig_at, doorstep_with_mirrors, is_finished_by_hints, is_true_of, is_won_by_hints,
   lot_125_with_no_slabs_left, lot_45_with_one_slab_left,
 }
-import ./symmetry { Pivot }
+import ./symmetry
 import ./tool { Spot, Tool }
 import ./villa { rooms }
 

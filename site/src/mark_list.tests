@@ -4,7 +4,7 @@ import ./helpers { Player }
 import ./sample_digs {
   dig_at, doorstep_mirrors, doorstep_with_mirrors, hall_with_clashes, hall_with_four_marks,
 }
-import ./symmetry { Mirror, Symmetry }
+import ./symmetry { Symmetry }
 
 with test_tabs
 
@@ -135,7 +135,7 @@ test "a repeat that's off is switched on from its other end" {
 test "a dig that was saved before there were switches opens with its marks on, and no notice" {
   mark = `{"symmetry":{"mirror":{"upright":25}},"at":{"x":12,"y":1}}`
   text = `{"entries":{"doorstep":{"lifted":[],"marks":[` + mark + `],"had_hint":false,"best":0}}}`
-  player = Player.with_save(text)
+  player = Player("/?site=doorstep", save: text)
   expect switches(player) == [true] and player.figures() == "5|33%|0"
   expect player.tab.count(css(".toast")) == 0
 
@@ -333,14 +333,12 @@ test "a mark can be tested and switched by keyboard, and its switch leaves the s
 test "with 30 marks, on a phone or not, a test of the last shows the board and its result" {
   set_time_limit(120s)
   (width, height) = each((360, 740), (1280, 720))
-  player = Player.resume(dig_at("doorstep", [], List.filled_by(30, i => Symmetry.repeat(i - 9, 9))))
-  player.tab.resize(width, height)
+  var player =
+    Player.resume(dig_at("doorstep", [], List.filled_by(30, i => Symmetry.repeat(i - 9, 9))))
+  player.resize(width, height)
   player.tab.tap("Test mark 30")
   wait(1s)
   expect player.text(".advice").contains(" on mark 30") and player.text("#slabs-left") == "5"
   expect not player.tab.overflows_horizontally(css("html"))
-  for part in ["#board", ".advice"] {
-    box = player.tab.bounding_box(css(part))
-    expect box.y > -1.0 and box.y + box.height < F64(height)
-  }
+  expect player.is_on_screen(css("#board")) and player.is_on_screen(css(".advice"))
 }

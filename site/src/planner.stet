@@ -1,7 +1,7 @@
 // Where to dig, for someone who already knows a floor's symmetries.
 import ./color { Color }
 import ./grid { Cell, Grid, Slab }
-import ./spread { Spread, Tile }
+import ./spread { Spread }
 import ./symmetry { Symmetry }
 
 // A family is the cells that the symmetries tie together. One tile from each gives the whole floor.

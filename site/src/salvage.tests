@@ -1,5 +1,5 @@
 import ./grid { Point }
-import ./journal { Entry }
+import ./journal
 import ./sample_digs { dig_at, doorstep_restored }
 import ./symmetry { Pivot }
 

@@ -1,5 +1,5 @@
 import random
-import test_tabs { TestColor, css, open_tab, wait }
+import test_tabs { TestColor, css, wait }
 import ./grid { Slab }
 import ./helpers { Player, player_with_clashes, saved_text }
 import ./sample_digs { doorstep_with_mirrors, lot_45_with_one_slab_left }
@@ -227,7 +227,7 @@ test "other moves leave the theory hidden, and so do another tab's, heard or not
   wait(1s)
   expect player.figures() == "4|46%|0" and not shows_theory(player)
 
-  player.tab.store(:local, "journal", saved_text(doorstep_with_mirrors([])), is_heard: false)
+  player.miss_save(saved_text(doorstep_with_mirrors([])))
   player.dig(0, 1)
   expect player.figures() == "4|60%|0" and not shows_theory(player)
 }
@@ -264,10 +264,7 @@ test "a player who keeps hiding the theory has the same game and board as one wh
   set_time_limit(120s)
   var rng = random.new(each(1, 2, 3))
   hider = Player.resume(doorstep_with_mirrors([]))
-  plain = Player { tab: open_tab("/?site=doorstep", browser: "plain"), columns: 25 }
-  plain.tab.set_frame_rate(10)
-  plain.tab.store(:local, "journal", saved_text(doorstep_with_mirrors([])))
-  wait(1s)
+  plain = Player.resume(doorstep_with_mirrors([]), browser: "plain")
 
   var moves: List<Move> = Move.all[..] + [:dig, :switch, :undo]
   rng.shuffle(edit moves)
@@ -323,22 +320,18 @@ test "the help explains hiding, and lists its key" {
   expect player.text("dl.shortcuts").contains("Hide my theory, or bring it back")
 }
 
-fn is_on_screen(player: Player, part: Str, height: Int) -> Bool {
-  player.tab.bounding_boxes(part).all(box => box.y > -1.0 and box.y + box.height < F64(height))
-}
-
 test "on a phone, a tap puts out the last four lit cells, and another lights them again" {
   set_time_limit(120s)
   dig = lot_45_with_one_slab_left()
-  player = Player.resume(dig)
+  var player = Player.resume(dig)
   player.mark("Level mirror", 1.0, 11.5)
-  player.tab.resize(360, 740, pixel_ratio: 3.0)
+  player.resize(360, 740, pixel_ratio: 3.0)
   settle(player)
   for is_hidden in [true, false] {
     player.tab.tap(button)
     wait(200ms)
     expect [css(".tool"), button, css("#board"), css(".figures")].all(
-      part => is_on_screen(player, part, 740)
+      part => player.is_on_screen(part)
     )
 
     for (x, y) in [(7, 4), (21, 4), (7, 18), (21, 18)] {
@@ -358,21 +351,21 @@ test "on a phone, a tap puts out the last four lit cells, and another lights the
 
 test "the tools, the button, the board and the figures share a phone's screen at every room" {
   set_time_limit(120s)
-  player = Player()
-  player.tab.resize(360, 740)
+  var player = Player()
+  player.resize(360, 740)
   for room in rooms {
     player.tab.visit("/?site={room.id}")
     expect not player.tab.overflows_horizontally(css("html"))
     expect [css(".tool"), button, css("#board"), css(".figures")].all(
-      part => is_on_screen(player, part, 740)
+      part => player.is_on_screen(part)
     )
   }
 }
 
 test "the button is just under the board and clear of the caption, in a window of any shape" {
   (width, height) = each((320, 568), (740, 360), (900, 600), (1280, 720))
-  player = Player("/?site=atrium")
-  player.tab.resize(width, height)
+  var player = Player("/?site=atrium")
+  player.resize(width, height)
   (board, box) = (player.tab.bounding_box(css("#board")), player.tab.bounding_box(button))
   expect board.y + board.height <= box.y and box.y + box.height - board.y < F64(height)
   expect not box.overlaps(player.tab.bounding_box(css(".caption")))
