@@ -162,7 +162,7 @@ aside > footer small { margin-left: auto }
 .advice:has(+ .marks li) { min-height: 3lh }
 
 /* A test's result stays in sight above a long list of marks. */
-.advice.testing {
+.advice.for-test {
   position: sticky;
   top: -0.5rem;
   z-index: 1;
@@ -171,7 +171,7 @@ aside > footer small { margin-left: auto }
   box-shadow: 0 0 0 0.6rem var(--panel);
 }
 
-aside:has(.testing) { scroll-padding-top: 4rem }
+aside:has(.for-test) { scroll-padding-top: 4rem }
 
 .verdict { gap: 0.75rem; font-size: 0.95rem }
 .verdict h2 { color: var(--gold) }
@@ -257,10 +257,10 @@ dialog.help { width: 38rem; max-width: calc(100vw - 1.5rem) }
 /* In a short window, a hint's sentence rides up over the figures and the caption, to share the screen
    with the board. The two margins cancel out, and let it rise that far above the notebook. */
 @media (max-width: 56rem) and (min-aspect-ratio: 1 / 2) {
-  aside:has(.hinting) { --reach: 8.3rem; overflow: visible }
-  aside:has(.hinting) .figures { margin-bottom: var(--reach) }
+  aside:has(.for-hint) { --reach: 8.3rem; overflow: visible }
+  aside:has(.for-hint) .figures { margin-bottom: var(--reach) }
 
-  aside .advice.hinting {
+  aside .advice.for-hint {
     position: sticky;
     bottom: 0.4rem;
     min-height: 0;

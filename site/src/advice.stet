@@ -1,6 +1,7 @@
 // A line on what to try next. It goes only by what the player can see.
 import ./dig { Dig }
 import ./survey { Survey }
+import ./words
 
 // `suspects` are the rows without which there would be no clashes.
 pub fn next_step(dig: Dig, survey: Survey, suspects: [Int]) -> Text {
@@ -22,7 +23,7 @@ pub fn next_step(dig: Dig, survey: Survey, suspects: [Int]) -> Text {
 }
 
 fn blame(suspects: [Int]) -> Text {
-  var numbers = suspects.map(row => "{row + 1}")
+  var numbers = suspects.map(words.mark_number)
   last = numbers.pop() else return "No one mark explains every clash, so at least two are wrong."
   listed = if numbers.is_empty() { last } else { "{numbers.join(", ")} or {last}" }
   "Switching off mark {listed} would end the clashes."

@@ -133,6 +133,12 @@ pub fn Dig.refusal(self, slab: Slab) -> Refusal? {
   none
 }
 
+pub fn Dig.liftable_slabs(self) -> List<Slab> {
+  claim every slab: Slab { result.has(slab) == (@refusal(slab) is none) }
+
+  @site.floor.grid.slabs().filter(slab => @refusal(slab) is none)
+}
+
 pub fn Dig.lift(edit self, slab: Slab) {
   claim succeeds
     == (old @site.floor.grid.has_slab(slab)

@@ -19,9 +19,12 @@ pub fn Sight.new(dig: Dig) -> Sight {
   claim result.marks == dig.marks
   claim every slab: Slab { result.liftable.has(slab) == (dig.refusal(slab) is none) }
 
-  grid = dig.site.floor.grid
-  liftable = grid.slabs().filter(slab => dig.refusal(slab) is none)
-  Sight { grid, dug: dig.excavated(), marks: dig.marks, liftable }
+  Sight {
+    grid: dig.site.floor.grid,
+    dug: dig.excavated(),
+    marks: dig.marks,
+    liftable: dig.liftable_slabs(),
+  }
 }
 
 fn Sight.symmetries_without(self, row: Int) -> List<Symmetry> {
@@ -78,16 +81,16 @@ pub fn suspects(clashes_without: [Int?]) -> List<Int> {
 }
 
 // A test of one row's mark: the cells that rest on it, and the slab to lift for most of them.
-pub data Probe { row: Int, cells: List<Cell>, slab: Slab? }
+pub data MarkTest { row: Int, cells: List<Cell>, slab: Slab? }
 
-pub fn Sight.probe(self, row: Int) -> Probe {
+pub fn Sight.test_mark(self, row: Int) -> MarkTest {
   require 0 <= row < @marks.size
   claim result.row == row and is_in_reading_order(result.cells)
 
   whole = Spread(@grid, @dug, symmetries_on(@marks))
   rest = Spread(@grid, @dug, @symmetries_without(row))
   cells = @grid.cells().filter(cell => not @dug.has(cell) and loses_a_color(cell, whole, rest))
-  Probe { row, cells, slab: best_slab(cells, @liftable) }
+  MarkTest { row, cells, slab: best_slab(cells, @liftable) }
 }
 
 fn loses_a_color(cell: Cell, whole: Spread, rest: Spread) -> Bool {

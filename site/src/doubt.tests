@@ -70,7 +70,7 @@ test "a test finds the buried cells that would lose a color, and the first slab 
       }
     }
 
-    expect Sight(dig).probe(row) == Probe { row, cells: losers.map(it => it.cell), slab }
+    expect Sight(dig).test_mark(row) == MarkTest { row, cells: losers.map(it => it.cell), slab }
   }
 }
 
@@ -87,5 +87,7 @@ test "a floor whose buried tiles are all different has the same counts and tests
   for slab in dig.lifted { other.lift(slab) }
   other.marks = dig.marks
   expect Sight(other).clashes_without_each() == Sight(dig).clashes_without_each()
-  for row in 0..dig.marks.size { expect Sight(other).probe(row) == Sight(dig).probe(row) }
+  for row in 0..dig.marks.size {
+    expect Sight(other).test_mark(row) == Sight(dig).test_mark(row)
+  }
 }

@@ -4,7 +4,7 @@ import storage
 import extra/undo { History }
 import widgets/toasts
 import ./dig { Dig, Mark, put_mark, switch_mark }
-import ./doubt { Probe, Sight }
+import ./doubt { MarkTest, Sight }
 import ./grid { Cell, Slab }
 import ./hint { Hint, hint_for }
 import ./journal { Journal }
@@ -43,7 +43,7 @@ pub var news = ""
 pub var hint: Hint? = none
 
 // The test of a mark that's on show, which stands until the next move too.
-pub var probe: Probe? = none
+pub var mark_test: MarkTest? = none
 
 pub live grid = @dig.site.floor.grid
 pub live survey = Survey(@dig.spread())
@@ -54,7 +54,7 @@ pub live clashes_without = @sight.clashes_without_each()
 pub live suspects = doubt.suspects(@clashes_without)
 
 // A test is never left over from another state of the dig.
-tested claim if @probe is some(probe) { probe == @sight.probe(probe.row) }
+tested claim if @mark_test is some(shown) { shown == @sight.test_mark(shown.row) }
 
 // The page declares a win exactly when the picture that it draws is the floor.
 tested claim @is_won
@@ -80,7 +80,7 @@ pub fn show_workings(is_shown: Bool) { @shows_workings = is_shown }
 pub var hides_theory = false
 
 // A test and a restored floor are never seen with the theory hidden.
-tested claim if @hides_theory { @probe is none and not @is_won }
+tested claim if @hides_theory { @mark_test is none and not @is_won }
 
 pub fn hide_theory() {
   end_test()
@@ -256,10 +256,10 @@ pub fn take_hint() {
 // A second press ends the test.
 pub fn toggle_test(row: Int) {
   show_theory()
-  @probe = if @probe?.row == row { none } else { @sight.probe(row) }
+  @mark_test = if @mark_test?.row == row { none } else { @sight.test_mark(row) }
 }
 
-pub fn end_test() { @probe = none }
+pub fn end_test() { @mark_test = none }
 
 pub fn go_to_random_lot() {
   // Another tab may have begun a lot, unheard.

@@ -13,7 +13,7 @@ data Press { first_aim: Aim?, began_repeat: Bool }
 
 pub var tool = Tool.dig
 var spot: Spot? = none
-var anchor: Cell? = none
+var repeat_start: Cell? = none
 var press: Press? = none
 
 // The fingers and other pointers that are down on the board.
@@ -21,7 +21,7 @@ var pointers = Set<Int>()
 
 // A restored floor is left in peace.
 pub live aim: Aim? = match @spot {
-  some(spot) if not game.is_won => @tool.aim(spot, game.grid, @anchor)
+  some(spot) if not game.is_won => @tool.aim(spot, game.grid, @repeat_start)
   else => none
 }
 
@@ -72,7 +72,7 @@ pub live caption: Text = if game.is_won {
   game.news
 } else if @aim is some(aim) {
   words.prospect(aim, game.dig, @tried)
-} else if @anchor is some(start) {
+} else if @repeat_start is some(start) {
   words.ask_for_twin(start)
 } else {
   words.how_to_use(@tool)
@@ -107,7 +107,7 @@ tested claim if game.hides_theory { not @tool.makes_marks() and @aim is not some
 
 pub fn cancel() {
   @press = none
-  @anchor = none
+  @repeat_start = none
 }
 
 // The news of a move stays up until the pointer has gone on to something else.
@@ -125,7 +125,7 @@ pub fn press_at(spot: Spot, pointer: Int) {
   // More fingers than one mean a pinch, and not a move.
   if @pointers.size > 1 { return cancel() }
   move_to(spot)
-  began_repeat = @aim is some(:first_tile(_))
+  began_repeat = @aim is some(:possible_start(_))
   if began_repeat { use_tool() }
   @press = Press { first_aim: @aim, began_repeat }
 }
@@ -161,13 +161,13 @@ pub fn use_tool() {
       game.clear_news()
       game.feature_clash_at(cell)
     }
-    :first_tile(cell) => {
+    :possible_start(cell) => {
       game.clear_news()
-      @anchor = cell
+      @repeat_start = cell
     }
     :repeat_start(_) => {
       game.clear_news()
-      @anchor = none
+      @repeat_start = none
     }
     :mark(mark) => {
       // Otherwise the next preview would cover up what this mark has done.

@@ -9,7 +9,7 @@ import ./symmetry { Symmetry, markable_on }
 part proofs/hint
 
 pub type Hint =
-  | false_mark(index: Int)
+  | false_mark(row: Int)
   | symmetry(Symmetry)   // It's one of the mosaicist's.
   | also_true(Symmetry)  // It isn't, but the dig can't be won with those alone.
   | slab(Slab)
@@ -20,10 +20,10 @@ pub fn Hint.is_on_the_board(self) -> Bool { self is :symmetry(_) | :also_true(_)
 
 pub fn hint_for(dig: Dig) -> Hint {
   // Only a false mark that's on is called false, and no other hint is given while there's one.
-  claim if result is :false_mark(index) {
-    0 <= index < dig.marks.size
-      and dig.marks[index].is_on
-      and not dig.site.floor.obeys(dig.marks[index].symmetry)
+  claim if result is :false_mark(row) {
+    0 <= row < dig.marks.size
+      and dig.marks[row].is_on
+      and not dig.site.floor.obeys(dig.marks[row].symmetry)
   } else {
     every mark in dig.marks { not mark.is_on or dig.site.floor.obeys(mark.symmetry) }
   }
@@ -41,8 +41,8 @@ pub fn hint_for(dig: Dig) -> Hint {
   }
 
   if dig.marks.find_where(mark => mark.is_on and not dig.site.floor.obeys(mark.symmetry))
-      is some(index) {
-    return :false_mark(index)
+      is some(row) {
+    return :false_mark(row)
   }
 
   if useful_symmetry(dig) is some(symmetry) { return :symmetry(symmetry) }
@@ -74,10 +74,9 @@ spec fn goes_on_from(later: Dig, dig: Dig) -> Bool {
 fn plan_with(dig: Dig, more: [Symmetry]) -> List<Slab>? {
   claim if result is none { is_lost_with(dig, more) }
 
-  grid = dig.site.floor.grid
-  choices = grid.slabs().filter(slab => dig.refusal(slab) is none)
+  choices = dig.liftable_slabs()
   symmetries = dig.symmetries() + more
-  tied = families(grid, symmetries)
+  tied = families(dig.site.floor.grid, symmetries)
   proof a_hopeless_plan_loses(dig, symmetries, tied, choices)
   plan_within(tied, dig.trenches(), choices, dig.slabs_left())
 }

@@ -42,9 +42,9 @@ fn markable(grid: Grid) -> Set<Symmetry> {
   for x in 0..4 * grid.width() {
     for y in 0..4 * grid.height() {
       spot = Spot { x: F64(x) / 4.0, y: F64(y) / 4.0 }
-      for anchor in corners {
+      for repeat_start in corners {
         for tool in Tool.all {
-          if tool.aim(spot, grid, anchor) is some(:mark(mark)) { marks.add(mark.symmetry) }
+          if tool.aim(spot, grid, repeat_start) is some(:mark(mark)) { marks.add(mark.symmetry) }
         }
       }
     }

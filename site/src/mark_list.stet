@@ -36,8 +36,8 @@ pub view MarkList() {
       </p>
     }
     <ul>
-      for i, mark in game.dig.marks key i {
-        <MarkRow number={i + 1} mark={mark} clashes_without={game.clashes_without[i]}/>
+      for row, mark in game.dig.marks key row {
+        <MarkRow row={row} mark={mark} clashes_without={game.clashes_without[row]}/>
       }
     </ul>
   </section>
@@ -47,14 +47,15 @@ fn toggle_test(row: Int) {
   game.toggle_test(row)
 
   // On a phone the rows are below the board, which may have scrolled out of sight.
-  if game.probe is not none { Window.scroll_into_view("board") }
+  if game.mark_test is not none { Window.scroll_into_view("board") }
 }
 
-view MarkRow(number: Int, mark: Mark, clashes_without: Int?) {
+view MarkRow(row: Int, mark: Mark, clashes_without: Int?) {
+  live number = words.mark_number(row)
   live pairs = evidence(mark.symmetry, game.survey.spread.dug)
 
   <li class.off={not mark.is_on} class.suspect={clashes_without == 0}>
-    <b>"{number}"</b>
+    <b>"{@number}"</b>
     <ToolIcon tool={Tool.for_symmetry(mark.symmetry)}/>
     <div>
       <span>{words.name(mark.symmetry)}</span>
@@ -66,9 +67,9 @@ view MarkRow(number: Int, mark: Mark, clashes_without: Int?) {
     if mark.is_on {
       <button
         class="small test"
-        aria-label="Test mark {number}"
-        aria-pressed={game.probe?.row == number - 1}
-        on.click={toggle_test(number - 1)}
+        aria-label="Test mark {@number}"
+        aria-pressed={game.mark_test?.row == row}
+        on.click={toggle_test(row)}
       >
         "Test"
       </button>
@@ -76,13 +77,13 @@ view MarkRow(number: Int, mark: Mark, clashes_without: Int?) {
     <input
       type="checkbox"
       role="switch"
-      aria-label="Switch mark {number}"
+      aria-label="Switch mark {@number}"
       checked={mark.is_on}
       on.change={game.switch(mark, checked)}
     />
     <button
       class="ghost icon small"
-      aria-label="Remove mark {number}"
+      aria-label="Remove mark {@number}"
       // The next row slides under the pointer, so the second half of a double click is ignored.
       on.click={if event.click_count < 2 { game.remove_mark(mark) }}
     >

@@ -27,12 +27,12 @@ pub view Notebook() {
     if not game.is_won or game.hint is not none {
       <p
         class="advice"
-        class.testing={game.probe is not none}
-        class.hinting={game.probe is none and game.hint is not none}
+        class.for-test={game.mark_test is not none}
+        class.for-hint={game.mark_test is none and game.hint is not none}
         aria-live="polite"
       >
         {
-          game.probe.map(words.probe)
+          game.mark_test.map(words.mark_test)
             else game.hint.map(words.hint)
             else advice.next_step(game.dig, game.survey, game.suspects)
         }

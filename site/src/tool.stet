@@ -23,8 +23,8 @@ pub data Spot { x: F64, y: F64 }
 pub type Aim =
   | slab(Slab)
   | cell(Cell)
-  | first_tile(Cell)    // A repeat could start here.
-  | repeat_start(Cell)  // One has been started here.
+  | possible_start(Cell)  // No tile has been chosen to start a repeat, and this one could be.
+  | repeat_start(Cell)    // This is the one that's been chosen.
   | mark(Mark)
 
 // Whether it's a mirror, a turn or a repeat.
@@ -46,17 +46,18 @@ pub fn Tool.step(self, from: Spot, right: Int, down: Int, is_far: Bool, grid: Gr
   }
 }
 
-// `anchor` is the cell where a repeat was begun. Nothing is aimed at from off the floor.
-pub fn Tool.aim(self, spot: Spot, grid: Grid, anchor: Cell?) -> Aim? {
+// `repeat_start` is the tile that's been chosen to start a repeat, if any. Nothing is aimed at from
+// off the floor.
+pub fn Tool.aim(self, spot: Spot, grid: Grid, repeat_start: Cell?) -> Aim? {
   // Only such marks are read back from a saved dig.
-  claim if result is some(:mark(mark)) and grid.has(anchor else spot.cell()) {
+  claim if result is some(:mark(mark)) and grid.has(repeat_start else spot.cell()) {
     mark.is_near_the_floor()
   }
 
   // A tile is shown as a repeat's start only once it's been chosen, and any other is then its twin.
-  claim if result is some(:repeat_start(start)) { anchor == start }
+  claim if result is some(:repeat_start(start)) { repeat_start == start }
   claim if self == :repeat
-      and anchor is some(start)
+      and repeat_start is some(start)
       and grid.has(spot.cell())
       and spot.cell() != start {
     result is some(:mark(mark))
@@ -71,7 +72,7 @@ pub fn Tool.aim(self, spot: Spot, grid: Grid, anchor: Cell?) -> Aim? {
   symmetry: Symmetry = match self {
     :dig => return :slab(cell.slab())
     :look => return :cell(cell)
-    :repeat => return aim_repeat(anchor, cell)
+    :repeat => return aim_repeat(repeat_start, cell)
     :upright => :mirror(:upright(whole(2.0 * x)))
     :level => :mirror(:level(whole(2.0 * y)))
     :falling => :mirror(:falling(whole(y - x)))
@@ -83,8 +84,8 @@ pub fn Tool.aim(self, spot: Spot, grid: Grid, anchor: Cell?) -> Aim? {
   :mark(Mark { symmetry, at: cell })
 }
 
-fn aim_repeat(anchor: Cell?, to: Cell) -> Aim {
-  from = anchor else return :first_tile(to)
+fn aim_repeat(repeat_start: Cell?, to: Cell) -> Aim {
+  from = repeat_start else return :possible_start(to)
   if from == to { return :repeat_start(from) }
   :mark(Mark { symmetry: :repeat(to.x - from.x, to.y - from.y), at: from })
 }

@@ -1,7 +1,7 @@
 const lot = Grid { columns: 5, rows: 3 }
 
-fn aimed(tool: Tool, x: F64, y: F64, anchor: Cell? = none) -> Symmetry? {
-  :mark(mark) = try tool.aim(Spot { x, y }, lot, anchor) else return none
+fn aimed(tool: Tool, x: F64, y: F64, repeat_start: Cell? = none) -> Symmetry? {
+  :mark(mark) = try tool.aim(Spot { x, y }, lot, repeat_start) else return none
   mark.symmetry
 }
 
@@ -77,8 +77,8 @@ test "from wherever a tool is, the arrows reach all that the pointer does nearby
 
 test "a repeat needs two different cells" {
   expect aimed(:repeat, 3.5, 2.5) is none
-  expect aimed(:repeat, 3.5, 2.5, anchor: Cell { x: 3, y: 2 }) is none
-  expect aimed(:repeat, 3.5, 2.5, anchor: Cell { x: 9, y: 1 }) == Symmetry.repeat(-6, 1)
+  expect aimed(:repeat, 3.5, 2.5, repeat_start: Cell { x: 3, y: 2 }) is none
+  expect aimed(:repeat, 3.5, 2.5, repeat_start: Cell { x: 9, y: 1 }) == Symmetry.repeat(-6, 1)
 }
 
 test "a tool aims at something exactly when it's over the floor" (tool: Tool, x: i8, y: i8) {

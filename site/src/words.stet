@@ -1,6 +1,6 @@
 // How the page names things. Rows and columns are counted from 1, as they are on the curb.
 import ./dig { Dig, Refusal, rows_on }
-import ./doubt { Probe, count_under }
+import ./doubt { MarkTest, count_under }
 import ./grid { Cell, Slab, slab_side }
 import ./hint { Hint }
 import ./reading { Prediction, Reading, read }
@@ -8,6 +8,9 @@ import ./spread { Spread, Tile }
 import ./survey { Survey, Tally }
 import ./symmetry { Symmetry }
 import ./tool { Aim, Tool }
+
+// In the code a mark goes by its row in the notebook, counted from 0.
+pub fn mark_number(row: Int) -> Text { "{row + 1}" }
 
 pub fn trench_letter(index: Int) -> Text { "{Char(u8(65 + index))}" }
 
@@ -64,26 +67,26 @@ pub fn without(clashes: Int) -> Text {
   "Without it, {if clashes == 0 { "no clashes" } else { clashes.with_noun("clash", "clashes") }}"
 }
 
-pub fn probe(found: Probe) -> Text {
-  (mark, is_one) = ("mark {found.row + 1}", found.cells.size == 1)
+pub fn mark_test(found: MarkTest) -> Text {
+  (mark, is_one) = ("mark {mark_number(found.row)}", found.cells.size == 1)
   if found.cells.is_empty() { return "No cell rests on {mark} alone." }
-  resting = if is_one {
+  how_many = if is_one {
     "1 cell rests on {mark}"
   } else {
     "{found.cells.size} cells rest on {mark}"
   }
 
   slab = found.slab else {
-    return "{resting}, but no slab that you can lift has {if is_one { "it" } else { "any of them" }}."
+    return "{how_many}, but no slab that you can lift has {if is_one { "it" } else { "any of them" }}."
   }
 
   tested = if is_one { "it" } else { "{count_under(slab, found.cells)} of them" }
-  "{resting}. The outlined slab, whose top left is at {place(slab.corner())}, would test {tested}."
+  "{how_many}. The outlined slab, whose top left is at {place(slab.corner())}, would test {tested}."
 }
 
 pub fn hint(given: Hint) -> Text {
   match given {
-    :false_mark(index) => "Mark {index + 1} isn't true of the whole floor. Take it away."
+    :false_mark(row) => "Mark {mark_number(row)} isn't true of the whole floor. Take it away."
     :symmetry(symmetry) => "The mosaicist used this one, so it's now marked: {name(symmetry)}."
     :also_true(symmetry) =>
       "This one is true of the floor too, so it's now marked: {name(symmetry)}."
@@ -114,7 +117,7 @@ pub fn prospect(aim: Aim, dig: Dig, tried: Survey) -> Text {
   match aim {
     :slab(slab) => slab_prospect(slab, dig, tried)
     :cell(cell) => account(read(tried.spread, cell), dig, tried.spread)
-    :first_tile(cell) => "Choose a first tile for the repeat. This is {place(cell)}."
+    :possible_start(cell) => "Choose a first tile for the repeat. This is {place(cell)}."
     :repeat_start(cell) => ask_for_twin(cell)
     :mark(mark) => {
       fit = evidence(survey.evidence(mark.symmetry, tried.spread.dug))
@@ -144,7 +147,7 @@ pub fn origin(prediction: Prediction, cell: Cell, dig: Dig, spread: Spread) -> T
   if source == cell { return "{color.name}, dug up here" }
   trench = dig.trenches().find(source.slab()) else panic("a source is in a trench")
   rows = rows_on(dig.marks)
-  numbers = spread.carriers(Tile { cell, color }).map(index => "{rows[index] + 1}")
+  numbers = spread.carriers(Tile { cell, color }).map(carrier => mark_number(rows[carrier]))
   marks = "{if numbers.size == 1 { "mark" } else { "marks" }} {numbers.join(", ")}"
   "{color.name}, from trench {trench_letter(trench)} ({place(source)}) by {marks}"
 }

@@ -9,14 +9,14 @@ import ./lot
 import ./pen { Pen, fitted_pen }
 import ./tiles
 
-// `resting` are the cells that a test picks out. A clash keeps its threads even while the theory is
-// hidden, since it's always marked with its sources.
+// `test_cells` are the cells that a test picks out. A clash keeps its threads even while the theory
+// is hidden, since it's always marked with its sources.
 pub fn paint_ground(
   canvas: HTMLCanvasElement,
   pixels: F64,
   site: Site,
   survey: Survey,
-  resting: [Cell],
+  test_cells: [Cell],
   hides_theory: Bool,
 ) {
   pen = fitted_pen(canvas, pixels, site.floor.grid) else return
@@ -24,7 +24,7 @@ pub fn paint_ground(
   for slab in site.floor.grid.slabs() { lot.paint_slab(pen, slab) }
   lot.paint_bays(pen, site.floor.grid)
   paint_cars(pen, site, survey, hides_theory)
-  for cell in resting { tiles.paint_resting(pen, cell) }
+  for cell in test_cells { tiles.paint_test_cell(pen, cell) }
 
   // A few threads can lie over the tiles, but a tangle would hide them, so that goes underneath.
   disputed = survey.clashes()

@@ -96,7 +96,7 @@ fn paint_dot(pen: Pen, x: F64, y: F64, color: Str) {
 }
 
 // A mark that's off has a dull disc, on which its number can still be read.
-pub fn paint_number(pen: Pen, mark: Mark, number: Int, spot: Spot) {
+pub fn paint_number(pen: Pen, mark: Mark, number: Str, spot: Spot) {
   circle(pen, spot.x, spot.y, 0.38)
   stroke_edged(pen, ink, 0.04)
   pen.fill_style = ink
@@ -111,5 +111,5 @@ pub fn paint_number(pen: Pen, mark: Mark, number: Int, spot: Spot) {
 
   pen.fill()
   pen.global_alpha = 1
-  write(pen, "{number}", spot.x, spot.y, 0.52, ink)
+  write(pen, number, spot.x, spot.y, 0.52, ink)
 }

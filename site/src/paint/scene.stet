@@ -22,8 +22,8 @@ pub data Scene {
   misfits: List<Cell>,
   traced: Reading?,
   // The slabs that a hint and a test have chosen.
-  suggested: Slab?,
-  testing: Slab?,
+  hint_slab: Slab?,
+  test_slab: Slab?,
   // A slab on its way up, and how far it has got.
   rising: (Slab, F64)?,
   // How much of the real floor shows, which is 0 until the game is won.
@@ -41,7 +41,7 @@ pub fn paint_scene(canvas: HTMLCanvasElement, ground: HTMLCanvasElement, scene: 
   shows_workings = scene.unveiled == 0.0 or scene.shows_workings
   if shows_workings { paint_workings(pen, scene) }
   if scene.traced is some(reading) { clashes.paint_sources(pen, reading) }
-  if scene.suggested is some(slab) { paint_frame(pen, slab, "#ffc94d", 0.26) }
+  if scene.hint_slab is some(slab) { paint_frame(pen, slab, "#ffc94d", 0.26) }
 
   // The notebook names a source by its trench, so a letter goes over everything but a clash.
   lettered = if shows_workings { scene.dig.trenches() } else { [] }
@@ -69,11 +69,13 @@ fn paint_workings(pen: Pen, scene: Scene) {
   }
 
   tiles.paint_gaps(pen, scene.last_gaps)
-  if scene.testing is some(slab) { paint_test_frame(pen, slab) }
+  if scene.test_slab is some(slab) { paint_test_frame(pen, slab) }
 
   // The numbers go last, so that no line strikes one out.
-  for i, mark in scene.dig.marks {
-    if scene.shows(mark) { marks.paint_number(pen, mark, i + 1, scene.numbers[i]) }
+  for row, mark in scene.dig.marks {
+    if scene.shows(mark) {
+      marks.paint_number(pen, mark, words.mark_number(row), scene.numbers[row])
+    }
   }
 }
 
@@ -84,7 +86,7 @@ fn paint_aim(pen: Pen, aim: Aim, dig: Dig) {
     :slab(slab) if dig.refusal(slab) is none => paint_frame(pen, slab, chalk, 0.13)
     :slab(slab) => paint_frame(pen, slab, "#8d857a", 0.05)
     :cell(_) => {}
-    :first_tile(cell) => paint_tile_frame(pen, cell)
+    :possible_start(cell) => paint_tile_frame(pen, cell)
     :repeat_start(cell) => marks.paint_repeat_start(pen, F64(cell.x) + 0.5, F64(cell.y) + 0.5)
     :mark(mark) => marks.paint_mark(pen, mark, dig.site.floor.grid, is_trial: true)
   }

@@ -49,7 +49,7 @@ pub fn paint_prediction(pen: Pen, cell: Cell, color: Color) {
 
 // A cell that a test picks out has this under its prediction or its disc, and showing round it.
 // It's the color that style.css gives a test.
-pub fn paint_resting(pen: Pen, cell: Cell) {
+pub fn paint_test_cell(pen: Pen, cell: Cell) {
   pen.fill_style = "#4aa8ff"
   pen.fill_rect(F64(cell.x) + 0.04, F64(cell.y) + 0.04, 0.92, 0.92)
 }

@@ -76,14 +76,14 @@ pub proof fn a_test_finds_what_rests_on_a_mark(
   dig: Dig,
   row: Int,
   later: Dig,
-  probe: Probe,
+  mark_test: MarkTest,
   now: Spread,
   then: Spread,
   cell: Cell,
 ) {
-  require is_without(later, dig, row) and probe == Sight(dig).probe(row)
+  require is_without(later, dig, row) and mark_test == Sight(dig).test_mark(row)
   require identical(now, dig.spread()) and identical(then, later.spread())
-  claim probe.cells.has(cell)
+  claim mark_test.cells.has(cell)
     == (dig.site.floor.grid.has(cell) and not dig.is_open(cell.slab()) and any color: Color {
       now.leads.has(Tile { cell, color }) and not then.leads.has(Tile { cell, color })
     })
@@ -91,22 +91,22 @@ pub proof fn a_test_finds_what_rests_on_a_mark(
   spec sight = Sight(dig)
   prove identical(now, Spread(sight.grid, sight.dug, symmetries_on(sight.marks)))
   prove identical(then, Spread(sight.grid, sight.dug, sight.symmetries_without(row)))
-  prove probe.cells.has(cell)
+  prove mark_test.cells.has(cell)
     == (sight.grid.has(cell) and not sight.dug.has(cell) and loses_a_color(cell, now, then))
 }
 
 // Its slab can be lifted and has some of those cells. No other that can be lifted has more, nor as
 // many and comes first. There's no slab only if none that can be lifted has any.
-pub proof fn a_test_outlines_the_best_slab(dig: Dig, row: Int, probe: Probe, other: Slab) {
-  require 0 <= row < dig.marks.size and probe == Sight(dig).probe(row)
-  claim if probe.slab is some(slab) {
-    dig.refusal(slab) is none and probe.cells.any(cell => cell.slab() == slab)
+pub proof fn a_test_outlines_the_best_slab(dig: Dig, row: Int, mark_test: MarkTest, other: Slab) {
+  require 0 <= row < dig.marks.size and mark_test == Sight(dig).test_mark(row)
+  claim if mark_test.slab is some(slab) {
+    dig.refusal(slab) is none and mark_test.cells.any(cell => cell.slab() == slab)
   }
 
   claim if dig.refusal(other) is none {
-    theirs = probe.cells.count(cell => cell.slab() == other)
-    if probe.slab is some(slab) {
-      ours = probe.cells.count(cell => cell.slab() == slab)
+    theirs = mark_test.cells.count(cell => cell.slab() == other)
+    if mark_test.slab is some(slab) {
+      ours = mark_test.cells.count(cell => cell.slab() == slab)
       theirs < ours or (theirs == ours and (slab.row, slab.column) <= (other.row, other.column))
     } else {
       theirs == 0
