@@ -1,32 +1,20 @@
 // The dig that's being played, and the moves that change it.
 import router
-import storage
 import extra/undo { History }
-import widgets/toasts
 import ./dig { Dig, Mark, put_mark, switch_mark }
 import ./doubt { MarkTest, Sight }
 import ./grid { Cell, Slab }
 import ./hint { Hint, hint_for }
-import ./journal { Journal }
 import ./motion
 import ./reading { Reading }
 import ./rescue
-import ./salvage { read_journal, write_journal }
+import ./saving
 import ./sites
 import ./survey { Survey }
 import ./words
 
-const journal_key = "journal"
-
-live saved = storage.slot(
-  journal_key,
-  Journal {},
-  from_text: read_journal,
-  to_text: write_journal,
-  on.outside_change: catch_up(),
-)
-
-pub live journal = @saved.value
+live saved = saving.saved_journal(on.outside_change: catch_up())
+pub live journal = @saved.journal
 
 pub var dig = @journal.resume(sites.find_or_next(router.query("site"), @journal))
 
@@ -133,48 +121,7 @@ fn begin_move() -> Bool {
 fn save() {
   @hint = none
   end_test()
-  write(@dig)
-}
-
-// Saves the journal, with this dig in it if there is one. A damaged text is replaced by what was
-// rescued, and then kept under another key, if that has left room.
-fn write(played: Dig?) {
-  mend_half_characters()
-  damaged = @saved.change(journal => {
-    if played is some(latest) { journal.record(latest) }
-    journal.damaged_text.take()
-  })
-
-  if @saved.has_failed { save_without_a_copy() }
-  if damaged is some(text) { _ = Storage.set(:local, "journal.unread", text) }
-}
-
-// Before the slot saves over fields that it doesn't know, it copies the text, which may take the
-// room that the save needs.
-fn save_without_a_copy() {
-  copy_key = "{journal_key}.replaced"
-  if Storage.get(:local, copy_key) != Storage.get(:local, journal_key) { return }
-  _ = Storage.set(:local, copy_key, none)
-
-  // The slot saves again so that it takes its notice down.
-  if Storage.set(:local, journal_key, write_journal(@journal)) { @saved.set(@journal) }
-}
-
-// Half of a surrogate pair is read as U+FFFD. The slot saves only over the very text that it read,
-// which it would never find, so that text is put there.
-fn mend_half_characters() {
-  text = Storage.get(:local, journal_key) else return
-  if text.contains("\u{fffd}") { _ = Storage.set(:local, journal_key, text) }
-}
-
-// A move takes the notice down too, since that ends this task.
-task report_damage {
-  run while @journal.damaged_text is not none
-
-  notice = "Some of your saved progress couldn't be read."
-  _ = await toasts.show_with_button(notice, "OK", kind: :warning, duration: 0s)
-  @saved.read_again()
-  write(none)
+  @saved.record(@dig)
 }
 
 pub fn start_over() {
