@@ -4,6 +4,7 @@ import ./game
 import ./hand
 import ./keys
 import ./landing { Landing }
+import ./looking
 import ./motion
 import ./paint/ground { paint_ground }
 import ./paint/numbers { place_numbers }
@@ -67,7 +68,7 @@ pub view Board() {
   var restorations = 0
   live clashes = hand.shown.clashes()
   live last_gaps = hand.shown.last_gaps()
-  live test_cells = game.mark_test?.cells else []
+  live test_cells = looking.mark_test?.cells else []
   live numbers = place_numbers(game.dig.marks, game.grid)
   live scene = Scene {
     dig: game.dig,
@@ -78,13 +79,12 @@ pub view Board() {
     last_gaps: @last_gaps,
     misfits: hand.misfits,
     traced: hand.traced,
-    // A test takes the place of a hint, here as in the notebook.
-    hint_slab: if game.mark_test is none and game.hint is some(:slab(slab)) { slab } else { none },
-    test_slab: game.mark_test?.slab,
+    hint_slab: if looking.guide is :hint(:slab(slab)) { slab } else { none },
+    test_slab: looking.mark_test?.slab,
     rising: motion.rising_slab.map(slab => (slab, motion.risen)),
     unveiled: if game.is_won { motion.unveiled } else { 0.0 },
-    shows_workings: game.shows_workings,
-    hides_theory: game.hides_theory,
+    shows_workings: looking.shows_workings,
+    hides_theory: looking.hides_theory,
   }
 
   fn measure(canvas: HTMLCanvasElement) {
@@ -92,11 +92,11 @@ pub view Board() {
   }
 
   task repaint_ground {
-    restart on game.dig.site, hand.shown, @test_cells, game.hides_theory, @pixels, @restorations
+    restart on game.dig.site, hand.shown, @test_cells, looking.hides_theory, @pixels, @restorations
 
     await next_draw()
     ground: HTMLCanvasElement = document.element("canvas#ground")
-    paint_ground(ground, @pixels, game.dig.site, hand.shown, @test_cells, game.hides_theory)
+    paint_ground(ground, @pixels, game.dig.site, hand.shown, @test_cells, looking.hides_theory)
     @ground_paintings += 1
   }
 

@@ -1,18 +1,23 @@
 // The notebook's account of one clash, with buttons to step through the rest.
 import icons { Icon }
 import ./game
+import ./looking
 import ./words
 
 pub view ClashCard() {
-  clash = game.featured_clash else return
+  clash = looking.featured_clash else return
 
   <section class="clash-card" aria-label="Clashes">
     <header>
-      <h3>"Clash {game.clash_index + 1} of {game.clashes.size}"</h3>
-      <button class="ghost icon small" aria-label="Previous clash" on.click={game.step_clash(-1)}>
+      <h3>"Clash {looking.clash_index + 1} of {game.clashes.size}"</h3>
+      <button
+        class="ghost icon small"
+        aria-label="Previous clash"
+        on.click={looking.step_clash(-1)}
+      >
         <Icon name={icons.chevron_left}/>
       </button>
-      <button class="ghost icon small" aria-label="Next clash" on.click={game.step_clash(1)}>
+      <button class="ghost icon small" aria-label="Next clash" on.click={looking.step_clash(1)}>
         <Icon name={icons.chevron_right}/>
       </button>
     </header>

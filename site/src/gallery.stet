@@ -2,6 +2,7 @@
 import browser
 import icons { Icon }
 import widgets/dialog
+import ./address
 import ./floor { Floor }
 import ./game
 import ./paint/pen { css_color }
@@ -42,7 +43,7 @@ view RescueDigs(on.follow) {
     <div class="row">
       <button
         on.click={
-          game.go_to_random_lot()
+          address.go_to_random_lot()
           on.follow()
         }
       >

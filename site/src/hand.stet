@@ -1,6 +1,7 @@
 // The tool that the player holds, where it's pointing, and the gesture that's under way.
 import ./game
 import ./grid { Cell }
+import ./looking
 import ./reading { Reading, read }
 import ./spread { Spread }
 import ./survey { Survey }
@@ -63,7 +64,7 @@ tested claim @shown == @tried or not @misfits.is_empty()
 pub live traced: Reading? = match @aim {
   some(:cell(cell)) if game.news.is_empty() => read(game.survey.spread, cell)
   some(:mark(_)) => none
-  else => game.featured_clash
+  else => looking.featured_clash
 }
 
 pub live caption: Text = if game.is_won {
@@ -88,7 +89,7 @@ task begin_site {
 
 pub fn pick(tool: Tool) {
   @tool = tool
-  if tool.makes_marks() { game.show_theory() }
+  if tool.makes_marks() { looking.show_theory() }
   game.clear_news()
   cancel()
 }
@@ -97,13 +98,13 @@ pub fn toggle_theory() {
   // This isn't a move.
   claim never uses Storage
 
-  if game.hides_theory { return game.show_theory() }
+  if looking.hides_theory { return looking.show_theory() }
   if @tool.makes_marks() { pick(:look) }
-  game.hide_theory()
+  looking.hide_theory()
 }
 
 // Nothing is tried or marked out of sight.
-tested claim if game.hides_theory { not @tool.makes_marks() and @aim is not some(:mark(_)) }
+tested claim if looking.hides_theory { not @tool.makes_marks() and @aim is not some(:mark(_)) }
 
 pub fn cancel() {
   @press = none
@@ -159,7 +160,7 @@ pub fn use_tool() {
     :slab(slab) => game.lift(slab)
     :cell(cell) => {
       game.clear_news()
-      game.feature_clash_at(cell)
+      looking.feature_clash_at(cell)
     }
     :possible_start(cell) => {
       game.clear_news()

@@ -3,6 +3,7 @@ import browser
 import icons { Icon }
 import ./game
 import ./landing { Landing }
+import ./looking
 
 data Press { landing: Landing, is_touch: Bool }
 
@@ -17,6 +18,7 @@ pub view HintButton() {
 }
 
 fn take_hint(event: PointerEvent) {
+  looking.show_theory()
   game.take_hint()
   @hint_press = Press { landing: Landing(event.client_x, event.client_y), is_touch: event.touch }
   if game.hint is some(given) { show_answer(given.is_on_the_board()) }

@@ -2,6 +2,7 @@
 import widgets/shortcuts { Command }
 import ./game
 import ./hand
+import ./looking
 import ./tool { Tool }
 
 pub type Shortcut = pick(Tool) | toggle_theory | undo | redo | cancel
@@ -39,7 +40,7 @@ pub fn press_anywhere(event: KeyEvent) {
     :redo => game.redo()
     :cancel => {
       hand.cancel()
-      game.end_test()
+      looking.end_test()
     }
   }
 }

@@ -2,6 +2,7 @@
 import icons { Icon }
 import ./dig { Mark }
 import ./game
+import ./looking
 import ./survey { evidence }
 import ./tool { Tool }
 import ./toolbar { ToolIcon }
@@ -44,10 +45,10 @@ pub view MarkList() {
 }
 
 fn toggle_test(row: Int) {
-  game.toggle_test(row)
+  looking.toggle_test(row)
 
   // On a phone the rows are below the board, which may have scrolled out of sight.
-  if game.mark_test is not none { Window.scroll_into_view("board") }
+  if looking.mark_test is not none { Window.scroll_into_view("board") }
 }
 
 view MarkRow(row: Int, mark: Mark, clashes_without: Int?) {
@@ -68,7 +69,7 @@ view MarkRow(row: Int, mark: Mark, clashes_without: Int?) {
       <button
         class="small test"
         aria-label="Test mark {@number}"
-        aria-pressed={game.mark_test?.row == row}
+        aria-pressed={looking.mark_test?.row == row}
         on.click={toggle_test(row)}
       >
         "Test"

@@ -315,6 +315,16 @@ test "a test takes the place of a hint and its outline, which come back afterwar
   expect player.text(".advice") == hint and not player.is_outlined(2, 0)
 }
 
+test "a hint ends a test even if it's the same hint again, and so changes nothing in the dig" {
+  player = Player.resume(doorstep_with_a_false_mark())
+  player.tab.click("Hint (−1 ★)")
+  wait(1s)
+  player.tab.click("Test mark 1")
+  expect player.text(".advice").contains(" on mark 1")
+  player.tab.click("Hint")
+  expect player.text(".advice") == "Mark 3 isn't true of the whole floor. Take it away."
+}
+
 test "a mark can be tested and switched by keyboard, and its switch leaves the shortcuts working" {
   player = Player.resume(hall_with_clashes())
   player.tab.press_in("Test mark 3", "enter")

@@ -6,11 +6,18 @@ import ./clash_card { ClashCard }
 import ./game
 import ./hand
 import ./hint_button { HintButton }
+import ./looking
 import ./mark_list { MarkList }
 import ./verdict { Verdict }
 import ./words
 
 pub view Notebook() {
+  live sentence = match looking.guide {
+    :mark_test(shown) => words.mark_test(shown)
+    :hint(given) => words.hint(given)
+    :advice => advice.next_step(game.dig, game.survey, game.suspects)
+  }
+
   <aside>
     <hgroup>
       <h2>{game.dig.site.name}</h2>
@@ -27,15 +34,11 @@ pub view Notebook() {
     if not game.is_won or game.hint is not none {
       <p
         class="advice"
-        class.for-test={game.mark_test is not none}
-        class.for-hint={game.mark_test is none and game.hint is not none}
+        class.for-test={looking.guide is :mark_test(_)}
+        class.for-hint={looking.guide is :hint(_)}
         aria-live="polite"
       >
-        {
-          game.mark_test.map(words.mark_test)
-            else game.hint.map(words.hint)
-            else advice.next_step(game.dig, game.survey, game.suspects)
-        }
+        {@sentence}
       </p>
     }
     if game.is_won { <Verdict/> } else { <MarkList/> }
@@ -60,6 +63,7 @@ fn start_over() {
   // Back still works while the question is up, and may have led to another floor.
   if is_sure and game.dig.site.id == asked_about {
     game.start_over()
+    looking.show_theory()
     hand.pick(:dig)
   }
 }

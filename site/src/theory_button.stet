@@ -2,13 +2,14 @@
 import icons { Icon }
 import ./game
 import ./hand
+import ./looking
 
 pub view TheoryButton() {
   if game.is_won { return }
 
   <button
     class="hide-theory"
-    aria-pressed={game.hides_theory}
+    aria-pressed={looking.hides_theory}
     data-tip="See the stones without your marks"
     data-tip-keys="H"
     on.click={hand.toggle_theory()}

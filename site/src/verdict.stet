@@ -1,6 +1,8 @@
 // What the notebook says once the floor is restored.
 import icons { Icon }
+import ./address
 import ./game
+import ./looking
 import ./rescue
 import ./sites
 
@@ -24,13 +26,17 @@ pub view Verdict() {
     if rescue.number_in(game.dig.site.id) is none and sites.next_room(game.journal) is some(id) {
       <a class="button primary" href="?site={id}">"Next floor"<Icon name={icons.arrow_right}/></a>
     } else {
-      <button class="primary" on.click={game.go_to_random_lot()}>
+      <button class="primary" on.click={address.go_to_random_lot()}>
         "Dig a new lot"
         <Icon name={icons.arrow_right}/>
       </button>
     }
     <label class="row">
-      <input type="checkbox" checked={game.shows_workings} on.change={game.show_workings(checked)}/>
+      <input
+        type="checkbox"
+        checked={looking.shows_workings}
+        on.change={looking.show_workings(checked)}
+      />
       "Show my trenches and marks"
     </label>
   </section>
