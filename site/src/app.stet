@@ -8,6 +8,7 @@ import ./hand
 import ./help { Help }
 import ./keys
 import ./notebook { Notebook }
+import ./presses
 import ./theory_button { TheoryButton }
 import ./toolbar { Toolbar }
 
@@ -15,7 +16,11 @@ view Page() {
   var shows_gallery = false
   var shows_help = false
 
-  <div class="game dark" on.keydown={keys.press_anywhere(event)}>
+  <div
+    class="game dark"
+    on.mount={presses.watch_the_page()}
+    on.keydown={keys.press_anywhere(event)}
+  >
     <header>
       <h1>"Mosaic " <span>"under the parking lot"</span></h1>
       <button class="ghost" on.click={@shows_gallery = true}>

@@ -3,13 +3,13 @@ import browser
 import ./game
 import ./hand
 import ./keys
-import ./landing { Landing }
 import ./looking
 import ./motion
 import ./paint/ground { paint_ground }
 import ./paint/numbers { place_numbers }
 import ./paint/pen { board_size, margin }
 import ./paint/scene { Scene, paint_scene }
+import ./presses
 import ./tool { Spot }
 
 live width = board_size(game.grid).0
@@ -19,47 +19,9 @@ fn spot_of(event: PointerEvent) -> Spot {
   Spot { x: event.x / event.width * @width - margin, y: event.y / event.height * @height - margin }
 }
 
-// The latest press that wasn't on the board.
-var stray_press: Landing? = none
-
-// A press in a dialog doesn't bubble out of it, so it's heard on its way in.
-fn watch_for_stray_presses(board: HTMLCanvasElement) {
-  document.on_pointerdown(
-    event => if not board.is_same_node(event.target_element) {
-      @stray_press = Landing(event.client_x, event.client_y)
-    },
-    capture: true,
-  )
-}
-
-// The first half of a double click may close a dialog, which leaves the board under the second.
-fn repeats_a_stray_press(event: PointerEvent) -> Bool {
-  first = @stray_press else return false
-  Landing(event.client_x, event.client_y).repeats(first)
-}
-
-// A finger that goes farther than this, in the screen's pixels, is swiping and not tapping.
-const tap_pixels = 15.0
-
-// Where a finger is in the window, and how far the page is scrolled and panned.
-data Finger { x: F64, y: F64, scrolled: (F64, F64)? }
-
-fn finger_of(event: PointerEvent) -> Finger {
-  scrolled = window.visual_viewport.map(it => (it.page_left, it.page_top))
-  Finger { x: event.client_x, y: event.client_y, scrolled }
-}
-
-// The latest finger on the board, as it landed.
-var landed: Finger? = none
-
-// A browser cancels most swipes as it begins to scroll, but a slab is too dear to leave to that.
-// Nor does it cancel a finger that stops a coasting page.
-fn give_up_dig_unless_tapping(event: PointerEvent) {
-  if not event.touch or hand.tool != :dig { return }
-  (first, now) = (@landed else return, finger_of(event))
-  zoom = window.visual_viewport?.scale else 1.0
-  strayed = (now.x - first.x).hypot(now.y - first.y) * zoom
-  if strayed > tap_pixels or now.scrolled != first.scrolled { hand.cancel() }
+fn cancel_dig_if_swiping(event: PointerEvent) {
+  // Any other tool is slid into place, but a slab is lifted only by a tap.
+  if hand.tool == :dig and presses.is_swiping(event) { hand.cancel() }
 }
 
 pub view Board() {
@@ -117,34 +79,33 @@ pub view Board() {
     style.--shape={@width / @height}
     on.mount={
       ResizeObserver(_ => measure(element)).observe(element)
-      watch_for_stray_presses(element)
 
       // After its graphics restart, the browser gives each canvas back blank. That doesn't bubble.
       document.on_contextrestored(_ => @restorations += 1, capture: true)
     }
     on.keydown={keys.press_on_board(event)}
-    on.pointerdown={
-      if event.touch { @landed = finger_of(event) }
-      if event.button == 0 and not repeats_a_stray_press(event) {
-        hand.press_at(spot_of(event), event.id)
-      }
-    }
+    on.pointerdown={match presses.begin_on_board(event) {
+      :single => hand.press_at(spot_of(event))
+      :pinch => hand.cancel()
+      :ignored => {}
+    }}
     on.pointermove={
-      give_up_dig_unless_tapping(event)
+      cancel_dig_if_swiping(event)
       hand.move_to(spot_of(event))
     }
     on.pointerup={
-      give_up_dig_unless_tapping(event)
-      hand.release_at(spot_of(event), event.id)
+      cancel_dig_if_swiping(event)
+      if presses.is_down_on_board(event) { hand.release_at(spot_of(event)) }
+      presses.end_on_board(event)
     }
     on.pointerleave={
-      hand.forget(event.id)
+      presses.end_on_board(event)
 
       // A finger leaves as soon as it's lifted, but what it tapped should stay in view.
       if not event.touch { hand.leave() }
     }
     on.pointercancel={
-      hand.forget(event.id)
+      presses.end_on_board(event)
       hand.cancel()
       hand.leave()
     }

@@ -10,15 +10,12 @@ import ./tool { Aim, Spot, Tool }
 import ./words
 
 // A press acts when it's let go, so that a finger can slide a mirror into place first.
-data Press { first_aim: Aim?, began_repeat: Bool }
+data Gesture { first_aim: Aim?, began_repeat: Bool }
 
 pub var tool = Tool.dig
 var spot: Spot? = none
 var repeat_start: Cell? = none
-var press: Press? = none
-
-// The fingers and other pointers that are down on the board.
-var pointers = Set<Int>()
+var gesture: Gesture? = none
 
 // A restored floor is left in peace.
 pub live aim: Aim? = match @spot {
@@ -87,11 +84,14 @@ task begin_site {
   leave()
 }
 
-pub fn pick(tool: Tool) {
+pub fn pick(tool: Tool, by_pointer: Bool = false) {
   @tool = tool
   if tool.makes_marks() { looking.show_theory() }
   game.clear_news()
   cancel()
+
+  // The tile that a finger last tapped stays in view, and could be taken for the repeat's start.
+  if tool == :repeat and by_pointer { leave() }
 }
 
 pub fn toggle_theory() {
@@ -107,7 +107,7 @@ pub fn toggle_theory() {
 tested claim if looking.hides_theory { not @tool.makes_marks() and @aim is not some(:mark(_)) }
 
 pub fn cancel() {
-  @press = none
+  @gesture = none
   @repeat_start = none
 }
 
@@ -120,23 +120,15 @@ pub fn move_to(spot: Spot) {
 
 pub fn leave() { @spot = none }
 
-pub fn press_at(spot: Spot, pointer: Int) {
-  @pointers.add(pointer)
-
-  // More fingers than one mean a pinch, and not a move.
-  if @pointers.size > 1 { return cancel() }
+pub fn press_at(spot: Spot) {
   move_to(spot)
   began_repeat = @aim is some(:possible_start(_))
   if began_repeat { use_tool() }
-  @press = Press { first_aim: @aim, began_repeat }
+  @gesture = Gesture { first_aim: @aim, began_repeat }
 }
 
-pub fn forget(pointer: Int) { @pointers.retain(other => other != pointer) }
-
-pub fn release_at(spot: Spot, pointer: Int) {
-  if not @pointers.has(pointer) { return }
-  forget(pointer)
-  ended = @press.take() else return
+pub fn release_at(spot: Spot) {
+  ended = @gesture.take() else return
   move_to(spot)
   match @aim {
     none => cancel()

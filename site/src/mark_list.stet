@@ -3,6 +3,7 @@ import icons { Icon }
 import ./dig { Mark }
 import ./game
 import ./looking
+import ./presses
 import ./survey { evidence }
 import ./tool { Tool }
 import ./toolbar { ToolIcon }
@@ -86,7 +87,7 @@ view MarkRow(row: Int, mark: Mark, clashes_without: Int?) {
       class="ghost icon small"
       aria-label="Remove mark {@number}"
       // The next row slides under the pointer, so the second half of a double click is ignored.
-      on.click={if event.click_count < 2 { game.remove_mark(mark) }}
+      on.click={if not presses.is_second_click(event) { game.remove_mark(mark) }}
     >
       <Icon name={icons.x}/>
     </button>

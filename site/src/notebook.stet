@@ -43,7 +43,7 @@ pub view Notebook() {
     }
     if game.is_won { <Verdict/> } else { <MarkList/> }
     <ClashCard/>
-    <footer on.mount={hint_button.ignore_double_presses()}>
+    <footer>
       if not game.is_won { <HintButton/> }
       <button class="ghost small" on.click={await start_over()}>
         <Icon name={icons.rotate_ccw}/>

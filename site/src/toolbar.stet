@@ -3,6 +3,7 @@ import icons { Icon }
 import ./game
 import ./hand
 import ./keys
+import ./presses
 import ./tool { Tool }
 
 pub view Toolbar() {
@@ -12,14 +13,6 @@ pub view Toolbar() {
     <Group name="Turn" tools={[:half_turn, :quarter_turn]}/>
     <Group name="Slide" tools={[:repeat]}/>
   </div>
-}
-
-fn pick(tool: Tool, event: PointerEvent) {
-  hand.pick(tool)
-
-  // The tile that a finger last tapped stays in view, and could be taken for the repeat's start.
-  is_by_key = event.click_count == 0
-  if tool == :repeat and not is_by_key { hand.leave() }
 }
 
 view Group(name: Str, tools: [Tool]) {
@@ -32,7 +25,7 @@ view Group(name: Str, tools: [Tool]) {
         data-tip={tool.label}
         data-tip-keys={keys.key_for(tool)}
         disabled={game.is_won}
-        on.click={pick(tool, event)}
+        on.click={hand.pick(tool, by_pointer: not presses.is_by_key(event))}
       >
         <ToolIcon tool={tool}/>
         <span>{tool.label}</span>
