@@ -5,15 +5,23 @@
 :root {
   --font-heading: "Iowan Old Style", "Palatino Linotype", Palatino, Georgia, "Liberation Serif", serif;
   --radius: 8px;
-  --chalk: #fff8e7;
   --gold: #e4a83a;
-  --alarm: #ff4f9a;
-  --test: #4aa8ff;
   --panel: #292523;
+  --hover: #37322e;
   --rule: #443e39;
+
+  /* The canvas is painted in these too. paint/palette.stet reads them from here, so keep them in hex. */
+  --ink: #1d1a19;
+  --chalk: #fff8e7;
+  --dust: #8d857a;
+  --clash: #ff4f9a;
+  --test: #4aa8ff;
+  --mirror: #7fe3f0;
+  --turn: #d3b1ff;
+  --repeat: #c8f56e;
 }
 
-body { background: #1d1a19 }
+body { background: var(--ink) }
 
 /* The frame: the board takes all the room that the notebook beside it leaves. */
 .game {
@@ -53,7 +61,7 @@ h1 span { color: var(--chalk); font-size: 1.15rem; font-style: italic; font-weig
 }
 
 .tool:disabled { opacity: 0.35 }
-.tool:enabled:hover { background: #37322e }
+.tool:enabled:hover { background: var(--hover) }
 .tool[aria-pressed="true"] { background: #4b433b; box-shadow: inset 0 0 0 2px var(--gold) }
 .tool svg { width: 1.5rem; height: 1.5rem }
 
@@ -65,9 +73,9 @@ svg:is(.mirror, .turn, .repeat) {
   stroke-linejoin: round;
 }
 
-.mirror { color: #7fe3f0 }
-.turn { color: #d3b1ff }
-.repeat { color: #c8f56e }
+.mirror { color: var(--mirror) }
+.turn { color: var(--turn) }
+.repeat { color: var(--repeat) }
 
 /* The board */
 .stage { flex: 1; display: grid; place-items: center; min-height: 0; container-type: size }
@@ -87,7 +95,7 @@ svg:is(.mirror, .turn, .repeat) {
 
 .under-board { display: grid; gap: 0.4rem }
 .hide-theory { justify-self: center }
-.hide-theory[aria-pressed="true"] { border-color: var(--gold); background: var(--gold); color: #1d1a19 }
+.hide-theory[aria-pressed="true"] { border-color: var(--gold); background: var(--gold); color: var(--ink) }
 
 /* Where there's room, the button goes beside the caption, and takes no height from the board. */
 @container (width > 40rem) {
@@ -115,7 +123,7 @@ h2 { font: 600 1.5rem/1.2 var(--font-heading) }
 .figures dt { color: var(--muted-foreground); font-size: 0.8rem }
 .figures dd { font: 600 1.6rem/1.2 var(--font-heading); font-variant-numeric: lining-nums }
 
-.alarm { color: var(--alarm) }
+.alarm { color: var(--clash) }
 
 aside section { display: flex; flex-direction: column; gap: 0.4rem; font-size: 0.875rem }
 aside section > header { display: flex; align-items: center }
@@ -123,9 +131,9 @@ aside h3 { margin: 0 auto 0 0; font-size: 0.95rem }
 aside section > :is(h2, p, header), aside hgroup, .figures { margin: 0 }
 aside ul { margin: 0; padding: 0; list-style: none }
 
-.clash-card { padding: 0.4rem 0.75rem 0.7rem; border: 1px solid var(--alarm); border-radius: 8px }
+.clash-card { padding: 0.4rem 0.75rem 0.7rem; border: 1px solid var(--clash); border-radius: 8px }
 .clash-card li { display: flex; align-items: center; gap: 0.5rem }
-.swatch { flex: none; width: 0.9rem; height: 0.9rem; border: 1px solid #8d857a; border-radius: 3px }
+.swatch { flex: none; width: 0.9rem; height: 0.9rem; border: 1px solid var(--dust); border-radius: 3px }
 
 /* A mark's name and controls share a line, and what's known of it runs the whole way under them. */
 .marks li {
@@ -146,8 +154,8 @@ aside ul { margin: 0; padding: 0; list-style: none }
 .marks .off > :is(b, svg), .marks .off > div > span { opacity: 0.55 }
 .marks small { grid-column: 3 / -1 }
 .marks small:not(.alarm) { color: var(--muted-foreground) }
-.marks .test[aria-pressed="true"] { border-color: var(--test); background: var(--test); color: #1d1a19 }
-.marks .suspect { background: #ff4f9a24; box-shadow: inset 3px 0 var(--alarm) }
+.marks .test[aria-pressed="true"] { border-color: var(--test); background: var(--test); color: var(--ink) }
+.marks .suspect { background: color-mix(in srgb, var(--clash) 14.12%, transparent); box-shadow: inset 3px 0 var(--clash) }
 .marks .suspect small.without { color: var(--chalk); font-weight: 600 }
 
 aside > footer { display: flex; align-items: center; gap: 0.4rem; margin-top: auto }
@@ -194,7 +202,7 @@ dialog > header { display: flex; align-items: start; justify-content: space-betw
 
 .gallery li { margin: 0 }
 .gallery li a { display: grid; padding: 0.4rem; border-radius: 10px; color: inherit; text-decoration: none }
-.gallery li a:hover { background: #37322e }
+.gallery li a:hover { background: var(--hover) }
 .gallery li a[aria-current="true"] { box-shadow: inset 0 0 0 2px var(--gold) }
 .gallery small { color: var(--muted-foreground) }
 .gallery .stars { color: var(--gold) }

@@ -3,15 +3,16 @@ import browser
 import math { tau }
 import ../grid { Cell }
 import ../reading { Reading }
-import ./pen { Pen, chalk, circle, css_color, stroke_edged }
+import ./palette { chalk, clash_color }
+import ./pen { Pen, circle, css_color, stroke_edged }
 
-// This is the color that style.css gives clashes.
-const alarm = "#ff4f9a"
+// More clashes than this make a tangle of threads.
+pub const most_untangled = 16
 
 // Every clash is tied by a thread to the source of each of its colors. The more there are, the
 // fainter they get.
 pub fn paint_threads(pen: Pen, clashes: [Reading]) {
-  pen.global_alpha = (16.0 / F64(clashes.size)).clamp(0.08, 0.9)
+  pen.global_alpha = (F64(most_untangled) / F64(clashes.size)).clamp(0.08, 0.9)
   pen.line_width = 0.06
   for clash in clashes {
     for prediction in clash.predictions {
@@ -32,7 +33,7 @@ pub fn paint_clash(pen: Pen, clash: Reading) {
 // A buried cell becomes a disc with a slice of each color.
 fn paint_slices(pen: Pen, x: F64, y: F64, clash: Reading) {
   circle(pen, x, y, 0.41)
-  pen.fill_style = alarm
+  pen.fill_style = clash_color
   pen.fill()
   slice = tau / F64(clash.predictions.size)
   for i, prediction in clash.predictions {
@@ -52,7 +53,7 @@ fn paint_flag(pen: Pen, x: F64, y: F64) {
     pen.line_to(x + right, y + down)
   }
 
-  pen.fill_style = alarm
+  pen.fill_style = clash_color
   pen.fill()
 }
 
@@ -67,7 +68,7 @@ pub fn paint_misfit(pen: Pen, cell: Cell) {
 
   pen.line_cap = :round
   pen.line_width = 0.09
-  pen.stroke_style = alarm
+  pen.stroke_style = clash_color
   pen.stroke()
 }
 
@@ -92,7 +93,7 @@ pub fn paint_sources(pen: Pen, reading: Reading) {
   }
 
   ring(pen, reading.cell, 0.72)
-  stroke_edged(pen, if reading.is_clash() { alarm } else { chalk }, 0.13)
+  stroke_edged(pen, if reading.is_clash() { clash_color } else { chalk }, 0.13)
 }
 
 // A thread bows to one side, so that those along one row don't hide each other. It stops short of

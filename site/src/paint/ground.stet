@@ -28,7 +28,7 @@ pub fn paint_ground(
 
   // A few threads can lie over the tiles, but a tangle would hide them, so that goes underneath.
   disputed = survey.clashes()
-  is_tangle = disputed.size > 16
+  is_tangle = disputed.size > clashes.most_untangled
   if is_tangle { clashes.paint_threads(pen, disputed) }
   paint_tiles(pen, survey, hides_theory)
   if not is_tangle { clashes.paint_threads(pen, disputed) }

@@ -4,12 +4,8 @@ import ../dig { Mark }
 import ../grid { Grid }
 import ../symmetry { Mirror }
 import ../tool { Spot }
-import ./pen { Pen, circle, ink, stroke_edged, write }
-
-// These are the colors that style.css gives the tools.
-const mirror_color = "#7fe3f0"
-const turn_color = "#d3b1ff"
-const repeat_color = "#c8f56e"
+import ./palette { ink, mirror_color, repeat_color, turn_color }
+import ./pen { Pen, circle, stroke_edged, write }
 
 // How far a mirror runs onto the curb, to make room for its number.
 pub const overhang = 0.7

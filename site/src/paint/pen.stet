@@ -9,9 +9,6 @@ pub type Pen = CanvasRenderingContext2D
 // The curb round the lot, which carries the row and column numbers.
 pub const margin = 1.5
 
-pub const ink = "#1d1a19"
-pub const chalk = "#fff8e7"
-
 pub fn board_size(grid: Grid) -> (F64, F64) {
   (F64(grid.width()) + 2.0 * margin, F64(grid.height()) + 2.0 * margin)
 }

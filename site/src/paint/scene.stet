@@ -8,7 +8,8 @@ import ../words
 import ./clashes
 import ./lot
 import ./marks
-import ./pen { Pen, board_size, chalk, fitted_pen, ink, margin, stroke_edged }
+import ./palette { chalk, dust, ink }
+import ./pen { Pen, board_size, fitted_pen, margin, stroke_edged }
 import ./tiles
 
 pub data Scene {
@@ -84,7 +85,7 @@ fn Scene.shows(self, mark: Mark) -> Bool { mark.is_on or not @is_won }
 fn paint_aim(pen: Pen, aim: Aim, dig: Dig) {
   match aim {
     :slab(slab) if dig.refusal(slab) is none => paint_frame(pen, slab, chalk, 0.13)
-    :slab(slab) => paint_frame(pen, slab, "#8d857a", 0.05)
+    :slab(slab) => paint_frame(pen, slab, dust, 0.05)
     :cell(_) => {}
     :possible_start(cell) => paint_tile_frame(pen, cell)
     :repeat_start(cell) => marks.paint_repeat_start(pen, F64(cell.x) + 0.5, F64(cell.y) + 0.5)

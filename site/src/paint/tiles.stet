@@ -3,7 +3,8 @@ import browser
 import ../color { Color }
 import ../floor { Floor }
 import ../grid { Cell, Grid, Slab, slab_side }
-import ./pen { Pen, board_size, chalk, css_color, fill_rounded, ink, margin, wobble, write }
+import ./palette { chalk, ink, test_color }
+import ./pen { Pen, board_size, css_color, fill_rounded, margin, wobble, write }
 
 const side = F64(slab_side)
 
@@ -48,9 +49,8 @@ pub fn paint_prediction(pen: Pen, cell: Cell, color: Color) {
 }
 
 // A cell that a test picks out has this under its prediction or its disc, and showing round it.
-// It's the color that style.css gives a test.
 pub fn paint_test_cell(pen: Pen, cell: Cell) {
-  pen.fill_style = "#4aa8ff"
+  pen.fill_style = test_color
   pen.fill_rect(F64(cell.x) + 0.04, F64(cell.y) + 0.04, 0.92, 0.92)
 }
 
