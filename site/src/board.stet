@@ -7,7 +7,7 @@ import ./looking
 import ./motion
 import ./paint/ground { paint_ground }
 import ./paint/numbers { place_numbers }
-import ./paint/pen { board_size, margin }
+import ./paint/pen { board_size, margin, when_given_back }
 import ./paint/scene { Scene, paint_scene }
 import ./presses
 import ./tool { Spot }
@@ -53,6 +53,10 @@ pub view Board() {
     @pixels = F64(canvas.client_width) * window.device_pixel_ratio
   }
 
+  fn repaint_when_given_back(canvas: HTMLCanvasElement) {
+    when_given_back(canvas, () => @restorations += 1)
+  }
+
   task repaint_ground {
     restart on game.dig.site, hand.shown, @test_cells, looking.hides_theory, @pixels, @restorations
 
@@ -69,7 +73,7 @@ pub view Board() {
     paint_scene(document.element("canvas#board"), document.element("canvas#ground"), @scene)
   }
 
-  <canvas id="ground" hidden></canvas>
+  <canvas id="ground" hidden on.mount={repaint_when_given_back(element)}></canvas>
   <canvas
     id="board"
     role="application"
@@ -79,9 +83,7 @@ pub view Board() {
     style.--shape={@width / @height}
     on.mount={
       ResizeObserver(_ => measure(element)).observe(element)
-
-      // After its graphics restart, the browser gives each canvas back blank. That doesn't bubble.
-      document.on_contextrestored(_ => @restorations += 1, capture: true)
+      repaint_when_given_back(element)
     }
     on.keydown={keys.press_on_board(event)}
     on.pointerdown={match presses.begin_on_board(event) {

@@ -5,7 +5,7 @@ import widgets/dialog
 import ./address
 import ./floor { Floor }
 import ./game
-import ./paint/pen { css_color }
+import ./paint/pen { css_color, when_given_back }
 import ./rescue
 import ./sites
 import ./villa { Room, rooms }
@@ -88,13 +88,9 @@ view RoomLink(room: Room, number: Int, on.follow) {
   </a>
 }
 
-// After its graphics restart, the browser gives each canvas back blank.
 fn keep_painted(canvas: HTMLCanvasElement, take floor: Floor) {
   paint_thumbnail(canvas, floor)
-  document.on_contextrestored(
-    event => if canvas.is_same_node(event.target_element) { paint_thumbnail(canvas, floor) },
-    capture: true,
-  )
+  when_given_back(canvas, () => paint_thumbnail(canvas, floor))
 }
 
 fn paint_thumbnail(canvas: HTMLCanvasElement, floor: Floor) {

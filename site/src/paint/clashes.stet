@@ -3,8 +3,10 @@ import browser
 import math { tau }
 import ../grid { Cell }
 import ../reading { Reading }
+import ../tool { Spot }
 import ./palette { chalk, clash_color }
 import ./pen { Pen, circle, css_color, stroke_edged }
+import ./span { middle }
 
 // More clashes than this make a tangle of threads.
 pub const most_untangled = 16
@@ -26,7 +28,7 @@ pub fn paint_threads(pen: Pen, clashes: [Reading]) {
 }
 
 pub fn paint_clash(pen: Pen, clash: Reading) {
-  (x, y) = middle(clash.cell)
+  Spot { x, y } = middle(clash.cell)
   if clash.dug is none { paint_slices(pen, x, y, clash) } else { paint_flag(pen, x, y) }
 }
 
@@ -59,7 +61,7 @@ fn paint_flag(pen: Pen, x: F64, y: F64) {
 
 // A cross on a cell that the symmetry under the pointer would pair with another color.
 pub fn paint_misfit(pen: Pen, cell: Cell) {
-  (x, y) = middle(cell)
+  Spot { x, y } = middle(cell)
   pen.begin_path()
   for lean in [-0.11, 0.11] {
     pen.move_to(x - lean, y - 0.11)
@@ -101,22 +103,20 @@ pub fn paint_sources(pen: Pen, reading: Reading) {
 fn trace_thread(pen: Pen, source: Cell, cell: Cell) {
   pen.begin_path()
   if source == cell { return }
-  ((x1, y1), (x2, y2)) = (middle(source), middle(cell))
-  (right, down) = (x2 - x1, y2 - y1)
+  (from, to) = (middle(source), middle(cell))
+  (right, down) = (to.x - from.x, to.y - from.y)
   length = right.hypot(down)
   (bow, short) = (min(0.2, 2.0 / length), 0.6 / length)
-  pen.move_to(x1, y1)
+  pen.move_to(from.x, from.y)
   pen.quadratic_curve_to(
-    x1 + right / 2.0 + bow * down,
-    y1 + down / 2.0 - bow * right,
-    x2 - short * right,
-    y2 - short * down,
+    from.x + right / 2.0 + bow * down,
+    from.y + down / 2.0 - bow * right,
+    to.x - short * right,
+    to.y - short * down,
   )
 }
 
 fn ring(pen: Pen, cell: Cell, radius: F64) {
-  (x, y) = middle(cell)
+  Spot { x, y } = middle(cell)
   circle(pen, x, y, radius)
 }
-
-fn middle(cell: Cell) -> (F64, F64) { (F64(cell.x) + 0.5, F64(cell.y) + 0.5) }

@@ -3,7 +3,7 @@
 import ../dig { Mark }
 import ../grid { Grid, slab_side }
 import ../tool { Spot }
-import ./marks { mirror_ends, overhang }
+import ./span { Span, overhang, span_of }
 
 // A number's disc is this wide, with its edge.
 const disc_width = 0.92
@@ -31,7 +31,7 @@ fn is_clear(spot: Spot, taken: [Spot]) -> Bool {
 
 // The best comes first. A mirror's number can go at either end.
 fn usual_spots(mark: Mark, grid: Grid) -> List<Spot> {
-  (from, to) = span(mark, grid)
+  Span { from, to } = span_of(mark, grid)
   match mark.symmetry {
     :mirror(mirror) => {
       (right, down) = match mirror {
@@ -48,25 +48,9 @@ fn usual_spots(mark: Mark, grid: Grid) -> List<Spot> {
   }
 }
 
-// The ends of a mark's line or arrow. A turn has both at its center.
-fn span(mark: Mark, grid: Grid) -> (Spot, Spot) {
-  match mark.symmetry {
-    :mirror(mirror) => {
-      (x1, y1, x2, y2) = mirror_ends(mirror, grid)
-      (Spot { x: x1, y: y1 }, Spot { x: x2, y: y2 })
-    }
-    :half_turn(center) => (halved(center.x, center.y), halved(center.x, center.y))
-    :quarter_turn(pivot) => (halved(pivot.x, pivot.y), halved(pivot.x, pivot.y))
-    :repeat(right, down) => {
-      start = mark.at.middle()
-      (halved(start.x, start.y), halved(start.x + 2 * right, start.y + 2 * down))
-    }
-  }
-}
-
 // A number belongs on its line or arrow, or just outside the sign of its turn.
 fn distance_from_sign(spot: Spot, mark: Mark, grid: Grid) -> F64 {
-  (from, to) = span(mark, grid)
+  Span { from, to } = span_of(mark, grid)
   if from == to { return (distance(spot, from) - 1.4).abs() }
   (right, down) = (to.x - from.x, to.y - from.y)
   along = ((spot.x - from.x) * right + (spot.y - from.y) * down) / (right * right + down * down)
@@ -88,7 +72,5 @@ fn off_corner(x: F64, y: F64) -> Spot {
   is_corner = [x, y].all(it => it % F64(slab_side) == 0.0)
   Spot { x: if is_corner { x + 1.0 } else { x }, y }
 }
-
-fn halved(x: Int, y: Int) -> Spot { Spot { x: F64(x) / 2.0, y: F64(y) / 2.0 } }
 
 fn distance(a: Spot, b: Spot) -> F64 { (a.x - b.x).hypot(a.y - b.y) }

@@ -26,6 +26,15 @@ pub fn fitted_pen(canvas: HTMLCanvasElement, pixels: F64, grid: Grid) -> Pen? {
   pen
 }
 
+// After its graphics restart, the browser gives each canvas back blank. That event doesn't bubble,
+// so it's heard on its way in. Call this as the canvas is mounted, and it lasts as long.
+pub fn when_given_back(canvas: HTMLCanvasElement, repaint: later nonblocking fn()) {
+  document.on_contextrestored(
+    event => if canvas.is_same_node(event.target_element) { repaint() },
+    capture: true,
+  )
+}
+
 // `shade` lightens the color, or darkens it if it's negative.
 pub fn css_color(color: Color, shade: Int = 0) -> Text {
   "rgb({color.r + shade} {color.g + shade} {color.b + shade})"

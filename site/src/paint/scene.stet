@@ -10,6 +10,7 @@ import ./lot
 import ./marks
 import ./palette { chalk, dust, ink }
 import ./pen { Pen, board_size, fitted_pen, margin, stroke_edged }
+import ./span { middle }
 import ./tiles
 
 pub data Scene {
@@ -42,7 +43,7 @@ pub fn paint_scene(canvas: HTMLCanvasElement, ground: HTMLCanvasElement, scene: 
   shows_workings = scene.unveiled == 0.0 or scene.shows_workings
   if shows_workings { paint_workings(pen, scene) }
   if scene.traced is some(reading) { clashes.paint_sources(pen, reading) }
-  if scene.hint_slab is some(slab) { paint_frame(pen, slab, "#ffc94d", 0.26) }
+  if scene.hint_slab is some(slab) { paint_slab_frame(pen, slab, "#ffc94d", 0.26) }
 
   // The notebook names a source by its trench, so a letter goes over everything but a clash.
   lettered = if shows_workings { scene.dig.trenches() } else { [] }
@@ -84,31 +85,29 @@ fn Scene.shows(self, mark: Mark) -> Bool { mark.is_on or not @is_won }
 
 fn paint_aim(pen: Pen, aim: Aim, dig: Dig) {
   match aim {
-    :slab(slab) if dig.refusal(slab) is none => paint_frame(pen, slab, chalk, 0.13)
-    :slab(slab) => paint_frame(pen, slab, dust, 0.05)
+    :slab(slab) if dig.refusal(slab) is none => paint_slab_frame(pen, slab, chalk, 0.13)
+    :slab(slab) => paint_slab_frame(pen, slab, dust, 0.05)
     :cell(_) => {}
-    :possible_start(cell) => paint_tile_frame(pen, cell)
-    :repeat_start(cell) => marks.paint_repeat_start(pen, F64(cell.x) + 0.5, F64(cell.y) + 0.5)
+    :possible_start(cell) => paint_frame(pen, cell, 1, chalk, 0.08)
+    :repeat_start(cell) => marks.paint_repeat_start(pen, middle(cell))
     :mark(mark) => marks.paint_mark(pen, mark, dig.site.floor.grid, is_trial: true)
   }
 }
 
 // A hint's frame is solid gold. This one is dashed, and stays in the joints to hide no prediction.
 fn paint_test_frame(pen: Pen, slab: Slab) {
-  paint_frame(pen, slab, ink, 0.2)
+  paint_slab_frame(pen, slab, ink, 0.2)
   pen.set_line_dash([0.5, 0.5])
-  paint_frame(pen, slab, "#ffffff", 0.2)
+  paint_slab_frame(pen, slab, "#ffffff", 0.2)
   pen.set_line_dash(List<F64>())
 }
 
-fn paint_tile_frame(pen: Pen, cell: Cell) {
-  pen.begin_path()
-  pen.round_rect(cell.x, cell.y, 1, 1, 0.15)
-  stroke_edged(pen, chalk, 0.08)
+fn paint_slab_frame(pen: Pen, slab: Slab, color: Str, width: F64) {
+  paint_frame(pen, slab.corner(), slab_side, color, width)
 }
 
-fn paint_frame(pen: Pen, slab: Slab, color: Str, width: F64) {
+fn paint_frame(pen: Pen, corner: Cell, side: Int, color: Str, width: F64) {
   pen.begin_path()
-  pen.round_rect(slab.corner().x, slab.corner().y, slab_side, slab_side, 0.15)
+  pen.round_rect(corner.x, corner.y, side, side, 0.15)
   stroke_edged(pen, color, width)
 }
