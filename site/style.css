@@ -86,6 +86,9 @@ svg:is(.mirror, .turn, .repeat) {
   cursor: crosshair;
   touch-action: pinch-zoom;
   user-select: none;
+
+  /* A page scrolls by whole pixels, which could leave a sliver of a hint's answer off the screen. */
+  scroll-margin: 1px;
 }
 
 /* Dig has no use for a slide, so there a swipe scrolls the page. */
@@ -155,31 +158,16 @@ aside ul { margin: 0; padding: 0; list-style: none }
 .marks small { grid-column: 3 / -1 }
 .marks small:not(.alarm) { color: var(--muted-foreground) }
 .marks .test[aria-pressed="true"] { border-color: var(--test); background: var(--test); color: var(--ink) }
-.marks .suspect { background: color-mix(in srgb, var(--clash) 14.12%, transparent); box-shadow: inset 3px 0 var(--clash) }
+
+.marks .suspect {
+  background: color-mix(in srgb, var(--clash) 14.12%, transparent);
+  box-shadow: inset 3px 0 var(--clash);
+}
+
 .marks .suspect small.without { color: var(--chalk); font-weight: 600 }
 
 aside > footer { display: flex; align-items: center; gap: 0.4rem; margin-top: auto }
 aside > footer small { margin-left: auto }
-
-.advice { padding-left: 0.75rem; border-left: 3px solid var(--gold); color: var(--chalk) }
-
-/* A page scrolls by whole pixels, which could leave a sliver of a hint's answer off the screen. */
-#board, .advice { scroll-margin: 1px }
-
-/* A change of advice seldom moves the rows, so a button can be pressed again where it was. */
-.advice:has(+ .marks li) { min-height: 3lh }
-
-/* A test's result stays in sight above a long list of marks. */
-.advice.for-test {
-  position: sticky;
-  top: -0.5rem;
-  z-index: 1;
-  border-color: var(--test);
-  background: var(--panel);
-  box-shadow: 0 0 0 0.6rem var(--panel);
-}
-
-aside:has(.for-test) { scroll-padding-top: 4rem }
 
 .verdict { gap: 0.75rem; font-size: 0.95rem }
 .verdict h2 { color: var(--gold) }
@@ -245,11 +233,22 @@ dialog.help { width: 38rem; max-width: calc(100vw - 1.5rem) }
 .help .theory > * { margin: 0.7rem 0; font-size: 1em }
 .help b { color: var(--gold) }
 
+/* The layouts, from the widest window to the narrowest */
+
+/* The tools stay on one row, with their labels on two lines. */
+@media (max-width: 72rem) {
+  .toolbar { flex-wrap: nowrap; gap: 0; padding: 2px; border-radius: 10px; background: var(--panel) }
+  .toolbar > div { display: contents }
+  .tool { flex: 1; min-width: 0; padding-inline: 0; font-size: 0.62rem; line-height: 1.15 }
+  .tool span { width: min-content; white-space: normal; overflow-wrap: normal }
+}
+
 /* A notice keeps clear of the notebook's buttons, which are in its usual corner. */
 @media (width > 56rem) {
   .toasts { --toasts-inset: auto 1.5rem 4.5rem auto }
 }
 
+/* The notebook goes under the board. */
 @media (max-width: 56rem) {
   .game { grid-template: "header" "main" "aside" / minmax(0, 1fr); height: auto; padding: 0.6rem }
   .stage { flex: none; container-type: normal }
@@ -258,30 +257,56 @@ dialog.help { width: 38rem; max-width: calc(100vw - 1.5rem) }
   .caption { height: 4.5em; font-size: 0.85rem }
 
   /* What's needed during play comes first, so that it's on the screen with the board. */
-  .figures, .advice, .verdict { order: -1 }
+  .figures, .verdict { order: -1 }
   .figures { padding-top: 0; border-top: 0 }
 }
 
-/* In a short window, a hint's sentence rides up over the figures and the caption, to share the screen
-   with the board. The two margins cancel out, and let it rise that far above the notebook. */
-@media (max-width: 56rem) and (min-aspect-ratio: 1 / 2) {
-  aside:has(.for-hint) { --reach: 8.3rem; overflow: visible }
-  aside:has(.for-hint) .figures { margin-bottom: var(--reach) }
+/* The notebook's sentence, in every layout. It's advice, a test's result or a hint. */
+.advice {
+  padding-left: 0.75rem;
+  border-left: 3px solid var(--gold);
+  color: var(--chalk);
 
-  aside .advice.for-hint {
-    position: sticky;
-    bottom: 0.4rem;
-    min-height: 0;
-    margin-top: calc(-1 * var(--reach));
-    background: var(--panel);
-    box-shadow: 0 0 0 0.4rem var(--panel);
-  }
+  /* This is for the same reason as the board's, and hint_button.stet allows for it. */
+  scroll-margin: 1px;
 }
 
-/* The tools stay on one row, with their labels on two lines. */
-@media (max-width: 72rem) {
-  .toolbar { flex-wrap: nowrap; gap: 0; padding: 2px; border-radius: 10px; background: var(--panel) }
-  .toolbar > div { display: contents }
-  .tool { flex: 1; min-width: 0; padding-inline: 0; font-size: 0.62rem; line-height: 1.15 }
-  .tool span { width: min-content; white-space: normal; overflow-wrap: normal }
+/* A change of advice seldom moves the rows, so a button can be pressed again where it was. */
+.advice:has(+ .marks li) { min-height: 3lh }
+
+/* Under the board it comes first, with the figures. */
+@media (max-width: 56rem) {
+  .advice { order: -1 }
+}
+
+/* A test's sentence and a hint's stay in sight in the same way. Each sticks to whichever edge it's given
+   below, and covers what it passes over, with a rim of the notebook's color round it. */
+.advice:is(.for-test, .for-hint) {
+  position: sticky;
+  background: var(--panel);
+  box-shadow: 0 0 0 var(--rim, 0) var(--panel);
+}
+
+/* A test's sticks to the top, above a long list of marks. */
+.advice.for-test { --rim: 0.6rem; top: -0.5rem; z-index: 1; border-color: var(--test) }
+aside:has(.for-test) { scroll-padding-top: 4rem }
+
+/* In a short window a hint's sticks to the bottom. It rides up over the figures and the caption, to share
+   the screen with the board. */
+@media (max-width: 56rem) and (min-aspect-ratio: 1 / 2) {
+  /* This is how far it may rise out of the notebook, which brings its rim up to the board. It's the sum of
+     these, to a tenth of a rem, and has to follow them. hint_button.tests fails if it doesn't.
+        1.1    the notebook's padding
+        0.75   the gap between the rows of .game
+        3.825  the caption, which is 4.5em at 0.85rem
+        0.4    the gap in .under-board
+        2      "Hide my theory", as tall as Stet's look makes a button for a mouse
+        0.6    the gap in main
+       -0.4    the rim */
+  aside:has(.for-hint) { --reach: 8.3rem; overflow: visible }
+
+  /* A sticky box keeps its margins inside its parent, so it needs a negative one to rise out. The figures'
+     margin cancels that while it's at rest. */
+  aside .advice.for-hint { --rim: 0.4rem; bottom: var(--rim); min-height: 0; margin-top: calc(-1 * var(--reach)) }
+  aside:has(.for-hint) .figures { margin-bottom: var(--reach) }
 }

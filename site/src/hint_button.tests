@@ -152,6 +152,18 @@ test "every hint's answer is on the screen, in any window and below a long list 
   }
 }
 
+// This holds --reach in style.css to the heights that it's the sum of.
+test "in a window that's too short, a hint's sentence rides up until its rim meets the board" {
+  player = player_in_window(dig_at("doorstep", [], []), 500, 400, false)
+  player.tab.click(css("#hint"))
+  player.tab.hover(css("h1"))
+  wait(1s)
+  (board, sentence) =
+    (player.tab.bounding_box(css("#board")), player.tab.bounding_box(css(".advice")))
+  rim = 6.4
+  expect (sentence.y - rim - (board.y + board.height)).abs() < 1.0
+}
+
 // All that a press could change.
 fn state_of(player: Player) -> (Text, Text?, Int) {
   tab = player.tab
