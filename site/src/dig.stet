@@ -10,8 +10,8 @@ pub type Refusal = off_site | already_open | under_car | permit_spent
 
 pub type Stars = Int where 0 <= it <= 3
 
-// A symmetry that the player suspects. `at` only says where a repeat's arrow is drawn from.
-// One that's off keeps its row in the notebook, and counts for nothing.
+// A symmetry that the player has marked. `at` is the cell where it was made, which a repeat's arrow
+// is drawn from. One that's off keeps its row in the notebook, and counts for nothing.
 pub data Mark { symmetry: Symmetry, at: Cell, is_on: Bool = true }
 Mark is Json { omits_defaults = true }
 

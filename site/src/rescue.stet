@@ -1,5 +1,5 @@
-// Rescue digs: an endless supply of sites, each made from its number alone so that it can be
-// shared. sites.tests holds each number to the site that it has always made.
+// Rescue digs: 9,999 lots, each made from its number alone so that it can be shared. sites.tests
+// holds each number to the site that it has always made.
 import random { Rng }
 import ./floor { Floor }
 import ./grid { Grid, Point, Slab }

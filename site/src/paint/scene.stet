@@ -73,7 +73,7 @@ fn paint_workings(pen: Pen, scene: Scene) {
   tiles.paint_gaps(pen, scene.last_gaps)
   if scene.test_slab is some(slab) { paint_test_frame(pen, slab) }
 
-  // The numbers go last, so that no line strikes one out.
+  // The numbers go over all the marks, so that no mark's line strikes one out.
   for row, mark in scene.dig.marks {
     if scene.shows(mark) {
       marks.paint_number(pen, mark, words.mark_number(row), scene.numbers[row])
