@@ -5,6 +5,24 @@ import ./symmetry { Symmetry }
 
 with test_tabs
 
+test "the example in README.md restores The Doorstep, with the figures that it gives" {
+  player = Player("/?site=doorstep")
+  expect player.figures() == "5|20%|0"
+  for (tool, figures) in [("Upright mirror", "5|33%|0"), ("Level mirror", "5|46%|0")] {
+    player.mark(tool, 12.5, 7.5)
+    expect player.figures() == figures
+  }
+
+  player.tab.click("Dig")
+  for (x, y, figures) in [(2.5, 2.5, "4|73%|0"), (2.5, 7.5, "3|86%|0"), (12.5, 2.5, "2|100%|0")] {
+    player.click(x, y)
+    expect player.figures() == figures
+  }
+
+  expect player.text(".caption") == "The Doorstep sees daylight again."
+  expect player.tab.count(css(".earned")) == 3
+}
+
 test "lifting a slab shows the tiles under it, and no others" {
   player = Player()
   expect player.row(3, 0, 15) == "_____r..#b_____"
