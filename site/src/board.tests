@@ -169,3 +169,26 @@ test "blank cells aren't lit up while there are many" {
   wait(200ms)
   expect not player.is_lit(0, 0) and not player.is_lit(17, 12)
 }
+
+test "Repeat frames the one tile under the pointer, and Dig its whole slab" {
+  (tool, on_frame, off_frame) = each(("Repeat", 3.0, 5.0), ("Dig", 5.0, 3.0))
+  player = Player()
+  player.tab.click(tool)
+  player.point(2.5, 12.5)
+  wait(200ms)
+  expect player.is_tinted_at(on_frame, 12.5, :white)
+  expect not player.is_tinted_at(off_frame, 12.5, :white)
+}
+
+test "a preview lights just the cells that it would leave blank, until the pointer leaves" {
+  dig = lot_45_with_one_slab_left()
+  blank = Survey(dig.spread()).last_gaps().map(cell => (cell.x, cell.y))
+  player = Player.resume(dig)
+  player.tab.click("Level mirror")
+  player.point(1.0, 11.5)
+  wait(200ms)
+  expect blank.filter(((x, y)) => player.is_lit(x, y)) == [(7, 4), (21, 4), (7, 18), (21, 18)]
+  player.tab.hover("Dig")
+  wait(200ms)
+  expect blank.size > 4 and blank.all(((x, y)) => player.is_lit(x, y))
+}

@@ -25,6 +25,17 @@ test "a hint names a false mark, then marks a true one, and costs a star even af
   expect player.text(".stars") == "★★☆"
 }
 
+test "a hint isn't counted against the dig that's begun by starting over" {
+  player = Player()
+  player.tab.click("Hint (−1 ★)")
+  wait(1s)
+  player.tab.click("Start over")
+  player.tab.click("Put the slabs back")
+  wait(1s)
+  player.restore_doorstep()
+  expect player.tab.count(css(".earned")) == 3
+}
+
 test "a slab that a hint suggests is outlined, and the workings can be shown over a restored floor" {
   player = Player()
   player.mark("Upright mirror", 12.5, 1.0)

@@ -268,8 +268,10 @@ test "a test ends with any move, a hint, its own button, a reload or a change of
   expect player.text(".advice")
     == "50 cells rest on mark 3. The outlined slab, whose top left is at column 1, row 11, would test 14 of them."
 
-  // A slab that's refused is no move.
+  // Neither a slab that's refused nor a duplicate mark is a move.
   player.dig(4, 1)
+  player.mark("Upright mirror", 12.5, 1.0)
+  expect player.text(".caption") == "That's already marked."
   expect player.text(".advice").starts_with("50 cells rest on mark 3.")
   player.tab.click("Test mark 3")
   expect player.text(".advice") == "Switching off mark 3 would end the clashes."
