@@ -307,6 +307,12 @@ aside:has(.for-test) { scroll-padding-top: 4rem }
 
   /* A sticky box keeps its margins inside its parent, so it needs a negative one to rise out. The figures'
      margin cancels that while it's at rest. */
-  aside .advice.for-hint { --rim: 0.4rem; bottom: var(--rim); min-height: 0; margin-top: calc(-1 * var(--reach)) }
+  aside .advice.for-hint {
+    --rim: 0.4rem;
+    bottom: var(--rim);
+    min-height: 0;
+    margin-top: calc(-1 * var(--reach));
+  }
+
   aside:has(.for-hint) .figures { margin-bottom: var(--reach) }
 }
